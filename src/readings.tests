@@ -1,0 +1,30 @@
+const any_day = time.Date { year: 2025, month: 7, day: 1 }
+
+fn bare(exposed: Exposed) -> Reading { Reading { date: any_day, exposed, snow: none } }
+
+fn snowy(exposed: Exposed, depth: Depth, density: Density) -> Reading {
+  Reading { ..bare(exposed), snow: Snow { depth, density } }
+}
+
+test "a longer stake on bare ice is ice lost" {
+  expect change_between(bare(0.5), bare(2.5), 900) == Change { snow: 0, ice: -1.8 }
+}
+
+test "snowfall is converted at the snow's density, even if it buries the stake" {
+  expect change_between(bare(2), snowy(0.5, 1.5, 400), 900) == Change { snow: 0.6, ice: 0 }
+  expect change_between(bare(2), snowy(-1, 3, 400), 900) == Change { snow: 1.2, ice: 0 }
+}
+
+test "snow and ice that melt between two visits each have their own density" {
+  change = change_between(snowy(0.5, 1, 400), bare(3.5), 900)
+  expect change == Change { snow: -0.4, ice: -1.8 }
+  expect change.total() == -2.2
+}
+
+test "ice that melted under fresh snow is a loss, though the stake looks the same" {
+  expect change_between(bare(1), snowy(1, 0.5, 200), 900) == Change { snow: 0.1, ice: -0.45 }
+}
+
+test "snow that only settles is no loss" {
+  expect change_between(snowy(1, 2, 300), snowy(1.5, 1.5, 400), 900) == Change { snow: 0, ice: 0 }
+}
