@@ -8,8 +8,9 @@ pub data Snow { depth: Depth, density: Density }
 
 pub data Reading {
   date: time.Date,
-  exposed: Exposed,  // from the surface, whether snow or ice, to the stake's top
-  snow: Snow?,       // none on bare ice
+  exposed: Exposed,            // from the surface, whether snow or ice, to the stake's top
+  snow: Snow?,                 // none on bare ice
+  is_redrilled: Bool = false,  // it was taken just after the stake was reset or replaced
 }
 
 pub data Change { snow: Water, ice: Water }
@@ -50,6 +51,79 @@ pub fn change_between(before: Reading, after: Reading, ice_density: Density) -> 
     snow: after.snow_water() - before.snow_water(),
     ice: water_equivalent(ice_rise(before, after), ice_density),
   }
+}
+
+// The change over readings that are in order of time. A redrilled reading is joined to the one
+// before it: nothing happened between them, and later readings are compared with the new one.
+pub fn total_change(readings: [Reading], ice_density: Density) -> Change {
+  claim result.snow.units == joined_snow(readings)
+  claim result.ice.units == joined_ice(readings) * ice_density
+
+  var total = Change { snow: 0, ice: 0 }
+  for at, reading in readings {
+    invariant total.snow.units == joined_snow(readings[..at])
+    invariant total.ice.units == joined_ice(readings[..at]) * ice_density
+
+    if at == 0 or reading.is_redrilled { continue }
+
+    step = change_between(readings[at - 1], reading, ice_density)
+    total = Change { snow: total.snow + step.snow, ice: total.ice + step.ice }
+  }
+
+  total
+}
+
+// Suppose that the stake had been drilled deeper or shallower at one redrill, so that it stuck out
+// by `shift` more from then on. The balance would be the same.
+pub proof fn depth_of_a_redrill_is_ignored(
+  actual: [Reading],
+  supposed: [Reading],
+  redrill: Size,
+  shift: Int,
+  ice_density: Density,
+) {
+  require redrill < actual.size, actual[redrill].is_redrilled, supposed.size == actual.size
+  require every at in 0..actual.size {
+    supposed[at].snow == actual[at].snow
+      and supposed[at].is_redrilled == actual[at].is_redrilled
+      and supposed[at].exposed.units
+        == actual[at].exposed.units + if at >= redrill { shift } else { 0 }
+  }
+
+  claim total_change(supposed, ice_density) == total_change(actual, ice_density)
+
+  prove every n in 0..=actual.size {
+    joined_snow(supposed[..n]) == joined_snow(actual[..n])
+      and joined_ice(supposed[..n]) == joined_ice(actual[..n])
+  }
+}
+
+// Without a redrill, only the first and last readings matter, so a visit can be missed at no cost.
+pub proof fn visits_in_between_are_ignored(readings: [Reading], ice_density: Density) {
+  require readings.size > 0, every at in 1..readings.size { not readings[at].is_redrilled }
+
+  claim total_change(readings, ice_density)
+    == change_between(readings[0], readings[readings.size - 1], ice_density)
+
+  prove every n in 1..=readings.size {
+    joined_snow(readings[..n]) == snow_grams(readings[n - 1]) - snow_grams(readings[0])
+      and joined_ice(readings[..n])
+        == millimetres_to_ice(readings[0]) - millimetres_to_ice(readings[n - 1])
+  }
+}
+
+// The snow that was gained between visits, in grams on a square metre.
+spec fn joined_snow(readings: [Reading]) -> Int {
+  [.., before, last] = readings else return 0
+  joined_snow(readings[..readings.size - 1])
+    + if last.is_redrilled { 0 } else { snow_grams(last) - snow_grams(before) }
+}
+
+// The ice that was gained between visits, in millimetres.
+spec fn joined_ice(readings: [Reading]) -> Int {
+  [.., before, last] = readings else return 0
+  joined_ice(readings[..readings.size - 1])
+    + if last.is_redrilled { 0 } else { millimetres_to_ice(before) - millimetres_to_ice(last) }
 }
 
 // The snow's mass on a square metre. A gram there is a millionth of a metre of water.

@@ -28,3 +28,19 @@ test "ice that melted under fresh snow is a loss, though the stake looks the sam
 test "snow that only settles is no loss" {
   expect change_between(snowy(1, 2, 300), snowy(1.5, 1.5, 400), 900) == Change { snow: 0, ice: 0 }
 }
+
+fn redrilled(reading: Reading) -> Reading { Reading { ..reading, is_redrilled: true } }
+
+test "a redrill by itself changes nothing" {
+  expect total_change([bare(4), redrilled(bare(0.2))], 900) == Change { snow: 0, ice: 0 }
+}
+
+test "the melt on both sides of each redrill is added up" {
+  readings = [bare(1), bare(4), redrilled(bare(0.5)), bare(2.5), redrilled(bare(0)), bare(1)]
+  expect total_change(readings, 900) == Change { snow: 0, ice: -5.4 }
+}
+
+test "a replacement that stands in deeper snow isn't snowfall" {
+  readings = [bare(2), snowy(1, 1, 400), redrilled(snowy(0.5, 1.5, 400)), snowy(1, 1, 400)]
+  expect total_change(readings, 900) == Change { snow: 0.2, ice: 0 }
+}
