@@ -8,6 +8,8 @@ pub type Exposed = Metres where -100 <= it <= 100
 
 pub type Depth = Metres where 0 <= it <= 100
 
+pub type Elevation = Metres where -1000 <= it <= 10_000
+
 // In kg/m³. Nothing frozen is denser than water.
 pub type Density = Int where 10 <= it <= 1000
 

@@ -1,0 +1,99 @@
+// Decides which readings of a stake cover a period, and whether they can be trusted.
+
+import time
+import ./readings { Change, Reading, ice_rise, total_change }
+import ./units { Density, Depth, Elevation, Metres }
+
+// The readings are in order of time, so on one day a redrilled reading comes last.
+pub data Stake { name: Text, elevation: Elevation, readings: List<Reading> }
+
+pub data Period { start: time.Date, end: time.Date } where start < end
+
+pub type Days = Int where it >= 0
+
+pub data Method {
+  ice_density: Density,
+  slack: Days,          // how far apart two dates can be and still count as one visit
+  max_ice_rise: Depth,  // more than this between two visits is taken for a mistake
+}
+
+// The dates are those of the readings that were used, which may be off the period's by the slack.
+pub data Balance { start: time.Date, end: time.Date, change: Change, redrills: Size }
+
+// Why a stake can't be used for a period.
+pub type Unusable =
+  | not_read_near(time.Date)
+  | nothing_measured
+  | not_read_before_redrill(time.Date)
+  | ice_rose(rise: Metres, from: time.Date, to: time.Date)
+
+pub Unusable is Shown {
+  fn text(self) -> Text {
+    match self {
+      :not_read_near(date) => "it wasn't read on or near {date}"
+      :nothing_measured => "it has no two visits to compare in this period"
+      :not_read_before_redrill(date) => "it wasn't read just before its redrill on {date}"
+      :ice_rose(rise, from, to) =>
+        "its ice rose {rise} m from {from} to {to}, which suggests an unmarked redrill"
+    }
+  }
+}
+
+pub fn Stake.balance(self, period: Period, method: Method) -> Balance {
+  // The balance is that of a run of real readings, which starts and ends near the period's dates.
+  claim if succeeds {
+    any first in 0..@readings.size {
+      any last in first + 1..@readings.size {
+        result.start == @readings[first].date
+          and result.end == @readings[last].date
+          and result.change == total_change(@readings[first..last + 1], method.ice_density)
+      }
+    }
+  }
+
+  claim if succeeds {
+    (result.start.day_number() - period.start.day_number()).abs() <= method.slack
+      and (result.end.day_number() - period.end.day_number()).abs() <= method.slack
+  }
+
+  first = @nearest_reading(period.start, method.slack)
+  last = @nearest_reading(period.end, method.slack)
+  if first >= last { fail Unusable.nothing_measured }
+
+  for at in first..last { check_step(@readings[at], @readings[at + 1], method) }
+
+  used = @readings[first..last + 1]
+  redrills = used[1..].count(reading => reading.is_redrilled)
+  if redrills == used.size - 1 { fail Unusable.nothing_measured }
+
+  Balance {
+    start: @readings[first].date,
+    end: @readings[last].date,
+    change: total_change(used, method.ice_density),
+    redrills,
+  }
+}
+
+// A tie goes to the earlier reading, whether the date starts a period or ends one, so that the
+// balances of two seasons add up to the year's.
+fn Stake.nearest_reading(self, date: time.Date, slack: Days) -> Size {
+  at = @readings.find_min_by(reading => days_apart(reading.date, date))
+    else fail Unusable.not_read_near(date)
+  if days_apart(@readings[at].date, date) > slack { fail Unusable.not_read_near(date) }
+
+  at
+}
+
+// Fails if the change from one reading to the next is unknown, or can't be believed.
+fn check_step(before: Reading, after: Reading, method: Method) {
+  if after.is_redrilled {
+    if days_apart(before.date, after.date) > method.slack {
+      fail Unusable.not_read_before_redrill(after.date)
+    }
+  } else {
+    rise = ice_rise(before, after)
+    if rise > method.max_ice_rise { fail Unusable.ice_rose(rise, before.date, after.date) }
+  }
+}
+
+fn days_apart(a: time.Date, b: time.Date) -> Int { time.days_between(a, b).abs() }

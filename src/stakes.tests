@@ -1,0 +1,75 @@
+import ./units { Exposed }
+
+const usual = Method { ice_density: 900, slack: 3, max_ice_rise: 0.5 }
+
+fn july(day: Int) -> time.Date { time.Date.of(2025, 7, day) else panic("July has that day") }
+
+fn visit(day: Int, exposed: Exposed) -> Reading { Reading { date: july(day), exposed, snow: none } }
+
+fn redrill(day: Int, exposed: Exposed) -> Reading {
+  Reading { ..visit(day, exposed), is_redrilled: true }
+}
+
+fn balance(log: [Reading], start: Int, end: Int) -> Balance {
+  stake = Stake { name: "A", elevation: 2500, readings: log }
+  stake.balance(Period { start: july(start), end: july(end) }, usual)
+}
+
+test "only the readings of the period count" {
+  expect balance([visit(1, 1), visit(10, 2), visit(20, 4), visit(30, 8)], 10, 20) == Balance {
+    start: july(10),
+    end: july(20),
+    change: Change { snow: 0, ice: -1.8 },
+    redrills: 0,
+  }
+}
+
+test "a reading stands for a date within the slack, and no further" {
+  log = [visit(5, 1), visit(25, 2)]
+  expect balance(log, 2, 28).start == july(5)
+  expect balance(log, 8, 22).end == july(25)
+  expect balance(log, 1, 25) fails Unusable.not_read_near(july(1))
+  expect balance(log, 5, 21) fails Unusable.not_read_near(july(21))
+  expect balance([], 5, 25) fails Unusable.not_read_near(july(5))
+}
+
+test "two seasons add up to the whole, even if two readings are as near to the date between" {
+  log = [visit(1, 1), visit(14, 2), visit(16, 2.5), visit(30, 4)]
+  expect balance(log, 1, 15).end == july(14)
+  expect balance(log, 1, 15).change.ice + balance(log, 15, 30).change.ice
+    == balance(log, 1, 30).change.ice
+}
+
+test "one visit isn't a balance of zero" {
+  expect balance([visit(11, 1)], 10, 12) fails Unusable.nothing_measured
+  expect balance([visit(10, 3), redrill(12, 1)], 10, 12) fails Unusable.nothing_measured
+}
+
+test "a redrill is joined to a reading within the slack" {
+  joined = balance([visit(1, 1), visit(10, 3), redrill(each(10..=13), 0), visit(30, 1)], 1, 30)
+  expect joined.change.ice == -2.7 and joined.redrills == 1
+}
+
+test "a stake that was lost and replaced is usable before and after, but not across" {
+  log = [visit(1, 1), visit(10, 3), redrill(14, 0), visit(30, 1)]
+  expect balance(log, 1, 30) fails Unusable.not_read_before_redrill(july(14))
+  expect balance(log, 1, 10).change.ice == -1.8
+  expect balance(log, 14, 30).change.ice == -0.9
+}
+
+test "a redrill that nobody marked isn't taken for a gain" {
+  expect balance(
+    [visit(1, 1), visit(10, 3), visit(11, 0.2), visit(30, 2)],
+    1,
+    30,
+  ) fails Unusable.ice_rose(2.8, july(10), july(11))
+}
+
+test "a little refrozen ice is a gain" {
+  expect balance([visit(1, 1), visit(30, 0.5)], 1, 30).change.ice == 0.45
+  expect balance([visit(1, 1), visit(30, 0.499)], 1, 30) fails Unusable.ice_rose(
+    0.501,
+    july(1),
+    july(30),
+  )
+}
