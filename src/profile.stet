@@ -25,10 +25,6 @@ pub fn Profile.new(stakes: [Point]) -> Profile {
   Profile { points }
 }
 
-pub fn Profile.lowest(self) -> Elevation { @points[0].elevation }
-
-pub fn Profile.highest(self) -> Elevation { @points[@points.size - 1].elevation }
-
 // The average over a whole band, so that every stake in it counts, and not just those at its
 // middle.
 pub fn Profile.average_between(self, low: Elevation, high: Elevation) -> Water {

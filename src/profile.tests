@@ -24,6 +24,6 @@ test "every stake in a band counts, in whatever order they come" {
 
 test "stakes at one elevation are averaged" {
   line = profile([(2000, -4), (3000, 1), (2000, -2)])
-  expect line.lowest() == 2000 and line.highest() == 3000
+  expect line.points.map(point => point.elevation) == [2000, 3000]
   expect line.average_between(2000, 3000) == -1
 }

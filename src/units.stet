@@ -16,6 +16,12 @@ pub type Density = Int where 10 <= it <= 1000
 // Metres of water equivalent. A gain is positive.
 pub type Water = Decimal(6)
 
+// A unit is a square metre.
+pub type SquareKilometres = Decimal(6)
+
+// All of Antarctica fits.
+pub type Area = SquareKilometres where 0 <= it <= 20_000_000
+
 // The depth of water that a layer would make if it melted. Water weighs 1000 kg/m³, so a millimetre
 // at 1 kg/m³ is exactly one unit of Water.
 pub fn water_equivalent(thickness: Metres, density: Density) -> Water {

@@ -1,0 +1,108 @@
+// Estimates the balance of each elevation band, and of the whole glacier.
+
+import ./average { Sample, is_average, weighted_average }
+import ./profile { Point, Profile, is_spanned }
+import ./units { Area, Elevation, SquareKilometres, Water }
+
+pub data Band { bottom: Elevation, top: Elevation, area: Area } where bottom < top
+
+// Where a band lies, compared with the range of the usable stakes.
+pub table Coverage | flag: Str {
+  within           | ""
+  below            | "below"
+  above            | "above"
+  partly_below     | "partly below"
+  partly_above     | "partly above"
+  partly_both      | "partly below and above"
+}
+
+pub data BandEstimate { band: Band, balance: Water, coverage: Coverage, extrapolated: Area }
+
+pub data Estimate {
+  bands: List<BandEstimate>,
+  balance: Water,
+  area: SquareKilometres,
+  extrapolated: SquareKilometres,  // the part of the area that's above or below all the stakes
+  lowest_stake: Elevation,
+  highest_stake: Elevation,
+}
+
+pub fn estimate(stakes: [Point], bands: [Band]) -> Estimate {
+  require not stakes.is_empty(), bands.any(band => band.area > 0)
+
+  claim result.bands.map(each => each.band) == bands
+  claim every each in result.bands { is_spanned(each.balance, stakes) }
+  claim is_spanned(result.balance, stakes)
+  claim is_average(
+    result.balance.units,
+    result.bands.sum(each => each.balance.units * each.band.area.units),
+    bands.sum(band => band.area.units),
+  )
+
+  // A band goes unflagged just when there's a stake at or beyond each of its ends.
+  claim every each in result.bands {
+    (each.coverage is :within)
+      == (stakes.any(stake => stake.elevation <= each.band.bottom)
+        and stakes.any(stake => stake.elevation >= each.band.top))
+  }
+
+  claim every each in result.bands {
+    if stakes.all(stake => stake.elevation <= each.band.bottom)
+        or stakes.all(stake => stake.elevation >= each.band.top) {
+      each.extrapolated == each.band.area
+    }
+  }
+
+  claim every each in result.bands {
+    if each.coverage is :within { each.extrapolated == 0 }
+  }
+
+  claim result.area.units == bands.sum(band => band.area.units)
+  claim result.extrapolated.units == result.bands.sum(each => each.extrapolated.units)
+
+  elevations = stakes.map(stake => stake.elevation)
+  lowest = elevations.min() else panic("there's a stake")
+  highest = elevations.max() else panic("there's a stake")
+
+  line = Profile(stakes)
+  estimates = bands.map(band => BandEstimate {
+    band,
+    balance: line.average_between(band.bottom, band.top),
+    coverage: band.coverage(lowest, highest),
+    extrapolated: band.area_outside(lowest, highest),
+  })
+
+  Estimate {
+    bands: estimates,
+    balance: weighted_average(estimates.map(each => Sample {
+      value: each.balance,
+      weight: each.band.area.units,
+    })),
+    area: bands.sum(band => band.area),
+    extrapolated: estimates.sum(each => each.extrapolated),
+    lowest_stake: lowest,
+    highest_stake: highest,
+  }
+}
+
+fn Band.coverage(self, lowest: Elevation, highest: Elevation) -> Coverage {
+  if @top <= lowest { return :below }
+  if @bottom >= highest { return :above }
+
+  match (@bottom < lowest, @top > highest) {
+    (false, false) => :within
+    (true, false) => :partly_below
+    (false, true) => :partly_above
+    (true, true) => :partly_both
+  }
+}
+
+// A band's area is taken to be spread evenly over its height. The share is rounded up, so that it
+// never understates the doubt.
+fn Band.area_outside(self, lowest: Elevation, highest: Elevation) -> Area {
+  height = (@top - @bottom).units
+  inside = max((min(@top, highest) - max(@bottom, lowest)).units, 0)
+  share = @area.units.mul_div(height - inside, height, :ceiling)
+    else panic("a share is no more than the whole")
+  SquareKilometres.units(share)
+}
