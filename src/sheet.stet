@@ -1,0 +1,72 @@
+// Reads the rows and cells of a CSV file, and says where a mistake is.
+
+import csv
+import time
+
+pub data Mistake { line: Size?, message: Text }
+
+pub type Row { reader: read csv.Reader }
+
+// Calls `handle` for each row that isn't blank. All of `columns` have to be there, even those that
+// may be left empty, since a misspelled heading would otherwise hide every redrill.
+pub fn each_row(text: Str, columns: [Str], handle: fn(Row) fails Mistake) {
+  {
+    var reader = csv.named_reader(text, ',')
+    reader.rename_columns(name => name.trim().lower_ascii())
+    if columns.first_where(column => not reader.names.has(column)) is some(missing) {
+      fail Mistake {
+        line: none,
+        message: "there's no column {missing}; the first line needs {columns.join(",")}",
+      }
+    }
+
+    while reader.next() {
+      if not reader.row.all(cell => cell.is_blank()) { handle(Row { reader }) }
+    }
+  } catch csv.ParseError(e) {
+    fail Mistake { line: e.line, message: "{e.kind.message()}" }
+  }
+}
+
+pub fn Row.line(self) -> Size { @reader.line }
+
+pub fn Row.mistake(self, message: Str) -> Mistake { Mistake { line: @line(), message } }
+
+pub fn Row.text(self, column: Str) -> Str {
+  cell = @reader.get(column) else panic("each_row was given every column")
+  cell.trim()
+}
+
+pub fn Row.has(self, column: Str) -> Bool { not @text(column).is_empty() }
+
+// The mistake of a cell that isn't what `expected` describes.
+pub fn Row.bad_cell(self, column: Str, expected: Str) -> Mistake {
+  found = if @has(column) { "is \"{@text(column)}\"" } else { "is empty" }
+  @mistake("{column} {found}, but must be {expected}")
+}
+
+pub fn Row.date(self, column: Str) -> time.Date {
+  time.Date.parse(@text(column)) else fail @bad_cell(column, "a date such as 2025-09-30")
+}
+
+// An empty cell means no.
+pub fn Row.is_yes(self, column: Str) -> Bool {
+  if not @has(column) { return false }
+  @text(column).to_bool() else fail @bad_cell(column, "yes, no or empty")
+}
+
+// Spreadsheets and mapping tools write more places than anyone measured, so those are rounded off.
+pub fn Row.number<D: Decimal>(self, column: Str, low: D, high: D) -> D {
+  claim if succeeds { low <= result <= high }
+
+  if @text(column).to_float() is some(written)
+      and D.from_float(written, :half_even) is some(number)
+      and low <= number <= high {
+    return number
+  }
+
+  fail @bad_cell(
+    column,
+    "a number from {low.text().without_trailing_zeros()} to {high.text().without_trailing_zeros()}",
+  )
+}
