@@ -1,0 +1,118 @@
+// The three files that describe a glacier.
+
+import time
+import ./glacier { Band }
+import ./readings { Reading, Snow }
+import ./sheet { Mistake, Row, each_row }
+import ./stakes { Stake }
+import ./units { Density, Elevation, Metres, SquareKilometres }
+
+type WholeNumber = Decimal(0)
+
+const stake_columns: [Str] = ["stake", "elevation_m"]
+const band_columns: [Str] = ["bottom_m", "top_m", "area_km2"]
+
+const reading_columns: [Str] = [
+  "stake", "date", "exposed_m", "snow_depth_m", "snow_density_kg_m3", "redrilled",
+]
+
+// Returns the stakes by name, with no readings yet.
+pub fn parse_stakes(text: Str) -> Map<Text, Stake> {
+  var found = Map<Text, Stake>()
+  each_row(text, stake_columns, row => {
+    name = row.text("stake")
+    if name.is_empty() { fail row.bad_cell("stake", "the stake's name") }
+    if found.has(name) { fail row.mistake("stake {name} is listed twice") }
+    found[name] = Stake { name, elevation: elevation(row, "elevation_m"), readings: [] }
+  })
+
+  found
+}
+
+// Returns the stakes from lowest to highest, each with its readings in order of time, whatever the
+// order of the rows. `snow_density` is for the readings that don't give one.
+pub fn parse_readings(
+  text: Str,
+  take by_name: Map<Text, Stake>,
+  snow_density: Density?,
+) -> List<Stake> {
+  var lines = Map<(Text, time.Date, Bool), Size>()
+  each_row(text, reading_columns, row => {
+    edit stake =
+      by_name.get(row.text("stake")) else fail row.bad_cell("stake", "a name from the stakes file")
+    reading = parse_reading(row, snow_density) else return
+
+    key = (stake.name, reading.date, reading.is_redrilled)
+    if lines.get(key) is some(earlier) {
+      fail row.mistake(
+        "stake {stake.name} was already read on {reading.date}, at line {earlier}; "
+          + "a day can have one reading before a redrill, and one marked redrilled after it"
+      )
+    }
+
+    lines[key] = row.line()
+    stake.readings.push(reading)
+  })
+
+  for _, edit stake in by_name {
+    stake.readings.sort_by(reading => (reading.date, reading.is_redrilled))
+  }
+
+  by_name.values().sorted_by(stake => (stake.elevation, stake.name[..]))
+}
+
+// Returns none for a missed visit, which is a row with no exposed length.
+fn parse_reading(row: Row, snow_density: Density?) -> Reading? {
+  date = row.date("date")
+  is_redrilled = row.is_yes("redrilled")
+
+  // Skipping a redrill's row would make the reset look like a gain.
+  if not row.has("exposed_m") and not is_redrilled { return none }
+
+  exposed = row.number<Metres>("exposed_m", -100, 100)
+  Reading { date, exposed, snow: parse_snow(row, snow_density), is_redrilled }
+}
+
+fn parse_snow(row: Row, snow_density: Density?) -> Snow? {
+  depth = row.number<Metres>("snow_depth_m", 0, 100)
+  if depth == 0 { return none }
+
+  if row.has("snow_density_kg_m3") {
+    return Snow { depth, density: row.number<WholeNumber>("snow_density_kg_m3", 10, 1000).units }
+  }
+
+  density = snow_density
+    else fail row.mistake("there's snow, so fill in snow_density_kg_m3 or give --snow-density")
+  Snow { depth, density }
+}
+
+// Returns the bands from lowest to highest.
+pub fn parse_bands(text: Str) -> List<Band> {
+  var found = List<(Band, Size)>()
+  each_row(text, band_columns, row => {
+    bottom = elevation(row, "bottom_m")
+    top = elevation(row, "top_m")
+    if top <= bottom { fail row.bad_cell("top_m", "above bottom_m") }
+
+    area = row.number<SquareKilometres>("area_km2", 0, 20_000_000)
+    found.push((Band { bottom, top, area }, row.line()))
+  })
+
+  found.sort_by(((band, _)) => band.bottom)
+  for at in 1..found.size {
+    (lower, lower_line) = found[at - 1]
+    (upper, line) = found[at]
+    if upper.bottom < lower.top {
+      fail Mistake { line, message: "this band overlaps the one at line {lower_line}" }
+    }
+  }
+
+  bands = found.map(((band, _)) => band)
+  if not bands.any(band => band.area > 0) {
+    fail Mistake { line: none, message: "no band has any area" }
+  }
+
+  bands
+}
+
+fn elevation(row: Row, column: Str) -> Elevation { row.number<Metres>(column, -1000, 10_000) }

@@ -1,0 +1,61 @@
+fn stakes_in(rows: Str) -> Map<Text, Stake> { parse_stakes("stake,elevation_m\n{rows}") }
+
+fn bands_in(rows: Str) -> List<Band> { parse_bands("bottom_m,top_m,area_km2\n{rows}") }
+
+// The readings of the only stake, which is A.
+fn readings_in(rows: Str, snow_density: Density? = none) -> List<Reading> {
+  text = "stake,date,exposed_m,snow_depth_m,snow_density_kg_m3,redrilled\n{rows}"
+  parse_readings(text, stakes_in("A,2500"), snow_density)[0].readings
+}
+
+test "a stake needs a name of its own and an elevation" {
+  expect stakes_in("A,2500.5")["A"].elevation == 2500.5
+  expect stakes_in("A,2500\n" + each("A,2600", ",2600", "B,", "B,10001")) fails Mistake {
+    line: 3,
+    ..,
+  }
+}
+
+test "readings are put in order, with a redrill after that day's other reading" {
+  found = readings_in("A,2025-09-01,2,0,,\nA,2025-07-01,0.5,0,,yes\nA,2025-07-01,3,0,,no")
+  expect found.map(reading => (reading.exposed, reading.is_redrilled))
+    == [(3, false), (0.5, true), (2, false)]
+}
+
+test "a reading's own snow density comes before the option's" {
+  found = readings_in("A,2025-05-01,1,2,412.6,\nA,2025-06-01,2,1,,\nA,2025-07-01,3,0,0,", 500)
+  expect found.map(reading => reading.snow)
+    == [Snow { depth: 2, density: 413 }, Snow { depth: 1, density: 500 }, none]
+}
+
+test "a row with no exposed length is a missed visit" {
+  expect readings_in("A,2025-05-01,,,,\nA,2025-06-01,,2.5,400,") == []
+}
+
+test "a reading that would have to be guessed at is refused" {
+  row = each(
+    "B,2025-07-01,1,0,,",       // an unknown stake
+    "A,2025-02-30,1,0,,",       // no such date
+    "A,2025-05-01,2,0,,",       // a second reading that day
+    "A,2025-07-01,250,0,,",     // centimetres
+    "A,2025-07-01,1,,,",        // no snow depth
+    "A,2025-07-01,1,-1,400,",   // a negative snow depth
+    "A,2025-07-01,1,1,,",       // snow with no density
+    "A,2025-07-01,1,1,0.4,",    // g/cm³
+    "A,2025-07-01,1,0,,reset",  // neither yes nor no
+    "A,2025-07-01,,0,,yes",     // a redrill with no length
+  )
+  expect readings_in("A,2025-05-01,1,0,,\n{row}") fails Mistake { line: 3, .. }
+}
+
+test "bands are put in order, and may touch, leave a gap or be empty" {
+  expect bands_in("2300,2400,0\n2100,2200,2\n2000,2100,1").map(band => band.bottom)
+    == [2000, 2100, 2300]
+}
+
+test "no area is counted twice, and there has to be some" {
+  expect bands_in(
+    "2000,2100,1\n" + each("2099,2200,1", "2000,2100,1", "2200,2200,1", "2200,2300,-1")
+  ) fails Mistake { line: 3, .. }
+  expect bands_in(each("", "2000,2100,0")) fails Mistake { line: none, .. }
+}
