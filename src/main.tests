@@ -1,0 +1,98 @@
+// These tests run the real main on a simulated machine, which starts with the example's files.
+import server/scenarios { CommandResult, run_command, write_file }
+
+const example_stakes: [u8] = embed "../example/stakes.csv"
+const example_readings: [u8] = embed "../example/readings.csv"
+const example_bands: [u8] = embed "../example/bands.csv"
+const example_report: [u8] = embed "../example/report.txt"
+
+const reading_header = "stake,date,exposed_m,snow_depth_m,snow_density_kg_m3,redrilled\n"
+
+fn with_example(scene: fn()) {
+  files: [(Str, [u8])] = [
+    ("stakes.csv", example_stakes),
+    ("readings.csv", example_readings),
+    ("bands.csv", example_bands),
+  ]
+  scenarios.run(main, autostart: false, files: files, scene)
+}
+
+fn run_with(options: Str) -> CommandResult {
+  run_command("--stakes stakes.csv --readings readings.csv --bands bands.csv {options}")
+}
+
+fn refusal(exit_code: u8, message: Str) -> CommandResult {
+  CommandResult { exit_code, stderr: "mass-balance: {message}\n" }
+}
+
+test "the example's year" with scenarios {
+  with_example(() => {
+    expect run_with("") == CommandResult { stdout: example_report.utf8_lossy() }
+  })
+}
+
+test "--from and --to choose a season" with scenarios {
+  with_example(() => {
+    expect run_with("--to 2025-04-26").stdout.contains("4,677,500 m³ of water gained")
+    expect run_with("--from 2025-04-26").stdout.contains("Glacier: -1.670 m w.e.")
+  })
+}
+
+test "a stake that's left out doesn't count toward the range of the stakes" with scenarios {
+  with_example(() => {
+    expect run_with("--slack 0").stdout
+      .ends_with("4.200 km² (84.0%) is outside the range of usable stakes, 2450 to 2700 m.\n")
+  })
+}
+
+test "the options' densities and limit are used" with scenarios {
+  with_example(() => {
+    write_file("readings.csv", reading_header + "S1,2025-05-01,1,1,,\nS1,2025-09-01,3,0,,\n")
+    expect run_with("--snow-density 500 --ice-density 917").stdout.contains("-0.500  -0.917")
+
+    write_file("readings.csv", reading_header + "S1,2025-05-01,2,0,,\nS1,2025-09-01,1,0,,\n")
+    expect run_with("").stderr.contains("S1 is left out: its ice rose 1.000 m")
+    expect run_with("--max-ice-rise 1").stdout.contains("Glacier: +0.900 m w.e.")
+  })
+}
+
+test "with no usable stake there's no total, and each stake's reason is given" with scenarios {
+  with_example(() => {
+    outcome = run_with("--to 2025-01-01")
+    expect outcome.exit_code == 1 and outcome.stdout == ""
+    expect outcome.stderr.count("is left out: it wasn't read on or near 2025-01-01.\n") == 5
+    expect outcome.stderr.contains("no stake is usable from 2024-09-28 to 2025-01-01")
+  })
+}
+
+test "a period needs two dates, in order" with scenarios {
+  with_example(() => {
+    expect run_with("--from 2025-09-27")
+      == refusal(1, "the period from 2025-09-27 to 2025-09-27 has to end after it starts")
+
+    write_file("readings.csv", reading_header)
+    expect run_with("") == refusal(1, "readings.csv: there are no readings")
+  })
+}
+
+test "a mistake in a file is refused with its place" with scenarios {
+  with_example(() => {
+    write_file("bands.csv", "bottom_m,top_m,area_km2\n2000,2200,1\n2100,2300,1\n")
+    expect run_with("") == refusal(1, "bands.csv: line 3: this band overlaps the one at line 2")
+
+    write_file("readings.csv", reading_header.replace("redrilled", "redrill"))
+    expect run_with("") == refusal(
+      1,
+      "readings.csv: there's no column redrilled; the first line needs {reading_header.trim()}",
+    )
+  })
+}
+
+test "a wrong command line or a missing file exits with 2" with scenarios {
+  with_example(() => {
+    expect run_command("--stakes none --readings readings.csv --bands bands.csv")
+      == refusal(2, "none: no such file or folder")
+    expect run_with("--ice-density 0.9").exit_code == 2
+    expect run_command("").exit_code == 2
+  })
+}

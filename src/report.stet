@@ -1,0 +1,112 @@
+// Writes the results. Nothing is rounded for display until here.
+
+import printf
+import unicode
+import ./glacier { Estimate }
+import ./survey { Survey }
+import ./units { Elevation, Metres, SquareKilometres, Water }
+
+type Percent = Decimal(1)
+type RoundedArea = Decimal(3)
+
+pub fn as_text(survey: Survey, whole: Estimate) -> Text {
+  sections: List<Text> = [
+    "Mass balance from {survey.period.start} to {survey.period.end}\n"
+      + "Balances are in metres of water equivalent (m w.e.), and a gain is positive.\n",
+    stake_table(survey) + left_out_lines(survey),
+    band_table(whole),
+    summary(whole),
+  ]
+  sections.join("\n")
+}
+
+pub fn left_out_lines(survey: Survey) -> Text {
+  lines = survey.left_out.map(stake => {
+    "Stake {printf.replace_control_chars(stake.name)} is left out: {stake.reason}.\n"
+  })
+
+  lines.join("")
+}
+
+fn stake_table(survey: Survey) -> Text {
+  var rows: List<List<Text>> = [
+    ["Stake", "Elevation (m)", "From", "To", "Redrills", "Snow", "Ice", "Balance"],
+  ]
+  for stake in survey.usable {
+    balance = stake.balance
+    rows.push([
+      stake.name,
+      elevation_text(stake.elevation),
+      "{balance.start}",
+      "{balance.end}",
+      "{balance.redrills}",
+      signed_text(balance.change.snow),
+      signed_text(balance.change.ice),
+      signed_text(balance.change.total()),
+    ])
+  }
+
+  unicode.format_table(rows, [:left, :right, :left, :left, :right, :right, :right, :right])
+}
+
+fn band_table(whole: Estimate) -> Text {
+  var rows: List<List<Text>> = [
+    ["Band (m)", "Area (km²)", "Balance", "Water (m³)", "Extrapolated (km²)", "Flag"],
+  ]
+  for each in whole.bands {
+    rows.push([
+      "{elevation_text(each.band.bottom)} to {elevation_text(each.band.top)}",
+      area_text(each.band.area),
+      signed_text(each.balance),
+      "{cubic_metres(each.balance, each.band.area)}".with_commas(),
+      area_text(each.extrapolated),
+      each.coverage.flag,
+    ])
+  }
+
+  unicode.format_table(rows, [:left, :right, :right, :right, :right, :left])
+}
+
+fn summary(whole: Estimate) -> Text {
+  volume = glacier_cubic_metres(whole)
+  amount = "{volume.abs()}".with_commas()
+  direction = if volume < 0 { "lost" } else { "gained" }
+  share = Percent.from_ratio(100 * whole.extrapolated.units, whole.area.units, :half_even)
+    else panic("a glacier has some area")
+
+  "Glacier: {signed_text(whole.balance)} m w.e. over {area_text(whole.area)} km², "
+    + "or {amount} m³ of water {direction}.\n"
+    + "Extrapolated: {area_text(whole.extrapolated)} km² ({share}%) is outside the range of usable "
+    + "stakes, {elevation_text(whole.lowest_stake)} to {elevation_text(whole.highest_stake)} m.\n"
+}
+
+// A unit of Water on a square metre is a millionth of a cubic metre.
+fn cubic_metres(balance: Water, area: SquareKilometres) -> i128 {
+  (i128(balance.units) * area.units).div_round(1_000_000, :half_even)
+    else panic("the divisor is positive")
+}
+
+// This isn't worked out from the glacier's rounded balance, so that the bands add up to it.
+fn glacier_cubic_metres(whole: Estimate) -> i128 {
+  whole.bands.sum(each => cubic_metres(each.balance, each.band.area))
+}
+
+fn to_millimetre(water: Water) -> Metres {
+  Metres.from_decimal(water, :half_even) else panic("fewer places always fit")
+}
+
+fn signed_text(water: Water) -> Text {
+  rounded = to_millimetre(water)
+  if rounded > 0 { "+{rounded}" } else { "{rounded}" }
+}
+
+fn area_text(area: SquareKilometres) -> Text {
+  rounded = RoundedArea.from_decimal(area, :half_even) else panic("fewer places always fit")
+  "{rounded}"
+}
+
+fn elevation_text(elevation: Elevation) -> Text { elevation.text().without_trailing_zeros() }
+
+expect signed_text(1.2346) == "+1.235"
+expect signed_text(-0.0004) == "0.000"
+expect elevation_text(2500) == "2500"
