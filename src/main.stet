@@ -21,6 +21,7 @@ data Options {
   ice_density: Density = 900,  // for all that's under the snow
   slack: Days = 3,             // dates this close count as one visit
   max_ice_rise: Depth = 0.5,   // leave out a stake whose ice rises more between two visits
+  csv: Bool,                   // print the bands and the total as CSV
 }
 
 Options is cli.Cli {
@@ -87,7 +88,14 @@ fn run(options: Options) {
   }
 
   whole = glacier.estimate(measured.points(), bands)
-  io.write_stdout(report.as_text(measured, whole)) catch e {
+  output = if options.csv {
+    warn_of_left_out(measured)
+    report.as_csv(measured, whole)
+  } else {
+    report.as_text(measured, whole)
+  }
+
+  io.write_stdout(output) catch e {
     fail Failure { cause: :output_lost, message: "the output is incomplete: {e.reason}" }
   }
 }

@@ -31,6 +31,24 @@ test "the example's year" with scenarios {
   })
 }
 
+test "--csv prints only rows, and names the stakes left out on standard error" with scenarios {
+  with_example(() => {
+    expect run_with("--csv") == CommandResult {
+      stdout: """
+        scope,from,to,bottom_m,top_m,area_km2,balance_m_we,water_m3,extrapolated_km2,flag
+        band,2024-09-28,2025-09-27,2400,2600,0.400000,-3.195000,-1278000,0.100000,partly below
+        band,2024-09-28,2025-09-27,2600,2800,1.000000,-1.845000,-1845000,0.000000,
+        band,2024-09-28,2025-09-27,2800,3000,1.600000,-0.720000,-1152000,0.000000,
+        band,2024-09-28,2025-09-27,3000,3200,1.500000,0.185000,277500,0.000000,
+        band,2024-09-28,2025-09-27,3200,3400,0.500000,0.550000,275000,0.500000,above
+        glacier,2024-09-28,2025-09-27,,,5.000000,-0.744500,-3722500,0.600000,
+
+        """,
+      stderr: "Stake S3 is left out: it wasn't read just before its redrill on 2025-09-27.\n",
+    }
+  })
+}
+
 test "--from and --to choose a season" with scenarios {
   with_example(() => {
     expect run_with("--to 2025-04-26").stdout.contains("4,677,500 m³ of water gained")

@@ -1,5 +1,6 @@
 // Writes the results. Nothing is rounded for display until here.
 
+import csv
 import printf
 import unicode
 import ./glacier { Estimate }
@@ -18,6 +19,46 @@ pub fn as_text(survey: Survey, whole: Estimate) -> Text {
     summary(whole),
   ]
   sections.join("\n")
+}
+
+// A row for each band and a last one for the glacier, with every place that was worked out.
+pub fn as_csv(survey: Survey, whole: Estimate) -> Text {
+  start = "{survey.period.start}"
+  end = "{survey.period.end}"
+
+  var out = csv.Writer.for_programs(',', line_ending: :lf)
+  out.write_row([
+    "scope", "from", "to", "bottom_m", "top_m", "area_km2", "balance_m_we", "water_m3",
+    "extrapolated_km2", "flag",
+  ])
+  for each in whole.bands {
+    out.write_row([
+      "band",
+      start,
+      end,
+      elevation_text(each.band.bottom),
+      elevation_text(each.band.top),
+      "{each.band.area}",
+      "{each.balance}",
+      "{cubic_metres(each.balance, each.band.area)}",
+      "{each.extrapolated}",
+      each.coverage.flag,
+    ])
+  }
+
+  out.write_row([
+    "glacier",
+    start,
+    end,
+    "",
+    "",
+    "{whole.area}",
+    "{whole.balance}",
+    "{glacier_cubic_metres(whole)}",
+    "{whole.extrapolated}",
+    "",
+  ])
+  out.take_text()
 }
 
 pub fn left_out_lines(survey: Survey) -> Text {
