@@ -1,0 +1,36 @@
+#!/bin/sh
+# Runs the built program on far more data than any glacier has, and on the extremes of each range.
+set -eu
+
+header=stake,date,exposed_m,snow_depth_m,snow_density_kg_m3,redrilled
+
+# 10,000 stakes that each lose a metre of ice a year and are redrilled, and 10,000 bands.
+awk 'BEGIN { print "stake,elevation_m"; for (n = 0; n < 10000; n++) print n "," n }' > stakes.csv
+awk 'BEGIN { print "bottom_m,top_m,area_km2"; for (n = 0; n < 10000; n++) print n "," n + 1 ",1" }' \
+  > bands.csv
+awk -v header=$header 'BEGIN {
+  print header
+  for (year = 2025; year > 1975; year--) for (n = 0; n < 10000; n++) {
+    print n "," year "-09-30,0.5,0,,yes"
+    print n "," year "-09-30,1.5,0,,"
+  }
+}' > readings.csv
+
+start=$(date +%s)
+"$PROGRAM" --stakes stakes.csv --readings readings.csv --bands bands.csv > out
+echo "1,000,000 readings took $(( $(date +%s) - start )) s"
+grep -qF 'Glacier: -44.100 m w.e. over 10000.000 km², or 441,000,000,000 m³ of water lost.' out
+
+# The greatest loss, 9,999 times over, on the greatest area. Its volume doesn't fit in 64 bits.
+printf 'stake,elevation_m\n0,10000\n' > stakes.csv
+printf 'bottom_m,top_m,area_km2\n-1000,10000,20000000\n' > bands.csv
+awk -v header=$header 'BEGIN {
+  print header
+  for (year = 0; year <= 9999; year++) {
+    printf "0,%04d-01-01,100,100,10,\n0,%04d-01-01,-100,0,,yes\n", year, year
+  }
+}' > readings.csv
+
+"$PROGRAM" --stakes stakes.csv --readings readings.csv --bands bands.csv --ice-density 1000 > out
+grep -qF 'Glacier: -2989701.000 m w.e.' out
+grep -qF '59,794,020,000,000,000,000 m³ of water lost' out
