@@ -5,7 +5,7 @@ import ./glacier { Band }
 import ./readings { Reading, Snow }
 import ./sheet { Mistake, Row, each_row }
 import ./stakes { Stake }
-import ./units { Density, Elevation, Metres, SquareKilometres }
+import ./units { Area, Density, Elevation, Metres, SquareKilometres }
 
 type WholeNumber = Decimal(0)
 
@@ -88,13 +88,15 @@ fn parse_snow(row: Row, snow_density: Density?) -> Snow? {
 
 // Returns the bands from lowest to highest.
 pub fn parse_bands(text: Str) -> List<Band> {
-  var found = List<(Band, Size)>()
+  var found = List<(Band, Size)>(), total_area: Area = 0
   each_row(text, band_columns, row => {
     bottom = elevation(row, "bottom_m")
     top = elevation(row, "top_m")
     if top <= bottom { fail row.bad_cell("top_m", "above bottom_m") }
 
     area = row.number<SquareKilometres>("area_km2", 0, 20_000_000)
+    total_area = Area.of(total_area + area)
+      else fail row.mistake("the bands cover more than all the ice on Earth; is area_km2 in km²?")
     found.push((Band { bottom, top, area }, row.line()))
   })
 
@@ -107,12 +109,9 @@ pub fn parse_bands(text: Str) -> List<Band> {
     }
   }
 
-  bands = found.map(((band, _)) => band)
-  if not bands.any(band => band.area > 0) {
-    fail Mistake { line: none, message: "no band has any area" }
-  }
+  if total_area == 0 { fail Mistake { line: none, message: "no band has any area" } }
 
-  bands
+  found.map(((band, _)) => band)
 }
 
 fn elevation(row: Row, column: Str) -> Elevation { row.number<Metres>(column, -1000, 10_000) }

@@ -59,3 +59,9 @@ test "no area is counted twice, and there has to be some" {
   ) fails Mistake { line: 3, .. }
   expect bands_in(each("", "2000,2100,0")) fails Mistake { line: none, .. }
 }
+
+test "an area too large to add up is refused" {
+  expect bands_in("0,1,19999999\n1,2,1").size == 2
+  rows = List.filled_by(5000, at => "{at},{at + 1},20000000")
+  expect bands_in(rows.join("\n")) fails Mistake { line: 3, .. }
+}

@@ -19,7 +19,7 @@ pub type Water = Decimal(6)
 // A unit is a square metre.
 pub type SquareKilometres = Decimal(6)
 
-// All of Antarctica fits.
+// All the ice on Earth fits.
 pub type Area = SquareKilometres where 0 <= it <= 20_000_000
 
 // The depth of water that a layer would make if it melted. Water weighs 1000 kg/m³, so a millimetre
