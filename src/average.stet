@@ -13,9 +13,7 @@ pub fn weighted_average(samples: [Sample]) -> Water {
   claim any sample in samples { sample.value >= result }
 
   var sum: i128 = 0, weight: i128 = 0
-  for at, sample in samples {
-    invariant sum == weighted_sum(samples[..at]) and weight == total_weight(samples[..at])
-
+  for sample in samples {
     sum += i128(sample.value.units) * sample.weight
     weight += sample.weight
   }

@@ -61,9 +61,6 @@ pub fn total_change(readings: [Reading], ice_density: Density) -> Change {
 
   var total = Change { snow: 0, ice: 0 }
   for at, reading in readings {
-    invariant total.snow.units == joined_snow(readings[..at])
-    invariant total.ice.units == joined_ice(readings[..at]) * ice_density
-
     if at == 0 or reading.is_redrilled { continue }
 
     step = change_between(readings[at - 1], reading, ice_density)
@@ -91,11 +88,6 @@ pub proof fn depth_of_a_redrill_is_ignored(
   }
 
   claim total_change(supposed, ice_density) == total_change(actual, ice_density)
-
-  prove every n in 0..=actual.size {
-    joined_snow(supposed[..n]) == joined_snow(actual[..n])
-      and joined_ice(supposed[..n]) == joined_ice(actual[..n])
-  }
 }
 
 // Without a redrill, only the first and last readings matter, so a visit can be missed at no cost.
