@@ -18,3 +18,19 @@
 6. Every band that reaches above or below the usable stakes is flagged, and the total says how much
    area that is.
 7. A mistake in a file is refused with its place, and never turned into a number.
+
+## Other rules
+- A file's lengths are rounded to a millimetre, densities to 1 kg/m³ and areas to 1 m². The options
+  take whole densities.
+- These ranges catch a wrong unit: an exposed length is within ±100 m, a snow depth 0 to 100 m, a
+  density 10 to 1000 kg/m³, an elevation -1,000 to 10,000 m, and all the bands at most 20 million km².
+- Headings ignore case, and stakes' names don't. Spaces around a cell are dropped.
+- A stake has at most one ordinary and one redrilled reading a day, and the ordinary one is first.
+- A missed visit's snow cells, and a density on bare ice, aren't read. A redrill can't be missed.
+- If two readings are as near to a period's date, the earlier is used, so a stake's seasons add up
+  to its year. The glacier's add up too, apart from rounding, if the same stakes are usable in each.
+- A stake with only one visit in the period, or only a redrill, is left out.
+- A rise in the ice within `--max-ice-rise` is a gain, at the density of ice.
+- Stakes at the same elevation are averaged. With only one elevation, all the area is extrapolated.
+- Bands may leave gaps or have no area, as long as one has some.
+- Stakes and bands are listed from the lowest up. The glacier's volume is the sum of the bands'.
