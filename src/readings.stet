@@ -123,6 +123,6 @@ spec fn snow_grams(reading: Reading) -> Int {
   if reading.snow is some(snow) { snow.depth.units * snow.density } else { 0 }
 }
 
-spec fn millimetres_to_ice(reading: Reading) -> Int {
+pub spec fn millimetres_to_ice(reading: Reading) -> Int {
   reading.exposed.units + if reading.snow is some(snow) { snow.depth.units } else { 0 }
 }

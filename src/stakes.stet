@@ -1,7 +1,7 @@
 // Decides which readings of a stake cover a period, and whether they can be trusted.
 
 import time
-import ./readings { Change, Reading, ice_rise, total_change }
+import ./readings { Change, Reading, ice_rise, millimetres_to_ice, total_change }
 import ./units { Density, Depth, Elevation, Metres }
 
 // The readings are in order of time, so on one day a redrilled reading comes last.
@@ -86,6 +86,8 @@ fn Stake.nearest_reading(self, date: time.Date, slack: Days) -> Size {
 
 // Fails if the change from one reading to the next is unknown, or can't be believed.
 fn check_step(before: Reading, after: Reading, method: Method) {
+  claim succeeds == is_believable(before, after, method)
+
   if after.is_redrilled {
     if days_apart(before.date, after.date) > method.slack {
       fail Unusable.not_read_before_redrill(after.date)
@@ -97,3 +99,15 @@ fn check_step(before: Reading, after: Reading, method: Method) {
 }
 
 fn days_apart(a: time.Date, b: time.Date) -> Int { time.days_between(a, b).abs() }
+
+// A redrill has to follow a reading within the slack. At any other step the ice can't rise by more
+// than the limit, whether it's bare or under snow.
+spec fn is_believable(before: Reading, after: Reading, method: Method) -> Bool {
+  if after.is_redrilled {
+    distance(before.date, after.date) <= method.slack
+  } else {
+    millimetres_to_ice(before) - millimetres_to_ice(after) <= method.max_ice_rise.units
+  }
+}
+
+spec fn distance(a: time.Date, b: time.Date) -> Int { (a.day_number() - b.day_number()).abs() }

@@ -1,3 +1,4 @@
+import ./readings { Snow }
 import ./units { Exposed }
 
 const usual = Method { ice_density: 900, slack: 3, max_ice_rise: 0.5 }
@@ -10,9 +11,13 @@ fn redrill(day: Int, exposed: Exposed) -> Reading {
   Reading { ..visit(day, exposed), is_redrilled: true }
 }
 
-fn balance(log: [Reading], start: Int, end: Int) -> Balance {
+fn under_snow(reading: Reading, depth: Depth) -> Reading {
+  Reading { ..reading, snow: Snow { depth, density: 400 } }
+}
+
+fn balance(log: [Reading], start: Int, end: Int, method: Method = usual) -> Balance {
   stake = Stake { name: "A", elevation: 2500, readings: log }
-  stake.balance(Period { start: july(start), end: july(end) }, usual)
+  stake.balance(Period { start: july(start), end: july(end) }, method)
 }
 
 test "only the readings of the period count" {
@@ -50,6 +55,16 @@ test "a redrill is joined to a reading within the slack" {
   expect joined.change.ice == -2.7 and joined.redrills == 1
 }
 
+test "the slack says how long a redrill may follow its reading" {
+  slack = each(0, 1, 3, 10)
+  method = Method { ..usual, slack }
+  in_time = [visit(1, 1), visit(10, 3), redrill(10 + slack, 0), visit(30, 1)]
+  expect balance(in_time, 1, 30, method).change.ice == -2.7
+
+  late = [visit(1, 1), visit(10, 3), redrill(11 + slack, 0), visit(30, 1)]
+  expect balance(late, 1, 30, method) fails Unusable.not_read_before_redrill(july(11 + slack))
+}
+
 test "a stake that was lost and replaced is usable before and after, but not across" {
   log = [visit(1, 1), visit(10, 3), redrill(14, 0), visit(30, 1)]
   expect balance(log, 1, 30) fails Unusable.not_read_before_redrill(july(14))
@@ -63,6 +78,18 @@ test "a redrill that nobody marked isn't taken for a gain" {
     1,
     30,
   ) fails Unusable.ice_rose(2.8, july(10), july(11))
+}
+
+test "a redrill that nobody marked is noticed under snow too" {
+  // In each of these the ice is 3 m below the stake's top, and then 1.2 m.
+  before = each(visit(1, 3), under_snow(visit(1, 1), 2))
+  after = each(visit(30, 1.2), under_snow(visit(30, 0.2), 1))
+  expect balance([before, after], 1, 30) fails Unusable.ice_rose(1.8, july(1), july(30))
+}
+
+test "deep snowfall isn't taken for a redrill" {
+  expect balance([visit(1, 3), under_snow(visit(30, -2), 5)], 1, 30).change
+    == Change { snow: 2, ice: 0 }
 }
 
 test "a little refrozen ice is a gain" {
