@@ -16,14 +16,14 @@ const reading_columns: [Str] = [
   "stake", "date", "exposed_m", "snow_depth_m", "snow_density_kg_m3", "redrilled",
 ]
 
-// Returns the stakes by name, with no readings yet.
-pub fn parse_stakes(text: Str) -> Map<Text, Stake> {
-  var found = Map<Text, Stake>()
+// Returns each stake's elevation, by its name.
+pub fn parse_stakes(text: Str) -> Map<Text, Elevation> {
+  var found = Map<Text, Elevation>()
   each_row(text, stake_columns, row => {
     name = row.text("stake")
     if name.is_empty() { fail row.bad_cell("stake", "the stake's name") }
     if found.has(name) { fail row.mistake("stake {name} is listed twice") }
-    found[name] = Stake { name, elevation: elevation(row, "elevation_m"), readings: [] }
+    found[name] = elevation(row, "elevation_m")
   })
 
   found
@@ -33,32 +33,30 @@ pub fn parse_stakes(text: Str) -> Map<Text, Stake> {
 // order of the rows. `snow_density` is for the readings that don't give one.
 pub fn parse_readings(
   text: Str,
-  take by_name: Map<Text, Stake>,
+  elevations: Map<Text, Elevation>,
   snow_density: Density?,
 ) -> List<Stake> {
-  var lines = Map<(Text, time.Date, Bool), Size>()
+  var logs = Map<Text, List<Reading>>(), lines = Map<(Text, time.Date, Bool), Size>()
   each_row(text, reading_columns, row => {
-    edit stake =
-      by_name.get(row.text("stake")) else fail row.bad_cell("stake", "a name from the stakes file")
+    name = row.text("stake")
+    if not elevations.has(name) { fail row.bad_cell("stake", "a name from the stakes file") }
     reading = parse_reading(row, snow_density) else return
 
-    key = (stake.name, reading.date, reading.is_redrilled)
+    key: (Text, time.Date, Bool) = (name, reading.date, reading.is_redrilled)
     if lines.get(key) is some(earlier) {
       fail row.mistake(
-        "stake {stake.name} was already read on {reading.date}, at line {earlier}; "
+        "stake {name} was already read on {reading.date}, at line {earlier}; "
           + "a day can have one reading before a redrill, and one marked redrilled after it"
       )
     }
 
     lines[key] = row.line()
-    stake.readings.push(reading)
+    logs.get_or_insert(name, []).push(reading)
   })
 
-  for _, edit stake in by_name {
-    stake.readings.sort_by(reading => (reading.date, reading.is_redrilled))
-  }
-
-  by_name.values().sorted_by(stake => (stake.elevation, stake.name[..]))
+  var found = elevations.map((name, height) => Stake(name, height, logs.swap_remove(name) else []))
+  found.sort_by(stake => (stake.elevation, stake.name[..]))
+  found
 }
 
 // Returns none for a missed visit, which is a row with no exposed length.

@@ -1,4 +1,4 @@
-fn stakes_in(rows: Str) -> Map<Text, Stake> { parse_stakes("stake,elevation_m\n{rows}") }
+fn stakes_in(rows: Str) -> Map<Text, Elevation> { parse_stakes("stake,elevation_m\n{rows}") }
 
 fn bands_in(rows: Str) -> List<Band> { parse_bands("bottom_m,top_m,area_km2\n{rows}") }
 
@@ -9,7 +9,7 @@ fn readings_in(rows: Str, snow_density: Density? = none) -> List<Reading> {
 }
 
 test "a stake needs a name of its own and an elevation" {
-  expect stakes_in("A,2500.5")["A"].elevation == 2500.5
+  expect stakes_in("A,2500.5")["A"] == 2500.5
   expect stakes_in("A,2500\n" + each("A,2600", ",2600", "B,", "B,10001")) fails Mistake {
     line: 3,
     ..,

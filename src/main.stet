@@ -56,11 +56,8 @@ fn load<T: Owned>(file: cli.File, parse: fn(Str) -> T fails Mistake) -> T {
 }
 
 fn run(options: Options) {
-  by_name = load(options.stakes, text => input.parse_stakes(text))
-  all = load(
-    options.readings,
-    text => input.parse_readings(text, copy by_name, options.snow_density),
-  )
+  elevations = load(options.stakes, text => input.parse_stakes(text))
+  all = load(options.readings, text => input.parse_readings(text, elevations, options.snow_density))
   bands = load(options.bands, text => input.parse_bands(text))
 
   period = choose_period(all, options.from, options.to) catch e {

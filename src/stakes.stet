@@ -4,8 +4,12 @@ import time
 import ./readings { Change, Reading, ice_rise, millimetres_to_ice, total_change }
 import ./units { Density, Depth, Elevation, Metres }
 
-// The readings are in order of time, so on one day a redrilled reading comes last.
-pub data Stake { name: Text, elevation: Elevation, readings: List<Reading> }
+pub type Stake {
+  pub readonly name: Text,
+  pub readonly elevation: Elevation,
+  pub readonly readings: List<Reading>,
+}
+  claim is_in_order(@readings)
 
 pub data Period { start: time.Date, end: time.Date } where start < end
 
@@ -37,6 +41,15 @@ pub Unusable is Shown {
         "its ice rose {rise} m from {from} to {to}, which suggests an unmarked redrill"
     }
   }
+}
+
+// The readings can come in any order.
+pub fn Stake.new(take name: Text, elevation: Elevation, take readings: List<Reading>) -> Stake {
+  claim result.name == old name and result.elevation == elevation
+  claim is_permutation(result.readings, old readings)
+
+  readings.sort_by(reading => (reading.date.day_number(), reading.is_redrilled))
+  Stake { name, elevation, readings }
 }
 
 pub fn Stake.balance(self, period: Period, method: Method) -> Balance {
@@ -99,6 +112,17 @@ fn check_step(before: Reading, after: Reading, method: Method) {
 }
 
 fn days_apart(a: time.Date, b: time.Date) -> Int { time.days_between(a, b).abs() }
+
+// Whether the readings are in order of time. On one day, a redrilled reading comes last.
+spec fn is_in_order(readings: [Reading]) -> Bool {
+  every later in 0..readings.size {
+    every earlier in 0..later {
+      readings[earlier].date.day_number() < readings[later].date.day_number()
+        or readings[earlier].date.day_number() == readings[later].date.day_number()
+          and (readings[later].is_redrilled or not readings[earlier].is_redrilled)
+    }
+  }
+}
 
 // A redrill has to follow a reading within the slack. At any other step the ice can't rise by more
 // than the limit, whether it's bare or under snow.

@@ -16,8 +16,12 @@ fn under_snow(reading: Reading, depth: Depth) -> Reading {
 }
 
 fn balance(log: [Reading], start: Int, end: Int, method: Method = usual) -> Balance {
-  stake = Stake { name: "A", elevation: 2500, readings: log }
-  stake.balance(Period { start: july(start), end: july(end) }, method)
+  Stake("A", 2500, log).balance(Period { start: july(start), end: july(end) }, method)
+}
+
+test "a stake's readings are put in order of time, with a redrill last on its day" {
+  stake = Stake("A", 2500, [visit(30, 1), redrill(10, 0), visit(10, 3), redrill(1, 2)])
+  expect stake.readings == [redrill(1, 2), visit(10, 3), redrill(10, 0), visit(30, 1)]
 }
 
 test "only the readings of the period count" {
