@@ -36,6 +36,19 @@ pub fn parse_readings(
   elevations: Map<Text, Elevation>,
   snow_density: Density?,
 ) -> List<Stake> {
+  claim if succeeds {
+    every at in 1..result.size { result[at - 1].elevation <= result[at].elevation }
+  }
+
+  // Every stake is kept, at its own elevation, even if it was never read.
+  claim if succeeds {
+    result.size == elevations.size
+      and (every stake in result { elevations.get(stake.name) == stake.elevation })
+      and (every name, _ in elevations {
+        any stake in result { stake.name == name }
+      })
+  }
+
   var logs = Map<Text, List<Reading>>(), lines = Map<(Text, time.Date, Bool), Size>()
   each_row(text, reading_columns, row => {
     name = row.text("stake")
@@ -86,8 +99,17 @@ fn parse_snow(row: Row, snow_density: Density?) -> Snow? {
 
 // Returns the bands from lowest to highest.
 pub fn parse_bands(text: Str) -> List<Band> {
+  // No ground is counted twice, and there's some.
+  claim if succeeds {
+    every at in 1..result.size { result[at - 1].top <= result[at].bottom }
+  }
+
+  claim if succeeds { result.any(band => band.area > 0) }
+
   var found = List<(Band, Size)>(), total_area: Area = 0
   each_row(text, band_columns, row => {
+    invariant total_area == 0 or found.any(((band, _)) => band.area > 0)
+
     bottom = elevation(row, "bottom_m")
     top = elevation(row, "top_m")
     if top <= bottom { fail row.bad_cell("top_m", "above bottom_m") }

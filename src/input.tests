@@ -2,10 +2,11 @@ fn stakes_in(rows: Str) -> Map<Text, Elevation> { parse_stakes("stake,elevation_
 
 fn bands_in(rows: Str) -> List<Band> { parse_bands("bottom_m,top_m,area_km2\n{rows}") }
 
+const reading_header = "stake,date,exposed_m,snow_depth_m,snow_density_kg_m3,redrilled\n"
+
 // The readings of the only stake, which is A.
 fn readings_in(rows: Str, snow_density: Density? = none) -> List<Reading> {
-  text = "stake,date,exposed_m,snow_depth_m,snow_density_kg_m3,redrilled\n{rows}"
-  parse_readings(text, stakes_in("A,2500"), snow_density)[0].readings
+  parse_readings(reading_header + rows, stakes_in("A,2500"), snow_density)[0].readings
 }
 
 test "a stake needs a name of its own and an elevation" {
@@ -14,6 +15,16 @@ test "a stake needs a name of its own and an elevation" {
     line: 3,
     ..,
   }
+}
+
+test "stakes are listed from the lowest up, and then by name, each with its own readings" {
+  found = parse_readings(
+    reading_header + "A,2025-05-01,1,0,,\nD,2025-05-01,4,0,,\nB,2025-05-01,2,0,,",
+    stakes_in("D,2500\nA,3000\nC,900\nB,2500"),
+    none,
+  )
+  expect found.map(stake => stake.name) == ["C", "B", "D", "A"]
+  expect found.map(stake => stake.readings.map(reading => reading.exposed)) == [[], [2], [4], [1]]
 }
 
 test "readings are put in order, with a redrill after that day's other reading" {
