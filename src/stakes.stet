@@ -69,6 +69,43 @@ pub fn Stake.balance(self, period: Period, method: Method) -> Balance {
       and (result.end.day_number() - period.end.day_number()).abs() <= method.slack
   }
 
+  // A stake is used just when a run of its readings covers the period, and that's the run it uses.
+  claim succeeds == is_usable(self, period, method)
+  claim every first in 0..@readings.size {
+    every last in first + 1..@readings.size {
+      if covers(@readings, first, last, period, method) {
+        succeeds
+          and result.start == @readings[first].date
+          and result.end == @readings[last].date
+          and result.change == total_change(@readings[first..last + 1], method.ice_density)
+          and result.redrills == @readings[first + 1..last + 1].count(each => each.is_redrilled)
+      }
+    }
+  }
+
+  // The reason that's given for leaving a stake out is true.
+  claim if fails Unusable.not_read_near(date) {
+    (date == period.start or date == period.end)
+      and @readings.all(reading => distance(reading.date, date) > method.slack)
+  }
+
+  claim if fails Unusable.not_read_before_redrill(date) {
+    any at in 1..@readings.size {
+      @readings[at].date == date
+        and @readings[at].is_redrilled
+        and distance(@readings[at - 1].date, date) > method.slack
+    }
+  }
+
+  claim if fails Unusable.ice_rose(rise, from, to) {
+    rise > method.max_ice_rise and any at in 1..@readings.size {
+      @readings[at - 1].date == from
+        and @readings[at].date == to
+        and not @readings[at].is_redrilled
+        and rise.units == millimetres_to_ice(@readings[at - 1]) - millimetres_to_ice(@readings[at])
+    }
+  }
+
   first = @nearest_reading(period.start, method.slack)
   last = @nearest_reading(period.end, method.slack)
   if first >= last { fail Unusable.nothing_measured }
@@ -78,6 +115,11 @@ pub fn Stake.balance(self, period: Period, method: Method) -> Balance {
   used = @readings[first..last + 1]
   redrills = used[1..].count(reading => reading.is_redrilled)
   if redrills == used.size - 1 { fail Unusable.nothing_measured }
+
+  prove every at in first..last { is_believable(@readings[at], @readings[at + 1], method) }
+  prove used[1..].any(reading => not reading.is_redrilled)
+  prove any at in first + 1..=last { not @readings[at].is_redrilled }
+  prove covers(@readings, first, last, period, method)
 
   Balance {
     start: @readings[first].date,
@@ -90,6 +132,11 @@ pub fn Stake.balance(self, period: Period, method: Method) -> Balance {
 // A tie goes to the earlier reading, whether the date starts a period or ends one, so that the
 // balances of two seasons add up to the year's.
 fn Stake.nearest_reading(self, date: time.Date, slack: Days) -> Size {
+  claim if succeeds { stands_for(@readings, result, date, slack) }
+  claim if fails reason {
+    reason == :not_read_near(date) and @readings.all(each => distance(each.date, date) > slack)
+  }
+
   at = @readings.find_min_by(reading => days_apart(reading.date, date))
     else fail Unusable.not_read_near(date)
   if days_apart(@readings[at].date, date) > slack { fail Unusable.not_read_near(date) }
@@ -122,6 +169,32 @@ spec fn is_in_order(readings: [Reading]) -> Bool {
           and (readings[later].is_redrilled or not readings[earlier].is_redrilled)
     }
   }
+}
+
+pub spec fn is_usable(stake: Stake, period: Period, method: Method) -> Bool {
+  any first in 0..stake.readings.size {
+    any last in first + 1..stake.readings.size {
+      covers(stake.readings, first, last, period, method)
+    }
+  }
+}
+
+// Whether the readings from `first` to `last` stand for the period, can all be believed, and
+// measure something besides redrills.
+spec fn covers(readings: [Reading], first: Int, last: Int, period: Period, method: Method) -> Bool {
+  stands_for(readings, first, period.start, method.slack)
+    and stands_for(readings, last, period.end, method.slack)
+    and (every at in first..last { is_believable(readings[at], readings[at + 1], method) })
+    and (any at in first + 1..=last { not readings[at].is_redrilled })
+}
+
+// Whether a reading is within the slack of a date, and is the first of those nearest to it.
+spec fn stands_for(readings: [Reading], at: Int, date: time.Date, slack: Int) -> Bool {
+  reading = readings.get(at) else return false
+  days = distance(reading.date, date)
+  days <= slack
+    and (every earlier in 0..at { distance(readings[earlier].date, date) > days })
+    and (every later in at..readings.size { distance(readings[later].date, date) >= days })
 }
 
 // A redrill has to follow a reading within the slack. At any other step the ice can't rise by more

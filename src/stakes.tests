@@ -42,6 +42,11 @@ test "a reading stands for a date within the slack, and no further" {
   expect balance([], 5, 25) fails Unusable.not_read_near(july(5))
 }
 
+test "of several readings within the slack, the nearest is used" {
+  found = balance([visit(2, 1), visit(4, 2), visit(8, 3), visit(22, 4), visit(26, 5)], 5, 25)
+  expect found.start == july(4) and found.end == july(26) and found.change.ice == -2.7
+}
+
 test "two seasons add up to the whole, even if two readings are as near to the date between" {
   log = [visit(1, 1), visit(14, 2), visit(16, 2.5), visit(30, 4)]
   expect balance(log, 1, 15).end == july(14)
@@ -67,6 +72,13 @@ test "the slack says how long a redrill may follow its reading" {
 
   late = [visit(1, 1), visit(10, 3), redrill(11 + slack, 0), visit(30, 1)]
   expect balance(late, 1, 30, method) fails Unusable.not_read_before_redrill(july(11 + slack))
+}
+
+test "every step of the period is checked, and none outside it" {
+  log = [visit(1, 3), visit(10, 1), visit(20, 2), visit(30, 0)]
+  expect balance(log, 10, 20).change.ice == -0.9
+  expect balance(log, 1, 20) fails Unusable.ice_rose(2, july(1), july(10))
+  expect balance(log, 10, 30) fails Unusable.ice_rose(2, july(20), july(30))
 }
 
 test "a stake that was lost and replaced is usable before and after, but not across" {
