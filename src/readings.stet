@@ -104,15 +104,29 @@ pub proof fn visits_in_between_are_ignored(readings: [Reading], ice_density: Den
   }
 }
 
+// A run can be cut at any reading, and the changes on each side of it add up to the whole.
+pub proof fn runs_add_up(readings: [Reading], first: Int, cut: Int, last: Int) {
+  require 0 <= first <= cut <= last < readings.size
+  decreases last - cut
+
+  spec whole = readings[first..last + 1]
+  spec early = readings[first..cut + 1]
+  spec late = readings[cut..last + 1]
+  claim joined_snow(whole) == joined_snow(early) + joined_snow(late)
+  claim joined_ice(whole) == joined_ice(early) + joined_ice(late)
+
+  if cut < last { runs_add_up(readings, first, cut, last - 1) }
+}
+
 // The snow that was gained between visits, in grams on a square metre.
-spec fn joined_snow(readings: [Reading]) -> Int {
+pub spec fn joined_snow(readings: [Reading]) -> Int {
   [.., before, last] = readings else return 0
   joined_snow(readings[..readings.size - 1])
     + if last.is_redrilled { 0 } else { snow_grams(last) - snow_grams(before) }
 }
 
 // The ice that was gained between visits, in millimetres.
-spec fn joined_ice(readings: [Reading]) -> Int {
+pub spec fn joined_ice(readings: [Reading]) -> Int {
   [.., before, last] = readings else return 0
   joined_ice(readings[..readings.size - 1])
     + if last.is_redrilled { 0 } else { millimetres_to_ice(before) - millimetres_to_ice(last) }

@@ -1,7 +1,9 @@
 // Decides which readings of a stake cover a period, and whether they can be trusted.
 
 import time
-import ./readings { Change, Reading, ice_rise, millimetres_to_ice, total_change }
+import ./readings {
+  Change, Reading, ice_rise, joined_ice, joined_snow, millimetres_to_ice, runs_add_up, total_change,
+}
 import ./units { Density, Depth, Elevation, Metres }
 
 pub type Stake {
@@ -77,7 +79,8 @@ pub fn Stake.balance(self, period: Period, method: Method) -> Balance {
         succeeds
           and result.start == @readings[first].date
           and result.end == @readings[last].date
-          and result.change == total_change(@readings[first..last + 1], method.ice_density)
+          and result.change.snow.units == joined_snow(@readings[first..last + 1])
+          and result.change.ice.units == joined_ice(@readings[first..last + 1]) * method.ice_density
           and result.redrills == @readings[first + 1..last + 1].count(each => each.is_redrilled)
       }
     }
@@ -159,6 +162,37 @@ fn check_step(before: Reading, after: Reading, method: Method) {
 }
 
 fn days_apart(a: time.Date, b: time.Date) -> Int { time.days_between(a, b).abs() }
+
+// No melt or snowfall is lost or counted twice where two seasons meet. A stake that's usable in
+// both is usable in the year that they make up, and its balances add up.
+pub proof fn seasons_add_up(
+  stake: Stake,
+  winter: Period,
+  summer: Period,
+  year: Period,
+  method: Method,
+) {
+  require year.start == winter.start, winter.end == summer.start, summer.end == year.end
+
+  claim if stake.balance(winter, method) returns early
+      and stake.balance(summer, method) returns late {
+    stake.balance(year, method) returns whole
+      and whole.change.snow.units == early.change.snow.units + late.change.snow.units
+      and whole.change.ice.units == early.change.ice.units + late.change.ice.units
+  }
+
+  spec log = stake.readings
+  spec places = range_list(0, log.size)
+  first = places.first_where(at => stands_for(log, at, year.start, method.slack)) else return
+  middle = places.first_where(at => stands_for(log, at, winter.end, method.slack)) else return
+  last = places.first_where(at => stands_for(log, at, year.end, method.slack)) else return
+  if is_usable(stake, winter, method) and is_usable(stake, summer, method) {
+    prove first < middle and covers(log, first, middle, winter, method)
+    prove middle < last and covers(log, middle, last, summer, method)
+    prove covers(log, first, last, year, method)
+    runs_add_up(log, first, middle, last)
+  }
+}
 
 // Whether the readings are in order of time. On one day, a redrilled reading comes last.
 spec fn is_in_order(readings: [Reading]) -> Bool {
