@@ -56,6 +56,20 @@ fn load<T: Owned>(file: cli.File, parse: fn(Str) -> T fails Mistake) -> T {
 }
 
 fn run(options: Options) {
+  // These are the calls that survey.estimate_rests_on_usable_stakes is about.
+  claim before Survey.new(all, period, method) {
+    input.parse_readings returned all
+      and choose_period(from: options.from, to: options.to) returned period
+      and method.ice_density == options.ice_density
+      and method.slack == options.slack
+      and method.max_ice_rise == options.max_ice_rise
+  }
+
+  claim before Survey.points(measured) { Survey.new returned measured }
+  claim before glacier.estimate(points, bands) {
+    Survey.points returned points and input.parse_bands returned bands
+  }
+
   elevations = load(options.stakes, text => input.parse_stakes(text))
   all = load(options.readings, text => input.parse_readings(text, elevations, options.snow_density))
   bands = load(options.bands, text => input.parse_bands(text))

@@ -1,0 +1,21 @@
+import ./readings { Reading, Snow }
+import ./units { Exposed }
+
+const usual = Method { ice_density: 900, slack: 3, max_ice_rise: 0.5 }
+
+fn july(day: Int) -> time.Date { time.Date.of(2025, 7, day) else panic("July has that day") }
+
+fn visit(day: Int, exposed: Exposed) -> Reading { Reading { date: july(day), exposed, snow: none } }
+
+test "each usable stake keeps its own balance and elevation, around one that's left out" {
+  snowy = Reading { ..visit(30, 1), snow: Snow { depth: 1, density: 400 } }
+  all = [
+    Stake("low", 2000, [visit(1, 1), visit(30, 3)]),
+    Stake("lost", 2500, [visit(1, 1)]),
+    Stake("high", 3000, [visit(1, 1), snowy]),
+  ]
+  measured = Survey(all, Period { start: july(1), end: july(30) }, usual)
+  expect measured.left_out == [LeftOut { name: "lost", reason: :not_read_near(july(30)) }]
+  expect measured.points()
+    == [Point { elevation: 2000, balance: -1.8 }, Point { elevation: 3000, balance: -0.5 }]
+}
