@@ -14,6 +14,18 @@ pub type NoPeriod = no_readings | empty(start: time.Date, end: time.Date)
 
 // A date that isn't given is that of the first or the last reading.
 pub fn choose_period(all: [Stake], from: time.Date?, to: time.Date?) -> Period {
+  claim if succeeds and from is some(date) { result.start == date }
+  claim if succeeds and to is some(date) { result.end == date }
+  claim if succeeds and from is none {
+    is_read_on(all, result.start)
+      and all.all(stake => stake.readings.all(each => result.start <= each.date))
+  }
+
+  claim if succeeds and to is none {
+    is_read_on(all, result.end)
+      and all.all(stake => stake.readings.all(each => each.date <= result.end))
+  }
+
   dates = all.flat_map(stake => stake.readings.map(reading => reading.date))
   first = dates.min() else fail NoPeriod.no_readings
   last = dates.max() else fail NoPeriod.no_readings
@@ -177,4 +189,8 @@ spec fn are_left_out(found: [LeftOut], stakes: [Stake], period: Period, method: 
       and stake.balance(period, method) fails reason
       and found[at].reason == reason
   }
+}
+
+spec fn is_read_on(stakes: [Stake], date: time.Date) -> Bool {
+  stakes.any(stake => stake.readings.any(reading => reading.date == date))
 }
