@@ -1,24 +1,41 @@
 // How the balance varies with elevation. It runs in a straight line from each stake to the next,
 // and stays level above the highest and below the lowest.
 
-import ./average { Sample, weighted_average }
+part proofs/profile
+
+import ./average { Sample, is_average, weighted_average }
 import ./units { Elevation, Water }
 
 pub data Point { elevation: Elevation, balance: Water }
 
-// The points rise, and no two have the same elevation.
 pub type Profile { pub readonly points: List<Point> } where not points.is_empty()
+  claim is_rising(@points)
 
 // Stakes at the same elevation are averaged.
 pub fn Profile.new(stakes: [Point]) -> Profile {
   require not stakes.is_empty()
 
   claim every point in result.points { is_spanned(point.balance, stakes) }
+  claim every stake in stakes {
+    any point in result.points { point.elevation == stake.elevation }
+  }
+
+  claim every point in result.points { is_average_at_its_elevation(point, stakes) }
 
   rising = stakes.sorted_by(stake => stake.elevation)
+  levels = rising.chunks_by(stake => stake.elevation)
+  proof levels_are_whole(rising)
+
   var points = List<Point>()
-  for level in rising.chunks_by(stake => stake.elevation) {
+  for at, level in levels {
+    invariant points.size == at
+    invariant every done in 0..at { points[done].elevation == levels[done][0].elevation }
+    invariant every point in points { is_average_at_its_elevation(point, stakes) }
+
     balance = weighted_average(level.map(stake => Sample { value: stake.balance, weight: 1 }))
+    prove total_at(level[0].elevation, stakes) == total_at(level[0].elevation, rising)
+    prove count_at(level[0].elevation, stakes) == count_at(level[0].elevation, rising)
+    prove is_average(balance.units, level.sum(stake => stake.balance.units), level.size)
     points.push(Point { elevation: level[0].elevation, balance })
   }
 
@@ -70,4 +87,27 @@ fn Profile.count_below(self, elevation: Elevation) -> Size {
 pub spec fn is_spanned(balance: Water, points: [Point]) -> Bool {
   (any point in points { point.balance <= balance })
     and (any point in points { point.balance >= balance })
+}
+
+// Whether the points rise, with no two at the same elevation.
+spec fn is_rising(points: [Point]) -> Bool {
+  every upper in 0..points.size {
+    every lower in 0..upper { points[lower].elevation < points[upper].elevation }
+  }
+}
+
+spec fn is_average_at_its_elevation(point: Point, stakes: [Point]) -> Bool {
+  is_average(
+    point.balance.units,
+    total_at(point.elevation, stakes),
+    count_at(point.elevation, stakes),
+  )
+}
+
+spec fn total_at(elevation: Elevation, stakes: [Point]) -> Int {
+  stakes.sum(stake => if stake.elevation == elevation { stake.balance.units } else { 0 })
+}
+
+spec fn count_at(elevation: Elevation, stakes: [Point]) -> Int {
+  stakes.count(stake => stake.elevation == elevation)
 }
