@@ -3,7 +3,7 @@
 
 part proofs/profile
 
-import ./average { Sample, is_average, weighted_average }
+import ./average { Sample, is_average, total_weight, weighted_average, weighted_sum }
 import ./units { Elevation, Water }
 
 pub data Point { elevation: Elevation, balance: Water }
@@ -48,14 +48,21 @@ pub fn Profile.average_between(self, low: Elevation, high: Elevation) -> Water {
   require low < high
 
   claim is_spanned(result, @points)
+  claim is_average(
+    result.units,
+    twice_area_under(@corners(low, high)),
+    2 * (high.units - low.units),
+  )
 
-  var corners: List<Point> = [Point { elevation: low, balance: @balance_at(low) }]
-  corners.extend(@points[@count_below(low)..@count_below(high)])
-  corners.push(Point { elevation: high, balance: @balance_at(high) })
+  corners = @corners(low, high)
 
   // A straight piece averages to the middle of its ends, so each end is weighted by its height.
   var samples = List<Sample>()
   for at in 1..corners.size {
+    invariant weighted_sum(samples) == twice_area_under(corners[..at])
+    invariant total_weight(samples) == 2 * (corners[at - 1].elevation.units - low.units)
+    invariant every sample in samples { is_spanned(sample.value, @points) }
+
     weight = (corners[at].elevation - corners[at - 1].elevation).units
     samples.push(Sample { value: corners[at - 1].balance, weight })
     samples.push(Sample { value: corners[at].balance, weight })
@@ -64,8 +71,29 @@ pub fn Profile.average_between(self, low: Elevation, high: Elevation) -> Water {
   weighted_average(samples)
 }
 
+// Where the line starts, bends and ends within a band, from the bottom up.
+fn Profile.corners(self, low: Elevation, high: Elevation) -> List<Point> {
+  require low < high
+
+  claim result.size >= 2, result[0].elevation == low, result[result.size - 1].elevation == high
+  claim every at in 1..result.size { result[at - 1].elevation <= result[at].elevation }
+  claim every corner in result {
+    is_on_line(corner.elevation, corner.balance, @points) and is_spanned(corner.balance, @points)
+  }
+
+  claim every point in @points {
+    if low < point.elevation < high { result.has(point) }
+  }
+
+  var corners: List<Point> = [Point { elevation: low, balance: @balance_at(low) }]
+  corners.extend(@points[@count_below(low)..@count_below(high)])
+  corners.push(Point { elevation: high, balance: @balance_at(high) })
+  corners
+}
+
 fn Profile.balance_at(self, elevation: Elevation) -> Water {
   claim is_spanned(result, @points)
+  claim is_on_line(elevation, result, @points)
 
   next = @count_below(elevation)
   if next == 0 { return @points[0].balance }
@@ -80,6 +108,9 @@ fn Profile.balance_at(self, elevation: Elevation) -> Water {
 }
 
 fn Profile.count_below(self, elevation: Elevation) -> Size {
+  claim result <= @points.size
+  claim every at, point in @points { (point.elevation < elevation) == (at < result) }
+
   @points.partition_point(point => point.elevation < elevation)
 }
 
@@ -87,6 +118,35 @@ fn Profile.count_below(self, elevation: Elevation) -> Size {
 pub spec fn is_spanned(balance: Water, points: [Point]) -> Bool {
   (any point in points { point.balance <= balance })
     and (any point in points { point.balance >= balance })
+}
+
+// Whether a balance is, to the nearest unit, on the straight line between the points on each side
+// of its elevation. At a point or beyond the last one, it has to be that point's.
+spec fn is_on_line(elevation: Elevation, balance: Water, points: [Point]) -> Bool {
+  every at, point in points {
+    if point.elevation == elevation
+        or at == 0 and elevation < point.elevation
+        or at == points.size - 1 and elevation > point.elevation {
+      balance == point.balance
+    } else if at > 0 and points[at - 1].elevation < elevation < point.elevation {
+      is_between(elevation, balance, points[at - 1], point)
+    }
+  }
+}
+
+spec fn is_between(elevation: Elevation, balance: Water, below: Point, above: Point) -> Bool {
+  is_average(
+    balance.units - below.balance.units,
+    (above.balance.units - below.balance.units) * (elevation.units - below.elevation.units),
+    above.elevation.units - below.elevation.units,
+  )
+}
+
+// The trapezoid rule, doubled so that it's a whole number.
+spec fn twice_area_under(corners: [Point]) -> Int {
+  [.., lower, upper] = corners else return 0
+  twice_area_under(corners[..corners.size - 1])
+    + (lower.balance.units + upper.balance.units) * (upper.elevation.units - lower.elevation.units)
 }
 
 // Whether the points rise, with no two at the same elevation.
