@@ -31,6 +31,10 @@ pub fn estimate(stakes: [Point], bands: [Band]) -> Estimate {
   require not stakes.is_empty(), bands.any(band => band.area > 0)
 
   claim result.bands.map(each => each.band) == bands
+  claim every each in result.bands {
+    each.balance == Profile(stakes).average_between(each.band.bottom, each.band.top)
+  }
+
   claim every each in result.bands { is_spanned(each.balance, stakes) }
   claim is_spanned(result.balance, stakes)
   claim is_average(
@@ -55,6 +59,23 @@ pub fn estimate(stakes: [Point], bands: [Band]) -> Estimate {
 
   claim every each in result.bands {
     if each.coverage is :within { each.extrapolated == 0 }
+  }
+
+  // A flagged band that has any area always adds to the extrapolated area.
+  claim every each in result.bands {
+    each.extrapolated <= each.band.area
+      and (each.extrapolated > 0) == (each.coverage is not :within and each.band.area > 0)
+  }
+
+  claim stakes.any(stake => stake.elevation == result.lowest_stake)
+  claim stakes.any(stake => stake.elevation == result.highest_stake)
+  claim every stake in stakes {
+    result.lowest_stake <= stake.elevation <= result.highest_stake
+  }
+
+  claim every each in result.bands {
+    describes(each.coverage, each.band, result.lowest_stake, result.highest_stake)
+      and is_share_outside(each.extrapolated, each.band, result.lowest_stake, result.highest_stake)
   }
 
   claim result.area.units == bands.sum(band => band.area.units)
@@ -100,9 +121,33 @@ fn Band.coverage(self, lowest: Elevation, highest: Elevation) -> Coverage {
 // A band's area is taken to be spread evenly over its height. The share is rounded up, so that it
 // never understates the doubt.
 fn Band.area_outside(self, lowest: Elevation, highest: Elevation) -> Area {
+  require lowest <= highest
+
+  claim is_share_outside(result, self, lowest, highest)
+
   height = (@top - @bottom).units
   inside = max((min(@top, highest) - max(@bottom, lowest)).units, 0)
   share = @area.units.mul_div(height - inside, height, :ceiling)
     else panic("a share is no more than the whole")
   SquareKilometres.units(share)
+}
+
+spec fn describes(coverage: Coverage, band: Band, lowest: Elevation, highest: Elevation) -> Bool {
+  match coverage {
+    :within => lowest <= band.bottom and band.top <= highest
+    :below => band.top <= lowest
+    :above => highest <= band.bottom
+    :partly_below => band.bottom < lowest < band.top <= highest
+    :partly_above => lowest <= band.bottom < highest < band.top
+    :partly_both => band.bottom < lowest and highest < band.top
+  }
+}
+
+// Whether `share` is the same part of the band's area as is outside the stakes of its height,
+// rounded up to a square metre.
+spec fn is_share_outside(share: Area, band: Band, lowest: Elevation, highest: Elevation) -> Bool {
+  height = band.top.units - band.bottom.units
+  below = (lowest.units - band.bottom.units).clamp(0, height)
+  above = (band.top.units - highest.units).clamp(0, height)
+  (share.units - 1) * height < band.area.units * (below + above) <= share.units * height
 }

@@ -24,6 +24,11 @@ test "a band is flagged for whatever part is outside the stakes" {
   expect flag(1500, 3500) == (:partly_both, 2)
 }
 
+test "a flagged band adds to the extrapolated area, however little of it is outside" {
+  expect estimate(two_stakes, [band(1999.999, 3000, 0.5)]).extrapolated == 0.000001
+  expect flag(1900, 2200) == (:partly_below, 1.333334)
+}
+
 test "the total counts the area on both sides" {
   whole = estimate(two_stakes, [band(1900, 2000, 0.5), band(2000, 3000, 3), band(3000, 3100, 1)])
   expect whole.extrapolated == 1.5
