@@ -111,24 +111,33 @@ fn band_table(whole: Estimate) -> Text {
 fn summary(whole: Estimate) -> Text {
   volume = glacier_cubic_metres(whole)
   amount = "{volume.abs()}".with_commas()
-  direction = if volume < 0 { "lost" } else { "gained" }
   share = Percent.from_ratio(100 * whole.extrapolated.units, whole.area.units, :half_even)
     else panic("a glacier has some area")
 
   "Glacier: {signed_text(whole.balance)} m w.e. over {area_text(whole.area)} km², "
-    + "or {amount} m³ of water {direction}.\n"
+    + "or {amount} m³ of water {direction(volume)}.\n"
     + "Extrapolated: {area_text(whole.extrapolated)} km² ({share}%) is outside the range of usable "
     + "stakes, {elevation_text(whole.lowest_stake)} to {elevation_text(whole.highest_stake)} m.\n"
 }
 
+fn direction(volume: i128) -> Str {
+  claim (result == "lost") == (volume < 0)
+
+  if volume < 0 { "lost" } else { "gained" }
+}
+
 // A unit of Water on a square metre is a millionth of a cubic metre.
 fn cubic_metres(balance: Water, area: SquareKilometres) -> i128 {
+  claim (result * 1_000_000 - balance.units * area.units).abs() <= 500_000
+
   (i128(balance.units) * area.units).div_round(1_000_000, :half_even)
     else panic("the divisor is positive")
 }
 
 // This isn't worked out from the glacier's rounded balance, so that the bands add up to it.
 fn glacier_cubic_metres(whole: Estimate) -> i128 {
+  claim result == whole.bands.sum(each => cubic_metres(each.balance, each.band.area))
+
   whole.bands.sum(each => cubic_metres(each.balance, each.band.area))
 }
 

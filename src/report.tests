@@ -1,0 +1,49 @@
+import ./glacier { Band, estimate }
+import ./profile { Point }
+import ./units { Area }
+
+// A glacier of one band and one square kilometre, where a unit of Water is a cubic metre.
+fn uniform(balance: Water) -> Estimate {
+  estimate([Point { elevation: 2000, balance }], [Band { bottom: 2000, top: 2100, area: 1 }])
+}
+
+fn total_line(whole: Estimate) -> Text { summary(whole).lines()[0] }
+
+test "a loss is called lost, however small" {
+  expect total_line(uniform(-0.000001))
+    == "Glacier: 0.000 m w.e. over 1.000 km², or 1 m³ of water lost."
+  expect total_line(uniform(-0.000999))
+    == "Glacier: -0.001 m w.e. over 1.000 km², or 999 m³ of water lost."
+  expect total_line(uniform(0.000999))
+    == "Glacier: +0.001 m w.e. over 1.000 km², or 999 m³ of water gained."
+  expect total_line(uniform(0)) == "Glacier: 0.000 m w.e. over 1.000 km², or 0 m³ of water gained."
+}
+
+// The lower band loses a metre, and the upper one nothing.
+fn two_bands(lower: Area, upper: Area) -> Estimate {
+  estimate(
+    [Point { elevation: 2100, balance: -1 }, Point { elevation: 2200, balance: 0 }],
+    [Band { bottom: 2000, top: 2100, area: lower }, Band { bottom: 2200, top: 2300, area: upper }],
+  )
+}
+
+test "the glacier's volume is the bands', and doesn't come from its rounded balance" {
+  whole = two_bands(100, 200)
+  expect whole.balance == -0.333333
+  expect total_line(whole)
+    == "Glacier: -0.333 m w.e. over 300.000 km², or 100,000,000 m³ of water lost."
+}
+
+test "a volume is rounded to the nearest cubic metre, for a loss as for a gain" {
+  expect cubic_metres(0.4, 0.000001) == 0 and cubic_metres(-0.4, 0.000001) == 0
+  expect cubic_metres(0.6, 0.000001) == 1 and cubic_metres(-0.6, 0.000001) == -1
+}
+
+test "an area and its share are shown to the nearest place" {
+  whole = estimate(
+    [Point { elevation: 2200, balance: 0 }, Point { elevation: 2300, balance: 0 }],
+    [Band { bottom: 2000, top: 2300, area: 1 }],
+  )
+  expect summary(whole).contains("Extrapolated: 0.667 km² (66.7%)")
+  expect area_text(0.3334) == "0.333"
+}
