@@ -2,6 +2,7 @@
 // would have kept, and expects the command to find the truth from that. The model tracks the mass
 // itself, adds up the glacier in thin slices, and calls none of the program's code but main.
 import csv
+import time
 import server/scenarios { run_command }
 import ./main
 
@@ -9,47 +10,181 @@ import ./main
 type Level = Int where 0 <= it <= 12
 type Centimetres = Int where 0 <= it <= 300
 type SnowDensity = Int where 100 <= it <= 600
+type IceDensity = Int where 830 <= it <= 917
 type BandHeight = Int where 1 <= it <= 5
 type Hectares = Int where 1 <= it <= 500
+type Days = Int where 0 <= it <= 6
+type Offset = Int where -4 <= it <= 4
 
-// A month at one stake.
+// Visits are planned for every 30th day. Nothing melts or falls while a redrill is under way.
 data Month {
   ice_melt: Centimetres,
   snow: Centimetres,  // what lies there at the month's end
   density: SnowDensity,
   visit: Visit,
+  mishap: Mishap,
+  days_late: Offset,
 }
 
 type Visit = missed | seen | redrilled(Centimetres)
 
-data Site { slice: Level, months: [Month; 5] }
+type Mishap =
+  | refrozen(Centimetres)        // the ice really rises
+  | lost(Centimetres)            // the stake is gone, and a new one is planted
+  | unmarked_reset(Centimetres)  // by enough to be noticed, since nothing could find a smaller one
+  | slow_redrill(Days)
+  | second_visit(Days)  // a little more has melted by then
+  | no_density
+
+// With every mishap at every stake, hardly one would be usable. So they're only in one month each.
+type MonthNumber = Int where 0 <= it <= 6
+data Site { slice: Level, months: [Month; 5], unlucky_month: MonthNumber, is_punctual: Bool }
 data Strip { height: BandHeight, area: Hectares }
 
-// A stake that was usable from the first month to the last, and the water that it really gained.
+// What's none is left off the command line.
+data Options {
+  from: Start,
+  to: End,
+  slack: Days?,
+  ice_density: IceDensity?,
+  max_ice_rise: Centimetres?,
+  snow_density: SnowDensity?,
+}
+
+table Start     | day: Int? {
+  first_month   | 0
+  second_month  | 30
+  first_reading | none
+}
+
+table End      | day: Int? {
+  last_month   | 120
+  month_before | 90
+  last_reading | none
+}
+
+// A row of the field book, and the truth behind it. Lengths are in centimetres.
+data Entry { day: Int, ice: Int, snow: Int, density: Int, stake_top: Int, is_marked: Bool }
+
+// A stake that was usable, and the water that it really gained.
 data Truth { slice: Int, gain: F64 }
+
+type Unusable { reason: Text }
 
 fn metres(centimetres: Int) -> Text { (F64(centimetres) / 100.0).to_fixed(2) }
 
-// Adds a site's rows to the field book. Returns none if its first or last visit was missed.
-fn visit_site(name: Int, site: Site, edit book: List<Text>) -> Truth? {
-  var ice = 0, stake_top = 100, masses = List<F64>()
+fn date(day: Int) -> time.Date {
+  time.Date { year: 2024, month: 1, day: 15 }.plus_days(day) else panic("that's in 2024")
+}
+
+fn Options.flags(self) -> Text {
+  var flags = ""
+  if @from.day is some(day) { flags.add(" --from {date(day)}") }
+  if @to.day is some(day) { flags.add(" --to {date(day)}") }
+  if @slack is some(days) { flags.add(" --slack {days}") }
+  if @ice_density is some(density) { flags.add(" --ice-density {density}") }
+  if @max_ice_rise is some(rise) { flags.add(" --max-ice-rise {metres(rise)}") }
+  if @snow_density is some(density) { flags.add(" --snow-density {density}") }
+  flags
+}
+
+// Adds a site's rows to the field book, and returns them in the order that they were taken.
+fn visit_site(name: Int, site: Site, options: Options, edit book: List<Text>) -> List<Entry> {
+  var ice = 0, stake_top = 100, entries = List<Entry>()
   for at, month in site.months {
-    ice -= month.ice_melt
-    masses.push(F64(ice * 900 + month.snow * month.density) / 100_000.0)
+    mishap: Mishap? = if at == site.unlucky_month { month.mishap } else { none }
+    ice += if mishap is some(:refrozen(rise)) { rise } else { -month.ice_melt }
 
-    stake_and_date = "{name},2025-0{at + 1}-15"
-    snow = "{metres(month.snow)},{month.density}"
-    if month.visit is :missed { continue }
-    book.push("{stake_and_date},{metres(stake_top - ice - month.snow)},{snow},")
+    var day = 30 * at + if site.is_punctual { 0 } else { month.days_late }
+    if month.visit is :missed {
+      if at % 2 == 0 { book.push("{name},{date(day)},,,,") }
+      continue
+    }
 
-    if month.visit is :redrilled(exposed) {
-      stake_top = ice + month.snow + exposed
-      book.push("{stake_and_date},{metres(exposed)},{snow},yes")
+    assumed = if mishap is some(:no_density) { options.snow_density } else { none }
+    density = assumed else month.density
+    snow = month.snow
+
+    match mishap {
+      some(:lost(exposed)) => stake_top = ice + snow + exposed
+      some(:unmarked_reset(extra)) => if entries.last() is some(last) {
+        stake_top -= last.ice - ice + (options.max_ice_rise else 50) + 1 + extra
+      }
+      else => {}
+    }
+
+    first_row = entries.size
+    entries.push(Entry { day, ice, snow, density, stake_top, is_marked: mishap is some(:lost(_)) })
+    if mishap is some(:second_visit(wait)) {
+      day += wait + 1
+      ice -= 5
+      entries.push(Entry { day, ice, snow, density, stake_top, is_marked: false })
+    }
+
+    if month.visit is :redrilled(exposed) and mishap is not some(:lost(_)) {
+      if mishap is some(:slow_redrill(wait)) { day += wait }
+      stake_top = ice + snow + exposed
+      entries.push(Entry { day, ice, snow, density, stake_top, is_marked: true })
+    }
+
+    for entry in entries[first_row..] {
+      cells: List<Text> = [
+        "{name}",
+        "{date(entry.day)}",
+        metres(entry.stake_top - entry.ice - snow),
+        metres(snow),
+        if assumed is none { "{density}" } else { "" },
+        if entry.is_marked { "yes" } else { "" },
+      ]
+      book.push(cells.join(","))
     }
   }
 
-  if site.months[0].visit is :missed or site.months[4].visit is :missed { return none }
-  Truth { slice: site.slice, gain: masses[4] - masses[0] }
+  entries
+}
+
+// Looks outward from a day, at the earlier side first.
+fn entry_near(entries: [Entry], day: Int, slack: Int) -> Size {
+  for gap in 0..=slack {
+    for tried in [day - gap, day + gap] {
+      if entries.find_where(entry => entry.day == tried) is some(at) { return at }
+    }
+  }
+
+  fail Unusable { reason: "it wasn't read on or near {date(day)}" }
+}
+
+fn truth_at(slice: Int, entries: [Entry], start: Int, end: Int, options: Options) -> Truth {
+  slack = options.slack else 3
+  first = entry_near(entries, start, slack)
+  last = entry_near(entries, end, slack)
+
+  var is_measured = false
+  for at in first..last {
+    (before, after) = (entries[at], entries[at + 1])
+    if after.is_marked {
+      if after.day - before.day <= slack { continue }
+      fail Unusable { reason: "it wasn't read just before its redrill on {date(after.day)}" }
+    }
+
+    is_measured = true
+    rise = (after.ice - before.ice) + (before.stake_top - after.stake_top)
+    if rise > (options.max_ice_rise else 50) {
+      fail Unusable {
+        reason: "its ice rose {metres(rise)}0 m from {date(before.day)} to {date(after.day)}, "
+          + "which suggests an unmarked redrill",
+      }
+    }
+  }
+
+  if not is_measured {
+    fail Unusable { reason: "it has no two visits to compare in this period" }
+  }
+
+  (before, after) = (entries[first], entries[last])
+  snow = F64(after.snow * after.density - before.snow * before.density) / 100_000.0
+  ice = F64((after.ice - before.ice) * (options.ice_density else 900)) / 100_000.0
+  Truth { slice, gain: snow + ice }
 }
 
 fn gain_at_stakes(truths: [Truth], slice: Int) -> F64 {
@@ -81,15 +216,37 @@ Printed is csv.Csv
 // time.
 fn is_close(printed: F64, exact: F64) -> Bool { (printed - exact).abs() < 0.000_002_1 }
 
+fn check_rows(rows: [Printed], truths: [Truth], strips: [Strip], edges: [Int]) {
+  expect rows.size == strips.size + 1
+
+  var water = 0.0, area = 0.0, extrapolated = 0.0
+  for at, strip in strips {
+    slices = List.filled_by(strip.height, up => gain_in_slice(truths, edges[at] + up))
+    gain = slices.sum(slice => slice.0) / F64(strip.height)
+    outside = slices.count(slice => slice.1)
+    expect is_close(rows[at].balance_m_we, gain)
+    expect rows[at].flag.is_empty() == (outside == 0)
+
+    square_kilometres = F64(strip.area) / 100.0
+    water += gain * square_kilometres
+    area += square_kilometres
+    extrapolated += square_kilometres * F64(outside) / F64(strip.height)
+  }
+
+  expect is_close(rows[strips.size].balance_m_we, water / area)
+  expect is_close(rows[strips.size].extrapolated_km2, extrapolated)
+}
+
 test "the command recovers a made-up glacier's true balance" (
-  sites: [Site; 5],
+  sites: [Site; 8],
   strips: [Strip; 4],
+  options: Options,
   is_newest_first: Bool,
 ) with scenarios {
-  var stake_file = "stake,elevation_m\n", book = List<Text>(), truths = List<Truth>()
+  var stake_file = "stake,elevation_m\n", book = List<Text>(), logs = List<List<Entry>>()
   for name, site in sites {
     stake_file.add("{name},{site.slice * 10}\n")
-    if visit_site(name, site, edit book) is some(truth) { truths.push(truth) }
+    logs.push(visit_site(name, site, options, edit book))
   }
 
   if is_newest_first { book.reverse() }
@@ -103,33 +260,32 @@ test "the command recovers a made-up glacier's true balance" (
 
   files: [(Str, [u8])] = [("s", stake_file), ("r", reading_file), ("b", band_file)]
   scenarios.run(main.main, autostart: false, files: files, () => {
-    outcome =
-      run_command("--stakes s --readings r --bands b --from 2025-01-15 --to 2025-05-15 --csv")
-    if truths.is_empty() {
+    command = "--stakes s --readings r --bands b{options.flags()}"
+    outcome = run_command("{command} --csv")
+
+    days = logs.flat_map(log => log.map(entry => entry.day))
+    start = options.from.day else days.min() else 0
+    end = options.to.day else days.max() else 0
+    if days.is_empty() or start >= end {
       expect outcome.exit_code == 1 and outcome.stdout == ""
       return
     }
 
-    expect outcome.exit_code == 0
-    expect outcome.stderr.count("is left out") == sites.size - truths.size
-    rows = csv.decode<Printed>(outcome.stdout, ',')
-    expect rows.size == strips.size + 1
-
-    var water = 0.0, area = 0.0, extrapolated = 0.0
-    for at, strip in strips {
-      slices = List.filled_by(strip.height, up => gain_in_slice(truths, edges[at] + up))
-      gain = slices.sum(slice => slice.0) / F64(strip.height)
-      outside = slices.count(slice => slice.1)
-      expect is_close(rows[at].balance_m_we, gain)
-      expect rows[at].flag.is_empty() == (outside == 0)
-
-      square_kilometres = F64(strip.area) / 100.0
-      water += gain * square_kilometres
-      area += square_kilometres
-      extrapolated += square_kilometres * F64(outside) / F64(strip.height)
+    var truths = List<Truth>(), left_out = ""
+    for name in List.filled_by(sites.size, at => at).sorted_by(at => sites[at].slice) {
+      truths.push(truth_at(sites[name].slice, logs[name], start, end, options) catch e {
+        left_out.add("Stake {name} is left out: {e.reason}.\n")
+        continue
+      })
     }
 
-    expect is_close(rows[strips.size].balance_m_we, water / area)
-    expect is_close(rows[strips.size].extrapolated_km2, extrapolated)
+    if truths.is_empty() {
+      expect outcome.exit_code == 1 and outcome.stdout == ""
+      expect outcome.stderr.starts_with(left_out + "mass-balance: no stake is usable")
+      return
+    }
+
+    expect outcome.exit_code == 0 and outcome.stderr == left_out
+    check_rows(csv.decode<Printed>(outcome.stdout, ','), truths, strips, edges)
   })
 }
