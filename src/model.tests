@@ -67,7 +67,7 @@ table End      | day: Int? {
 data Entry { day: Int, ice: Int, snow: Int, density: Int, stake_top: Int, is_marked: Bool }
 
 // A stake that was usable, and the water that it really gained.
-data Truth { slice: Int, gain: F64 }
+data Truth { name: Int, slice: Int, used: List<Entry>, snow: F64, ice: F64 }
 
 type Unusable { reason: Text }
 
@@ -154,7 +154,14 @@ fn entry_near(entries: [Entry], day: Int, slack: Int) -> Size {
   fail Unusable { reason: "it wasn't read on or near {date(day)}" }
 }
 
-fn truth_at(slice: Int, entries: [Entry], start: Int, end: Int, options: Options) -> Truth {
+fn truth_at(
+  name: Int,
+  slice: Int,
+  entries: [Entry],
+  start: Int,
+  end: Int,
+  options: Options,
+) -> Truth {
   slack = options.slack else 3
   first = entry_near(entries, start, slack)
   last = entry_near(entries, end, slack)
@@ -184,12 +191,12 @@ fn truth_at(slice: Int, entries: [Entry], start: Int, end: Int, options: Options
   (before, after) = (entries[first], entries[last])
   snow = F64(after.snow * after.density - before.snow * before.density) / 100_000.0
   ice = F64((after.ice - before.ice) * (options.ice_density else 900)) / 100_000.0
-  Truth { slice, gain: snow + ice }
+  Truth { name, slice, used: entries[first..last + 1], snow, ice }
 }
 
 fn gain_at_stakes(truths: [Truth], slice: Int) -> F64 {
   here = truths.filter(truth => truth.slice == slice)
-  here.sum(truth => truth.gain) / F64(here.size)
+  here.sum(truth => truth.snow + truth.ice) / F64(here.size)
 }
 
 // The gain in the slice that starts at `slice`, and whether it lacks a stake on one side.
@@ -209,7 +216,27 @@ fn gain_in_slice(truths: [Truth], slice: Int) -> (F64, Bool) {
   (gain_at_stakes(truths, nearest), true)
 }
 
-data Printed { balance_m_we: F64, extrapolated_km2: F64, flag: Text }
+fn flag_of(truths: [Truth], bottom: Int, top: Int) -> Text {
+  slices = List.filled_by(top - bottom, up => bottom + up)
+  below = slices.count(slice => truths.all(truth => truth.slice > slice))
+  above = slices.count(slice => truths.all(truth => truth.slice <= slice))
+
+  var sides = List<Text>()
+  if below > 0 { sides.push("below") }
+  if above > 0 { sides.push("above") }
+  if 0 < max(below, above) < slices.size { "partly {sides.join(" and ")}" } else { sides.join("") }
+}
+
+data Printed {
+  from: time.Date,
+  to: time.Date,
+  area_km2: F64,
+  balance_m_we: F64,
+  water_m3: Int,
+  extrapolated_km2: F64,
+  flag: Text,
+}
+
 Printed is csv.Csv
 
 // The program rounds to a millionth four times on the way to the total, by at most a half each
@@ -225,9 +252,12 @@ fn check_rows(rows: [Printed], truths: [Truth], strips: [Strip], edges: [Int]) {
     gain = slices.sum(slice => slice.0) / F64(strip.height)
     outside = slices.count(slice => slice.1)
     expect is_close(rows[at].balance_m_we, gain)
-    expect rows[at].flag.is_empty() == (outside == 0)
+    expect rows[at].flag == flag_of(truths, edges[at], edges[at + 1])
 
     square_kilometres = F64(strip.area) / 100.0
+    expect is_close(rows[at].area_km2, square_kilometres)
+    expect (F64(rows[at].water_m3) - rows[at].balance_m_we * square_kilometres * 1e6).abs() < 0.501
+
     water += gain * square_kilometres
     area += square_kilometres
     extrapolated += square_kilometres * F64(outside) / F64(strip.height)
@@ -235,6 +265,45 @@ fn check_rows(rows: [Printed], truths: [Truth], strips: [Strip], edges: [Int]) {
 
   expect is_close(rows[strips.size].balance_m_we, water / area)
   expect is_close(rows[strips.size].extrapolated_km2, extrapolated)
+  expect is_close(rows[strips.size].area_km2, area)
+  expect rows[strips.size].water_m3 == rows[..strips.size].sum(row => row.water_m3)
+}
+
+// The report shows three places.
+fn shows(word: Str, exact: F64) -> Bool {
+  word.to_float() is some(shown) and (shown - exact).abs() < 0.000_500_1
+}
+
+// The report's stakes have to match the truth, and its bands and total the CSV's checked rows.
+fn check_report(report: Str, truths: [Truth], left_out: Str, rows: [Printed]) {
+  [_, stake_part, band_part, summary] =
+    report.split_text("\n\n").list() else panic("it has four parts")
+  stake_lines = stake_part.lines()[1..]
+  expect stake_lines[truths.size..] == left_out.lines()
+  for at, truth in truths {
+    words = stake_lines[at].words().list()
+    redrills = truth.used[1..].count(entry => entry.is_marked)
+    dates = "{date(truth.used[0].day)} {date(truth.used[truth.used.size - 1].day)}"
+    expect words[..5].join(" ") == "{truth.name} {truth.slice * 10} {dates} {redrills}"
+    expect shows(words[5], truth.snow) and shows(words[6], truth.ice)
+    expect shows(words[7], truth.snow + truth.ice)
+  }
+
+  band_lines = band_part.lines()[1..]
+  expect band_lines.size == rows.size - 1
+  for at, line in band_lines {
+    words = line.words().list()
+    expect shows(words[3], rows[at].area_km2) and shows(words[4], rows[at].balance_m_we)
+    expect words[5].replace(",", "") == "{rows[at].water_m3}"
+    expect shows(words[6], rows[at].extrapolated_km2) and words[7..].join(" ") == rows[at].flag
+  }
+
+  total = rows[rows.size - 1]
+  direction = if total.water_m3 < 0 { "lost" } else { "gained" }
+  expect shows(summary.words().list()[1], total.balance_m_we)
+  expect summary.contains(" {total.water_m3.abs().with_commas()} m³ of water {direction}.")
+  expect shows(summary.lines()[1].words().list()[1], total.extrapolated_km2)
+  expect summary.ends_with(" {truths[0].slice * 10} to {truths[truths.size - 1].slice * 10} m.\n")
 }
 
 test "the command recovers a made-up glacier's true balance" (
@@ -273,7 +342,7 @@ test "the command recovers a made-up glacier's true balance" (
 
     var truths = List<Truth>(), left_out = ""
     for name in List.filled_by(sites.size, at => at).sorted_by(at => sites[at].slice) {
-      truths.push(truth_at(sites[name].slice, logs[name], start, end, options) catch e {
+      truths.push(truth_at(name, sites[name].slice, logs[name], start, end, options) catch e {
         left_out.add("Stake {name} is left out: {e.reason}.\n")
         continue
       })
@@ -286,6 +355,12 @@ test "the command recovers a made-up glacier's true balance" (
     }
 
     expect outcome.exit_code == 0 and outcome.stderr == left_out
-    check_rows(csv.decode<Printed>(outcome.stdout, ','), truths, strips, edges)
+    rows = csv.decode<Printed>(outcome.stdout, ',')
+    expect rows.all(row => row.from == date(start) and row.to == date(end))
+    check_rows(rows, truths, strips, edges)
+
+    report = run_command(command)
+    expect report.exit_code == 0 and report.stderr == ""
+    check_report(report.stdout, truths, left_out, rows)
   })
 }
