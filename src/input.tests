@@ -17,6 +17,18 @@ test "a stake needs a name of its own and an elevation" {
   }
 }
 
+test "names that differ in case are different stakes" {
+  expect stakes_in("a,2500\n A ,2600").keys() == ["a", "A"]
+  expect readings_in("a,2025-05-01,1,0,,") fails Mistake { line: 2, .. }
+}
+
+test "an elevation is from -1,000 to 10,000 m" {
+  expect stakes_in("A,-1000\nB,10000").values() == [-1000, 10_000]
+  expect bands_in("-1000,10000,1") == [Band { bottom: -1000, top: 10_000, area: 1 }]
+  expect stakes_in(each("A,-1000.001", "A,10000.001")) fails Mistake { line: 2, .. }
+  expect bands_in(each("-1000.001,0,1", "0,10000.001,1")) fails Mistake { line: 2, .. }
+}
+
 test "stakes are listed from the lowest up, and then by name, each with its own readings" {
   found = parse_readings(
     reading_header + "A,2025-05-01,1,0,,\nD,2025-05-01,4,0,,\nB,2025-05-01,2,0,,",
@@ -37,6 +49,35 @@ test "a reading's own snow density comes before the option's" {
   found = readings_in("A,2025-05-01,1,2,412.6,\nA,2025-06-01,2,1,,\nA,2025-07-01,3,0,0,", 500)
   expect found.map(reading => reading.snow)
     == [Snow { depth: 2, density: 413 }, Snow { depth: 1, density: 500 }, none]
+}
+
+test "a reading can reach the ends of each range, and no further" {
+  found = readings_in("A,2025-05-01,-100,100,10,\nA,2025-06-01,100,0.001,1000,")
+  expect found.map(reading => reading.exposed) == [-100, 100]
+  expect found.map(reading => reading.snow)
+    == [Snow { depth: 100, density: 10 }, Snow { depth: 0.001, density: 1000 }]
+
+  cells = each("-100.001,0,", "100.001,0,", "1,100.001,400", "1,-0.001,400", "1,1,9", "1,1,1001")
+  expect readings_in("A,2025-05-01,{cells},") fails Mistake { line: 2, .. }
+}
+
+test "the option's snow density doesn't stand in for a mistaken one" {
+  expect readings_in("A,2025-05-01,1,1,{each("0.4", "x")},", 500) fails Mistake { line: 2, .. }
+}
+
+test "a second reading of either kind on one day is refused, and names the first" {
+  mark = each("", "yes")
+  expect readings_in(
+    "A,2025-05-01,1,0,,{mark}\nA,2025-06-01,2,0,,\nA,2025-05-01,3,0,,{mark}"
+  ) fails Mistake {
+    line: 4,
+    message: "stake A was already read on 2025-05-01, at line 2; "
+      + "a day can have one reading before a redrill, and one marked redrilled after it",
+  }
+}
+
+test "a missed visit still needs a real stake and date" {
+  expect readings_in(each("B,2025-05-01,,,,", "A,May,,,,")) fails Mistake { line: 2, .. }
 }
 
 test "a row with no exposed length is a missed visit" {

@@ -103,6 +103,9 @@ test "a mistake in a file is refused with its place" with scenarios {
       1,
       "readings.csv: there's no column redrilled; the first line needs {reading_header.trim()}",
     )
+
+    write_file("stakes.csv", "stake,elevation_m\nS1,2450\nS1,2700\n")
+    expect run_with("") == refusal(1, "stakes.csv: line 3: stake S1 is listed twice")
   })
 }
 
