@@ -83,6 +83,38 @@ test "with no usable stake there's no total, and each stake's reason is given" w
   })
 }
 
+test "the report gives the period that was asked for, and each stake its own dates" with scenarios {
+  with_example(() => {
+    lines = run_with("--from 2024-09-27 --to 2025-09-28").stdout
+      .lines()
+      .map(line => line.words().list().join(" "))
+    expect lines[0] == "Mass balance from 2024-09-27 to 2025-09-28"
+    expect lines[4] == "S1 2450 2024-09-28 2025-09-27 1 0.000 -3.600 -3.600"
+  })
+}
+
+test "--csv keeps every place of a band's heights and areas" with scenarios {
+  with_example(() => {
+    write_file("readings.csv", reading_header + "S1,2025-05-01,1,0,,\nS1,2025-09-01,2,0,,\n")
+    write_file("bands.csv", "bottom_m,top_m,area_km2\n2400.5,2433.125,0.123456\n")
+    expect run_with("--csv").stdout.lines()[1]
+      == "band,2025-05-01,2025-09-01,2400.5,2433.125,0.123456,-0.900000,-111110,0.123456,below"
+  })
+}
+
+test "a stake with only a redrill is named, and its name can't forge a line" with scenarios {
+  with_example(() => {
+    name = "\"A\nGlacier\""
+    write_file("stakes.csv", "stake,elevation_m\n{name},2450\n")
+    write_file(
+      "readings.csv",
+      reading_header + "{name},2025-05-01,3,0,,\n{name},2025-05-02,1,0,,yes\n",
+    )
+    expect run_with("").stderr.lines()[0]
+      == "Stake A\u{fffd}Glacier is left out: it has no two visits to compare in this period."
+  })
+}
+
 test "a period needs two dates, in order" with scenarios {
   with_example(() => {
     expect run_with("--from 2025-09-27")
