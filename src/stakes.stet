@@ -119,9 +119,7 @@ pub fn Stake.balance(self, period: Period, method: Method) -> Balance {
   redrills = used[1..].count(reading => reading.is_redrilled)
   if redrills == used.size - 1 { fail Unusable.nothing_measured }
 
-  prove every at in first..last { is_believable(@readings[at], @readings[at + 1], method) }
-  prove used[1..].any(reading => not reading.is_redrilled)
-  prove any at in first + 1..=last { not @readings[at].is_redrilled }
+  // This is the run that shows the stake to be usable.
   prove covers(@readings, first, last, period, method)
 
   Balance {

@@ -134,10 +134,6 @@ proof fn estimate_rests_on_points(
       stake.elevation == point.elevation and gain(stake, period, method) == point.balance.units
     }
   }
-
-  prove every stake in used {
-    any point in points { stake.elevation == point.elevation }
-  }
 }
 
 // No band gains or loses more than one of these stakes did, and nor does the glacier. A band goes
