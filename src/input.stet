@@ -49,10 +49,11 @@ pub fn parse_readings(
       })
   }
 
-  var logs = Map<Text, List<Reading>>(), lines = Map<(Text, time.Date, Bool), Size>()
+  var logs = Map.of(elevations.keys(), name => (name, List<Reading>()))
+  var lines = Map<(Text, time.Date, Bool), Size>()
   each_row(text, reading_columns, row => {
     name = row.text("stake")
-    if not elevations.has(name) { fail row.bad_cell("stake", "a name from the stakes file") }
+    edit log = logs.get(name) else fail row.bad_cell("stake", "a name from the stakes file")
     reading = parse_reading(row, snow_density) else return
 
     key: (Text, time.Date, Bool) = (name, reading.date, reading.is_redrilled)
@@ -64,10 +65,13 @@ pub fn parse_readings(
     }
 
     lines[key] = row.line()
-    logs.get_or_insert(name, []).push(reading)
+    log.push(reading)
   })
 
-  var found = elevations.map((name, height) => Stake(name, height, logs.swap_remove(name) else []))
+  var found = elevations.map((name, height) => {
+    Stake(name, height, logs.swap_remove(name) else panic("every stake has a log"))
+  })
+
   found.sort_by(stake => (stake.elevation, stake.name[..]))
   found
 }

@@ -50,7 +50,7 @@ pub fn Stake.new(take name: Text, elevation: Elevation, take readings: List<Read
   claim result.name == old name and result.elevation == elevation
   claim is_permutation(result.readings, old readings)
 
-  readings.sort_by(reading => (reading.date.day_number(), reading.is_redrilled))
+  readings.sort_by(reading => (reading.date, reading.is_redrilled))
   Stake { name, elevation, readings }
 }
 
@@ -196,8 +196,8 @@ pub proof fn seasons_add_up(
 spec fn is_in_order(readings: [Reading]) -> Bool {
   every later in 0..readings.size {
     every earlier in 0..later {
-      readings[earlier].date.day_number() < readings[later].date.day_number()
-        or readings[earlier].date.day_number() == readings[later].date.day_number()
+      readings[earlier].date < readings[later].date
+        or readings[earlier].date == readings[later].date
           and (readings[later].is_redrilled or not readings[earlier].is_redrilled)
     }
   }
