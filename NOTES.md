@@ -32,5 +32,8 @@
 - A stake with only one visit in the period, or only a redrill, is left out.
 - A rise in the ice within `--max-ice-rise` is a gain, at the density of ice.
 - Stakes at the same elevation are averaged. With only one elevation, all the area is extrapolated.
+- A band's extrapolated area is rounded up to 1 m², so any flagged area adds to the total.
+- A volume of exactly 0 m³ is called "gained".
 - Bands may leave gaps or have no area, as long as one has some.
-- Stakes and bands are listed from the lowest up. The glacier's volume is the sum of the bands'.
+- Stakes and bands are listed from the lowest up, and stakes at one elevation by name.
+- The glacier's volume is the sum of the bands'.

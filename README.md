@@ -82,21 +82,44 @@ new summer surface, add a marked row with the same exposed length and a snow dep
 
 ## How far it's checked
 Proved, for every calculation that finishes:
-- The change between two readings converts snow and ice each at its own density. On bare ice, a
+- **Snow and ice.** The change between two readings converts each at its own density. On bare ice, a
   longer exposed length is always a loss.
-- Over a run of readings, the step to a marked redrill adds nothing, and the depth that the stake
-  was reset to makes no difference. With no redrill, only the first and last readings matter.
-- A stake's balance is that of a run of its own readings, which starts and ends within the slack of
-  the period's dates. The stakes used and those left out add up to all of them.
-- Each band's balance, and the glacier's, lies between the least and greatest of the stakes it's
-  given. The glacier's is the area-weighted average of the bands', to a millionth of a metre.
-- A band is unflagged exactly when there's a stake at or beyond each of its ends. Such a band has no
-  extrapolated area, one wholly beyond the stakes is all extrapolated, and the total is their sum.
+- **Redrills.** Over a run of readings, the step to a marked redrill adds nothing, and the depth that
+  the stake was reset to makes no difference. With no redrill, only the first and last readings
+  matter.
+- **A stake's readings** are always in order of time. Its balance is that of the run between those
+  nearest to the period's dates, and of two that are as near, the earlier is used. If it's usable in
+  two seasons, it's usable in the year that they make up, and its balances add up.
+- **A stake is used exactly when** those two readings are within the slack of the dates, each redrill
+  in the run is within the slack of the reading before it, the run has a step that isn't a redrill,
+  and at no such step does the ice rise past the limit, whether it's bare or under snow. Any other
+  stake is recorded as left out, and a reason that names a date is true of its readings.
+- **Only usable stakes reach the estimate,** each with its own balance at its own elevation. The
+  command passes on the dates, slack, ice density and limit that it was given, and a date that isn't
+  given is the first or last reading's.
+- **A band's balance** is the average over its height of the line through the stakes, with those at
+  one elevation averaged. Each of those steps is rounded to a millionth of a metre. The glacier's is
+  the area-weighted average of the bands', rounded likewise. All of them lie between the least and
+  the greatest of the usable stakes'.
+- **Flags.** A band is unflagged exactly when there's a usable stake at or beyond each of its ends.
+  Its extrapolated share is the share of its height that's outside them, rounded up to a square
+  metre, so a flagged band with any area always adds to the total, which is their sum.
+- **Volumes.** A band's is its balance times its area, to the nearest cubic metre, and the glacier's
+  is the sum of the bands'.
+- **Order.** Stakes and bands are kept from the lowest up, and no two bands overlap.
 
-Only tested: reading the files and refusing mistakes, which stakes are usable and which readings are
-nearest, the exact value of a band, the wording of a flag, the extrapolated share of a band that's
-partly outside, the volumes and the printing. One test makes up glaciers whose true balance is
-known, and expects the command to recover it from their field books. A million readings take under
-a second and about 200 MB.
+The proofs start once a file's cells have been read, and stop before anything is written as text.
+So these are only tested:
+- Reading the files: the value in each cell, which stake a row belongs to, missed visits,
+  `--snow-density`, and refusing each mistake with its place.
+- The options' defaults, the exit codes, and that "no two visits to compare" is the right reason.
+- The printing: that each figure is in its own column and rounded for display, the words for a flag
+  or a reason, "lost" and "gained", and that every stake that's left out is named.
 
-Overflow and indexes that aren't proved safe are checked as the program runs.
+One test makes up glaciers whose true balance is known, and expects the command to recover it from
+their field books, both as text and as CSV. They have early, late and missed visits, readings outside
+the period, lost stakes, slow and unmarked redrills, refrozen ice and varied options. A million
+readings take under a second and about 200 MB.
+
+Overflow, indexes and functions' preconditions that aren't proved safe are checked as the program
+runs.
