@@ -84,16 +84,16 @@ new summer surface, add a marked row with the same exposed length and a snow dep
 Proved, for every calculation that finishes:
 - **Snow and ice.** The change between two readings converts each at its own density. On bare ice, a
   longer exposed length is always a loss.
-- **Redrills.** Over a run of readings, the step to a marked redrill adds nothing, and the depth that
-  the stake was reset to makes no difference. With no redrill, only the first and last readings
+- **Redrills.** Over a run of readings, the step to a marked redrill adds nothing, and the depth
+  that the stake was reset to makes no difference. With no redrill, only the first and last readings
   matter.
 - **A stake's readings** are always in order of time. Its balance is that of the run between those
   nearest to the period's dates, and of two that are as near, the earlier is used. If it's usable in
   two seasons, it's usable in the year that they make up, and its balances add up.
-- **A stake is used exactly when** those two readings are within the slack of the dates, each redrill
-  in the run is within the slack of the reading before it, the run has a step that isn't a redrill,
-  and at no such step does the ice rise past the limit, whether it's bare or under snow. Any other
-  stake is recorded as left out, and a reason that names a date is true of its readings.
+- **A stake is used exactly when** those two readings are within the slack of the dates, each
+  redrill in the run is within the slack of the reading before it, the run has a step that isn't a
+  redrill, and at no such step does the ice rise past the limit, whether it's bare or under snow.
+  Any other stake is recorded as left out, and a reason that names a date is true of its readings.
 - **Only usable stakes reach the estimate,** each with its own balance at its own elevation. The
   command passes on the dates, slack, ice density and limit that it was given, and a date that isn't
   given is the first or last reading's.
@@ -108,8 +108,8 @@ Proved, for every calculation that finishes:
   is the sum of the bands'.
 - **Order.** Stakes and bands are kept from the lowest up, and no two bands overlap.
 
-The proofs start once a file's cells have been read, and stop before anything is written as text.
-So these are only tested:
+The proofs start once a file's cells have been read, and stop before anything is written as text. So
+these are only tested:
 - Reading the files: the value in each cell, which stake a row belongs to, missed visits,
   `--snow-density`, and refusing each mistake with its place.
 - The options' defaults, the exit codes, and that "no two visits to compare" is the right reason.
@@ -117,9 +117,9 @@ So these are only tested:
   or a reason, "lost" and "gained", and that every stake that's left out is named.
 
 One test makes up glaciers whose true balance is known, and expects the command to recover it from
-their field books, both as text and as CSV. They have early, late and missed visits, readings outside
-the period, lost stakes, slow and unmarked redrills, refrozen ice and varied options. A million
-readings take under a second and about 200 MB.
+their field books, both as text and as CSV. They have early, late and missed visits, readings
+outside the period, lost stakes, slow and unmarked redrills, refrozen ice and varied options. A
+million readings take under a second and about 200 MB.
 
 Overflow, indexes and functions' preconditions that aren't proved safe are checked as the program
 runs.
