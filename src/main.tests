@@ -74,6 +74,18 @@ test "the options' densities and limit are used" with scenarios {
   })
 }
 
+test "a redrill isn't snowfall when only one of its rows gives the snow's density" with scenarios {
+  with_example(() => {
+    // The winter's snow all melts again, and no ice does.
+    rows = [
+      "S1,2024-09-01,3,0,,", "S1,2025-05-01,1,2,450,", "S1,2025-05-01,2,2,,yes",
+      "S1,2025-09-01,4,0,,",
+    ]
+    write_file("readings.csv", reading_header + rows.join("\n"))
+    expect run_with("--snow-density 350").stdout.contains("Glacier: 0.000 m w.e.")
+  })
+}
+
 test "with no usable stake there's no total, and each stake's reason is given" with scenarios {
   with_example(() => {
     outcome = run_with("--to 2025-01-01")
