@@ -35,6 +35,7 @@ type Mishap =
   | slow_redrill(Days)
   | second_visit(Days)  // a little more has melted by then
   | no_density
+  | one_density(is_before: Bool, wait: Days)  // only one row of a redrill has it
 
 // With every mishap at every stake, hardly one would be usable. So they're only in one month each.
 type MonthNumber = Int where 0 <= it <= 6
@@ -113,6 +114,7 @@ fn visit_site(name: Int, site: Site, options: Options, edit book: List<Text>) ->
       else => {}
     }
 
+    var row_without_density: Size? = none
     first_row = entries.size
     entries.push(Entry { day, ice, snow, density, stake_top, is_marked: mishap is some(:lost(_)) })
     if mishap is some(:second_visit(wait)) {
@@ -123,17 +125,22 @@ fn visit_site(name: Int, site: Site, options: Options, edit book: List<Text>) ->
 
     if month.visit is :redrilled(exposed) and mishap is not some(:lost(_)) {
       if mishap is some(:slow_redrill(wait)) { day += wait }
+      if mishap is some(:one_density(is_before, wait)) and options.snow_density is not none {
+        day += min(wait, options.slack else 3)
+        row_without_density = if is_before { 1 } else { 0 }
+      }
+
       stake_top = ice + snow + exposed
       entries.push(Entry { day, ice, snow, density, stake_top, is_marked: true })
     }
 
-    for entry in entries[first_row..] {
+    for row, entry in entries[first_row..] {
       cells: List<Text> = [
         "{name}",
         "{date(entry.day)}",
         metres(entry.stake_top - entry.ice - snow),
         metres(snow),
-        if assumed is none { "{density}" } else { "" },
+        if assumed is none and row_without_density != row { "{density}" } else { "" },
         if entry.is_marked { "yes" } else { "" },
       ]
       book.push(cells.join(","))
