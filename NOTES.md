@@ -26,6 +26,8 @@
   density 10 to 1000 kg/m³, an elevation -1,000 to 10,000 m, and all the bands at most 20 million km².
 - Headings ignore case, and stakes' names don't. Spaces around a cell are dropped.
 - A stake has at most one ordinary and one redrilled reading a day, and the ordinary one is first.
+- If one row of a redrill has a measured density and the other would take `--snow-density`, both use
+  the measured one. A row with snow and no density still needs that option.
 - A missed visit's snow cells, and a density on bare ice, aren't read. A redrill can't be missed.
 - If two readings are as near to a period's date, the earlier is used, so a stake's seasons add up
   to its year. The glacier's add up too, apart from rounding, if the same stakes are usable in each.

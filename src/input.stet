@@ -4,10 +4,13 @@ import time
 import ./glacier { Band }
 import ./readings { Reading, Snow }
 import ./sheet { Mistake, Row, each_row }
-import ./stakes { Stake }
+import ./stakes { Days, Stake, is_joined }
 import ./units { Area, Density, Elevation, Metres, SquareKilometres }
 
 type WholeNumber = Decimal(0)
+
+// A reading, and whether its snow was given the default density for want of its own.
+data Entry { reading: Reading, is_density_assumed: Bool }
 
 const stake_columns: [Str] = ["stake", "elevation_m"]
 const band_columns: [Str] = ["bottom_m", "top_m", "area_km2"]
@@ -35,6 +38,7 @@ pub fn parse_readings(
   text: Str,
   elevations: Map<Text, Elevation>,
   snow_density: Density?,
+  slack: Days,
 ) -> List<Stake> {
   claim if succeeds {
     every at in 1..result.size { result[at - 1].elevation <= result[at].elevation }
@@ -49,7 +53,7 @@ pub fn parse_readings(
       })
   }
 
-  var logs = Map.of(elevations.keys(), name => (name, List<Reading>()))
+  var logs = Map.of(elevations.keys(), name => (name, List<Entry>()))
   var lines = Map<(Text, time.Date, Bool), Size>()
   each_row(text, reading_columns, row => {
     name = row.text("stake")
@@ -65,15 +69,47 @@ pub fn parse_readings(
     }
 
     lines[key] = row.line()
-    log.push(reading)
+    is_density_assumed = reading.snow is not none and not row.has("snow_density_kg_m3")
+    log.push(Entry { reading, is_density_assumed })
   })
 
   var found = elevations.map((name, height) => {
-    Stake(name, height, logs.swap_remove(name) else panic("every stake has a log"))
+    log = logs.swap_remove(name) else panic("every stake has a log")
+    Stake(name, height, share_densities(log, slack))
   })
 
   found.sort_by(stake => (stake.elevation, stake.name[..]))
   found
+}
+
+// The rows of a redrill are one visit, so a density that's measured on one stands for the other
+// too. Otherwise the same snow would be weighed at one density as it fell and at another as it
+// melted.
+fn share_densities(take log: List<Entry>, slack: Days) -> List<Reading> {
+  log.sort_by(entry => (entry.reading.date, entry.reading.is_redrilled))
+  for at in 1..log.size {
+    if is_joined(log[at - 1].reading, log[at].reading, slack) {
+      log[at].borrow_density(log[at - 1])
+    }
+  }
+
+  for at in reverse 1..log.size {
+    if is_joined(log[at - 1].reading, log[at].reading, slack) {
+      log[at - 1].borrow_density(log[at])
+    }
+  }
+
+  log.map(entry => entry.reading)
+}
+
+fn Entry.borrow_density(edit self, other: Entry) {
+  if @is_density_assumed
+      and not other.is_density_assumed
+      and other.reading.snow is some(measured)
+      and edit @reading.snow is some(snow) {
+    snow.density = measured.density
+    @is_density_assumed = false
+  }
 }
 
 // Returns none for a missed visit, which is a row with no exposed length.

@@ -6,7 +6,7 @@ const reading_header = "stake,date,exposed_m,snow_depth_m,snow_density_kg_m3,red
 
 // The readings of the only stake, which is A.
 fn readings_in(rows: Str, snow_density: Density? = none) -> List<Reading> {
-  parse_readings(reading_header + rows, stakes_in("A,2500"), snow_density)[0].readings
+  parse_readings(reading_header + rows, stakes_in("A,2500"), snow_density, slack: 3)[0].readings
 }
 
 test "a stake needs a name of its own and an elevation" {
@@ -34,6 +34,7 @@ test "stakes are listed from the lowest up, and then by name, each with its own 
     reading_header + "A,2025-05-01,1,0,,\nD,2025-05-01,4,0,,\nB,2025-05-01,2,0,,",
     stakes_in("D,2500\nA,3000\nC,900\nB,2500"),
     none,
+    slack: 3,
   )
   expect found.map(stake => stake.name) == ["C", "B", "D", "A"]
   expect found.map(stake => stake.readings.map(reading => reading.exposed)) == [[], [2], [4], [1]]
@@ -49,6 +50,25 @@ test "a reading's own snow density comes before the option's" {
   found = readings_in("A,2025-05-01,1,2,412.6,\nA,2025-06-01,2,1,,\nA,2025-07-01,3,0,0,", 500)
   expect found.map(reading => reading.snow)
     == [Snow { depth: 2, density: 413 }, Snow { depth: 1, density: 500 }, none]
+}
+
+// Each row is a day of May, a snow depth, a density and a mark. The default density is 500.
+fn densities_in(rows: [Str]) -> List<Density?> {
+  text = rows.map(row => "A,2025-05-{row[..2]},1{row[2..]}").join("\n")
+  readings_in(text, 500).map(reading => reading.snow?.density)
+}
+
+test "a density that's measured at a redrill stands for all of its rows that give none" {
+  expect densities_in(["04,2,,yes", "01,2,400,"]) == [400, 400]
+  expect densities_in(["01,2,,", "01,2,,yes", "02,3,400,yes"]) == [400, 400, 400]
+  expect densities_in(["01,2,400,", "01,2,,yes", "02,3,,yes"]) == [400, 400, 400]
+}
+
+test "a density doesn't replace a measured one, or reach another visit" {
+  expect densities_in(["01,2,400,", "01,2,450,yes"]) == [400, 450]
+  expect densities_in(["01,2,400,", "05,2,,yes"]) == [400, 500]
+  expect densities_in(["01,2,,", "02,2,400,", "02,2,,yes", "03,2,,"]) == [500, 400, 400, 500]
+  expect densities_in(["01,2,400,", "01,0,,yes"]) == [400, none]
 }
 
 test "a reading can reach the ends of each range, and no further" {

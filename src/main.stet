@@ -71,7 +71,10 @@ fn run(options: Options) {
   }
 
   elevations = load(options.stakes, text => input.parse_stakes(text))
-  all = load(options.readings, text => input.parse_readings(text, elevations, options.snow_density))
+  all = load(options.readings, text => {
+    input.parse_readings(text, elevations, options.snow_density, options.slack)
+  })
+
   bands = load(options.bands, text => input.parse_bands(text))
 
   period = choose_period(all, options.from, options.to) catch e {

@@ -150,13 +150,18 @@ fn check_step(before: Reading, after: Reading, method: Method) {
   claim succeeds == is_believable(before, after, method)
 
   if after.is_redrilled {
-    if days_apart(before.date, after.date) > method.slack {
+    if not is_joined(before, after, method.slack) {
       fail Unusable.not_read_before_redrill(after.date)
     }
   } else {
     rise = ice_rise(before, after)
     if rise > method.max_ice_rise { fail Unusable.ice_rose(rise, before.date, after.date) }
   }
+}
+
+// Whether two readings were taken just before and just after a redrill.
+pub fn is_joined(before: Reading, after: Reading, slack: Days) -> Bool {
+  after.is_redrilled and days_apart(before.date, after.date) <= slack
 }
 
 fn days_apart(a: time.Date, b: time.Date) -> Int { time.days_between(a, b).abs() }
