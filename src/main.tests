@@ -153,6 +153,25 @@ test "a mistake in a file is refused with its place" with scenarios {
   })
 }
 
+test "ditto marks in a column of notes don't hide a redrill" with scenarios {
+  with_example(() => {
+    write_file(
+      "readings.csv",
+      """
+        stake,date,exposed_m,snow_depth_m,snow_density_kg_m3,redrilled,note
+        S1,2025-05-01,1,0,,,wet ice
+        S1,2025-07-01,3,0,,,"
+        S1,2025-07-01,1,0,,yes,"
+        S1,2025-09-01,3.5,0,,,
+        """,
+    )
+    expect run_with("") == refusal(
+      1,
+      "readings.csv: line 3: a quote here takes in the next row; remove it, or keep its cell on one line",
+    )
+  })
+}
+
 test "a wrong command line or a missing file exits with 2" with scenarios {
   with_example(() => {
     expect run_command("--stakes none --readings readings.csv --bands bands.csv")
