@@ -1,3 +1,5 @@
+import ./units { Exposed }
+
 fn stakes_in(rows: Str) -> Map<Text, Elevation> { parse_stakes("stake,elevation_m\n{rows}") }
 
 fn bands_in(rows: Str) -> List<Band> { parse_bands("bottom_m,top_m,area_km2\n{rows}") }
@@ -136,4 +138,45 @@ test "an area too large to add up is refused" {
   expect bands_in("0,1,19999999\n1,2,1").size == 2
   rows = List.filled_by(5000, at => "{at},{at + 1},20000000")
   expect bands_in(rows.join("\n")) fails Mistake { line: 3, .. }
+}
+
+type Column = Int where 0 <= it <= 6
+
+table Note       | cell: Str {
+  blank          | ""
+  ditto          | "\""
+  unclosed       | "\"wet"
+  inches         | "slush 6\""
+  quoted         | "\"wet, windy\""
+  two_line_quote | "\"wet,\nwindy\""
+}
+
+data Visit { note: Note, is_missed: Bool }
+
+test "whatever its notes hold, a file is refused or gives every reading" (
+  visits: [Visit; 4],
+  note_column: Column,
+) {
+  var headings = reading_header.trim().split(',').map(name => "{name}")
+  headings.insert(note_column, "note")
+
+  var text = headings.join(","), written = List<(Int, Exposed)>()
+  for at, visit in visits {
+    day = at + 1
+    var cells: List<Text> = ["A", "2025-05-0{day}", "", "", "", ""]
+    if not visit.is_missed {
+      (cells[2], cells[3]) = ("0.00{day}", "0")
+      written.push((day, Metres.units(day)))
+    }
+
+    cells.insert(note_column, visit.note.cell)
+    text.add("\n{cells.join(",")}")
+  }
+
+  found = parse_readings(text, stakes_in("A,2500"), none, slack: 3) catch _ {
+    expect visits.any(visit => visit.note is :ditto | :unclosed | :inches)
+    return
+  }
+
+  expect found[0].readings.map(reading => (Int(reading.date.day), reading.exposed)) == written
 }
