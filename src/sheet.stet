@@ -3,6 +3,8 @@
 import csv
 import time
 
+const cell_ends = ascii_set(",\n")
+
 pub data Mistake { line: Size?, message: Text }
 
 pub type Row { reader: read csv.Reader }
@@ -12,6 +14,7 @@ pub type Row { reader: read csv.Reader }
 pub fn each_row(text: Str, columns: [Str], handle: fn(Row) fails Mistake) {
   {
     var reader = csv.named_reader(text, ',')
+    check_quotes(reader.names, reader.line)
     reader.rename_columns(name => name.trim().lower_ascii())
     if columns.first_where(column => not reader.names.has(column)) is some(missing) {
       fail Mistake {
@@ -21,11 +24,31 @@ pub fn each_row(text: Str, columns: [Str], handle: fn(Row) fails Mistake) {
     }
 
     while reader.next() {
+      check_quotes(reader.row, reader.line)
       if not reader.row.all(cell => cell.is_blank()) { handle(Row { reader }) }
     }
   } catch csv.ParseError(e) {
     fail Mistake { line: e.line, message: "{e.kind.message()}" }
   }
+}
+
+// Two stray quotes, such as ditto marks, make one cell of all that's between them. A note can have
+// several lines too, but it won't have a whole row's cells, with a number or a date among them.
+fn check_quotes(cells: [Text], line: Size) {
+  for cell in cells {
+    if cell.has('\n')
+        and cell.count(",") >= cells.size - 1
+        and cell.split_in(cell_ends).any(part => is_value(part.trim())) {
+      fail Mistake {
+        line,
+        message: "a quote here takes in the next row; remove it, or keep its cell on one line",
+      }
+    }
+  }
+}
+
+fn is_value(text: Str) -> Bool {
+  text.to_float() is not none or time.Date.parse(text) is not none
 }
 
 pub fn Row.line(self) -> Size { @reader.line }

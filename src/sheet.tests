@@ -30,3 +30,13 @@ test "a missing column is refused" {
 test "a decimal comma isn't read as two cells" {
   expect depths("depth\n1,5") fails Mistake { line: 2, .. }
 }
+
+test "a note can have several lines, with commas and numbers in them" {
+  note = each("red,\r\nnear the 2019 moraine, on the left", "1.5\n1.6", "1.5, 1.6, 1.4")
+  expect depths("depth,note\n1,\"{note}\"\n2,") == [1, 2]
+}
+
+test "a quote that takes in a row is refused, even in the header" {
+  expect depths("depth,note\r\n1,\"\r\n2,\"\r\n3,") fails Mistake { line: 2, .. }
+  expect depths("depth,\"note\n1,6\"\n2,") fails Mistake { line: 1, .. }
+}
