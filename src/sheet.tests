@@ -40,3 +40,7 @@ test "a quote that takes in a row is refused, even in the header" {
   expect depths("depth,note\r\n1,\"\r\n2,\"\r\n3,") fails Mistake { line: 2, .. }
   expect depths("depth,\"note\n1,6\"\n2,") fails Mistake { line: 1, .. }
 }
+
+test "columns that aren't read can share a heading" {
+  expect depths("note,depth,note\nwet,1,windy") == [1]
+}
