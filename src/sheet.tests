@@ -44,3 +44,22 @@ test "a quote that takes in a row is refused, even in the header" {
 test "columns that aren't read can share a heading" {
   expect depths("note,depth,note\nwet,1,windy") == [1]
 }
+
+table Heading | text: Str {
+  depth       | "depth"
+  loud_depth  | " DEPTH"
+  note        | "note"
+  loud_note   | "Note "
+  empty       | ""
+  space       | " "
+}
+
+test "a column is found if it's there just once, whatever the others are" (headings: [Heading; 4]) {
+  text = headings.map(heading => heading.text).join(",") + "\n0,1,2,3"
+  places = [0, 1, 2, 3].filter(at => headings[at] is :depth | :loud_depth)
+  if places is [place] {
+    expect depths(text) == [Metres.units(1000 * place)]
+  } else {
+    expect depths(text) fails Mistake { .. }
+  }
+}
