@@ -7,28 +7,41 @@ const cell_ends = ascii_set(",\n")
 
 pub data Mistake { line: Size?, message: Text }
 
-pub type Row { reader: read csv.Reader }
+pub type Row { reader: read csv.Reader, headings: [Text] }
 
 // Calls `handle` for each row that isn't blank. All of `columns` have to be there, even those that
 // may be left empty, since a misspelled heading would otherwise hide every redrill.
 pub fn each_row(text: Str, columns: [Str], handle: fn(Row) fails Mistake) {
   {
-    var reader = csv.named_reader(text, ',')
-    check_quotes(reader.names, reader.line)
-    reader.rename_columns(name => name.trim().lower_ascii())
-    if columns.first_where(column => not reader.names.has(column)) is some(missing) {
-      fail Mistake {
-        line: none,
-        message: "there's no column {missing}; the first line needs {columns.join(",")}",
-      }
-    }
+    // A named reader would refuse a repeated heading even if its columns are ignored.
+    var reader = csv.reader(text, ',')
+    headings = if reader.next() { reader.row.map(name => name.trim().lower_ascii()) } else { [] }
+    check_quotes(headings, reader.line)
+    check_headings(headings, columns, reader.line)
 
     while reader.next() {
+      if reader.row.size != headings.size {
+        fail csv.ParseError { line: reader.line, kind: :wrong_cell_count }
+      }
+
       check_quotes(reader.row, reader.line)
-      if not reader.row.all(cell => cell.is_blank()) { handle(Row { reader }) }
+      if not reader.row.all(cell => cell.is_blank()) { handle(Row { reader, headings }) }
     }
   } catch csv.ParseError(e) {
     fail Mistake { line: e.line, message: "{e.kind.message()}" }
+  }
+}
+
+fn check_headings(headings: [Text], columns: [Str], line: Size) {
+  for column in columns {
+    match headings.count(heading => heading == column) {
+      0 => fail Mistake {
+        line: none,
+        message: "there's no column {column}; the first line needs {columns.join(",")}",
+      }
+      1 => {}
+      else => fail Mistake { line, message: "more than one column is headed {column}" }
+    }
   }
 }
 
@@ -56,8 +69,8 @@ pub fn Row.line(self) -> Size { @reader.line }
 pub fn Row.mistake(self, message: Str) -> Mistake { Mistake { line: @line(), message } }
 
 pub fn Row.text(self, column: Str) -> Str {
-  cell = @reader.get(column) else panic("each_row was given every column")
-  cell.trim()
+  at = @headings.find(column) else panic("each_row was given every column")
+  @reader.row[at].trim()
 }
 
 pub fn Row.has(self, column: Str) -> Bool { not @text(column).is_empty() }

@@ -27,6 +27,17 @@ test "a missing column is refused" {
   expect depths(each("", "dept\n1", "depth;note\n1;a")) fails Mistake { line: none, .. }
 }
 
+test "a column that's read can't be there twice" {
+  expect depths("depth,Depth\n1,2") fails Mistake {
+    line: 1,
+    message: "more than one column is headed depth",
+  }
+}
+
+test "a row that's cut short is refused" {
+  expect depths("depth,note\n1,wet\n2") fails Mistake { line: 3, .. }
+}
+
 test "a decimal comma isn't read as two cells" {
   expect depths("depth\n1,5") fails Mistake { line: 2, .. }
 }
