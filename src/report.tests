@@ -47,3 +47,11 @@ test "an area and its share are shown to the nearest place" {
   expect summary(whole).contains("Extrapolated: 0.667 km² (66.7%)")
   expect area_text(0.3334) == "0.333"
 }
+
+test "a flagged sliver isn't shown as no area" {
+  whole = estimate(
+    [Point { elevation: 2450, balance: 0 }, Point { elevation: 2600, balance: 0 }],
+    [Band { bottom: 2440, top: 2450, area: 0.0004 }, Band { bottom: 2450, top: 2600, area: 1 }],
+  )
+  expect summary(whole).contains("Extrapolated: 0.000400 km² (<0.1%)")
+}
