@@ -55,3 +55,26 @@ test "a flagged sliver isn't shown as no area" {
   )
   expect summary(whole).contains("Extrapolated: 0.000400 km² (<0.1%)")
 }
+
+type SquareMetres = Int where 0 <= it <= 2000
+
+test "the report shows none of the area, or all of it, only when that's so" (
+  outside: SquareMetres,
+  inside: SquareMetres,
+) {
+  (outside_scale, inside_scale) = each((1, 1), (1, 10_000), (10_000, 1))
+  if outside + inside == 0 { return }
+
+  whole = estimate(
+    [Point { elevation: 2100, balance: 0 }, Point { elevation: 2200, balance: 0 }],
+    [
+      Band { bottom: 2000, top: 2100, area: SquareKilometres.units(outside * outside_scale) },
+      Band { bottom: 2100, top: 2200, area: SquareKilometres.units(inside * inside_scale) },
+    ],
+  )
+  band = band_table(whole).lines()[1].words().list()
+  total = summary(whole).lines()[1].words().list()
+  for shown in [band[3], band[6], total[1]] { expect (shown.to_float() == 0.0) == (outside == 0) }
+  expect (total[3] == "(0.0%)") == (outside == 0)
+  expect (total[3] == "(100.0%)") == (inside == 0)
+}
