@@ -37,6 +37,8 @@
 - A rise in the ice within `--max-ice-rise` is a gain, at the density of ice.
 - Stakes at the same elevation are averaged. With only one elevation, all the area is extrapolated.
 - A band's extrapolated area is rounded up to 1 m², so any flagged area adds to the total.
+- The report never rounds an area to nothing: up to 500 m² is shown to six places. A share that's
+  nearly none or nearly all is shown as <0.1% or >99.9%.
 - A volume of exactly 0 m³ is called "gained".
 - Bands may leave gaps or have no area, as long as one has some.
 - Stakes and bands are listed from the lowest up, and stakes at one elevation by name.

@@ -111,12 +111,11 @@ fn band_table(whole: Estimate) -> Text {
 fn summary(whole: Estimate) -> Text {
   volume = glacier_cubic_metres(whole)
   amount = "{volume.abs()}".with_commas()
-  share = Percent.from_ratio(100 * whole.extrapolated.units, whole.area.units, :half_even)
-    else panic("a glacier has some area")
+  share = share_text(whole.extrapolated, whole.area)
 
   "Glacier: {signed_text(whole.balance)} m w.e. over {area_text(whole.area)} km², "
     + "or {amount} m³ of water {direction(volume)}.\n"
-    + "Extrapolated: {area_text(whole.extrapolated)} km² ({share}%) is outside the range of usable "
+    + "Extrapolated: {area_text(whole.extrapolated)} km² ({share}) is outside the range of usable "
     + "stakes, {elevation_text(whole.lowest_stake)} to {elevation_text(whole.highest_stake)} m.\n"
 }
 
@@ -150,9 +149,19 @@ fn signed_text(water: Water) -> Text {
   if rounded > 0 { "+{rounded}" } else { "{rounded}" }
 }
 
+// An area that would round to nothing keeps all its places.
 fn area_text(area: SquareKilometres) -> Text {
   rounded = RoundedArea.from_decimal(area, :half_even) else panic("fewer places always fit")
-  "{rounded}"
+  if rounded == 0 and area > 0 { "{area}" } else { "{rounded}" }
+}
+
+fn share_text(portion: SquareKilometres, whole: SquareKilometres) -> Text {
+  rounded = Percent.from_ratio(100 * portion.units, whole.units, :half_even)
+    else panic("a glacier has some area")
+  if rounded == 0 and portion > 0 { return "<0.1%" }
+  if rounded == 100 and portion < whole { return ">99.9%" }
+
+  "{rounded}%"
 }
 
 fn elevation_text(elevation: Elevation) -> Text { elevation.text().without_trailing_zeros() }
