@@ -172,6 +172,14 @@ test "ditto marks in a column of notes don't hide a redrill" with scenarios {
   })
 }
 
+test "a second file of one kind doesn't silently replace the first" with scenarios {
+  with_example(() => {
+    (option, file) =
+      each(("--stakes", "stakes.csv"), ("--readings", "readings.csv"), ("--bands", "bands.csv"))
+    expect run_with("{option} {file}") == refusal(2, "{option} was given twice (see --help)")
+  })
+}
+
 test "a wrong command line or a missing file exits with 2" with scenarios {
   with_example(() => {
     expect run_command("--stakes none --readings readings.csv --bands bands.csv")
