@@ -24,6 +24,7 @@
   take whole densities.
 - These ranges catch a wrong unit: an exposed length is within ±100 m, a snow depth 0 to 100 m, a
   density 10 to 1000 kg/m³, an elevation -1,000 to 10,000 m, and all the bands at most 20 million km².
+- An option that's given twice is refused, so each kind of data comes in one file.
 - Headings ignore case, and stakes' names don't. Spaces around a cell are dropped.
 - A quoted cell can span lines. It's refused as a stray quote, such as a ditto mark, if it also has as
   many commas as a row, and a number or a date on its own between them.

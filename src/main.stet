@@ -119,7 +119,7 @@ fn warn_of_left_out(measured: Survey) {
 }
 
 fn main() -> u8 {
-  options = cli.read<Options>("mass-balance") catch e { return cli.report(e) }
+  options = cli.read<Options>("mass-balance", reject_repeats: true) catch e { return cli.report(e) }
   run(options) catch failure {
     return io.report(
       failure.cause.exit_code,
