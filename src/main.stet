@@ -56,10 +56,16 @@ fn load<T: Owned>(file: cli.File, parse: fn(Str) -> T fails Mistake) -> T {
 }
 
 fn run(options: Options) {
+  claim before input.parse_readings(_, heights, snow_density, slack) {
+    input.parse_stakes returned heights
+      and snow_density == options.snow_density
+      and slack == options.slack
+  }
+
   // These are the calls that survey.estimate_rests_on_usable_stakes is about.
   claim before Survey.new(all, period, method) {
     input.parse_readings returned all
-      and choose_period(from: options.from, to: options.to) returned period
+      and choose_period(all, options.from, options.to) returned period
       and method.ice_density == options.ice_density
       and method.slack == options.slack
       and method.max_ice_rise == options.max_ice_rise
