@@ -7,6 +7,16 @@
   converted at the density of ice. That overstates the loss where old firn melts.
 - **How soon is "just before" a redrill?** Within the slack, which is 3 days unless the user sets
   it. After a longer gap the change is unknown, and the stake is left out of a period that spans it.
+  Within it, the change is dropped with no warning, so `--slack 30` can lose a month's melt. Should
+  redrills have a limit of their own?
+- **Should snow that differs across a redrill count?** It doesn't, so that a replacement in deeper
+  snow isn't snowfall. But real snow that falls between the two rows is then only counted as it
+  melts: 0.6 m at 300 kg/m³ is a false loss of 0.18 m of water.
+- **Should a reading that's possible but unlikely be questioned?** Only a rise in the ice is. So 85 cm
+  typed as 85 at the last visit is a loss of 75 m of water, and a redrill with no mark, or with the
+  mark on the wrong row, can hide melt. A limit on the melt in a day would catch the first.
+- **Should a stake that's outside all the bands be used?** It is, so 245 typed for 2450 bends the
+  line and takes the flag off the lowest band.
 
 ## Rules that must always hold
 1. Redrilling a stake never looks like snowfall or melt, however deep it's reset.
@@ -22,8 +32,9 @@
 ## Other rules
 - A file's lengths are rounded to a millimetre, densities to 1 kg/m³ and areas to 1 m². The options
   take whole densities.
-- These ranges catch a wrong unit: an exposed length is within ±100 m, a snow depth 0 to 100 m, a
-  density 10 to 1000 kg/m³, an elevation -1,000 to 10,000 m, and all the bands at most 20 million km².
+- An exposed length is within ±100 m, a snow depth 0 to 100 m, a density 10 to 1000 kg/m³, an
+  elevation -1,000 to 10,000 m, and all the bands at most 20 million km². A value in the wrong unit
+  is refused only if it's outside these.
 - An option that's given twice is refused, so each kind of data comes in one file.
 - Headings ignore case, and stakes' names don't. Spaces around a cell are dropped.
 - A quoted cell can span lines. It's refused as a stray quote, such as a ditto mark, if it also has as

@@ -61,7 +61,8 @@ ignored, and rows can come in any order.
 So a redrill takes two rows: an ordinary one before it, and a marked one after.
 
 Where the snow lies on firn, measure down to the same old surface at every visit. To start from a
-new summer surface, add a marked row with the same exposed length and a snow depth of 0.
+new summer surface, add a marked row with the same exposed length and a snow depth of 0. If that
+older snow melts later, it's then converted at the density of ice, which overstates the loss.
 
 ## The method
 - **A stake.** The ice's surface lies the exposed length plus the snow depth below the stake's top.
@@ -69,12 +70,14 @@ new summer surface, add a marked row with the same exposed length and a snow dep
   times its density, and the difference is added.
 - **Redrills.** Nothing is gained or lost between a marked reading and the one before it. If they're
   further apart than the slack, as when a stake was lost, it's left out of a period that spans them.
+  A wider `--slack` keeps more stakes, but drops any melt or snowfall between those two readings.
 - **Missed visits.** One inside the period costs nothing. At each end of the period the nearest
   reading is used, and a stake with none within the slack is left out. Nothing is interpolated in
   time, because melt and snowfall are far from even over a year.
 - **Unmarked redrills.** Ice that seems to rise is usually a redrill that nobody marked, so the stake
   is left out. Raise `--max-ice-rise` where much meltwater refreezes. This can't catch a reset
-  that's hidden by as much melt before the next reading.
+  that's hidden by as much melt before the next reading, or one that leaves more of the stake
+  exposed.
 - **Bands.** The balance runs in a straight line from each usable stake to the next by elevation,
   and a band gets that line's average over its height. Above the highest stake and below the lowest
   the line stays level. Bands there are flagged, and that area is reported as extrapolated.
@@ -108,18 +111,19 @@ Proved, for every calculation that finishes:
   is the sum of the bands'.
 - **Order.** Stakes and bands are kept from the lowest up, and no two bands overlap.
 
-The proofs start once a file's cells have been read, and stop before anything is written as text. So
-these are only tested:
-- Reading the files: the value in each cell, which stake a row belongs to, missed visits,
-  `--snow-density`, and refusing each mistake with its place.
-- The options' defaults, the exit codes, and that "no two visits to compare" is the right reason.
+The proofs start from the stakes, readings and bands that were made from the files, and stop before
+anything is written as text. So these are only tested:
+- Reading the files: that every row is kept with its own values, which stake a row belongs to, missed
+  visits, the density of snow that has none, and refusing each mistake with its place.
+- That good files and dates are accepted, the options' defaults, the exit codes, and that "no two
+  visits to compare" is the right reason.
 - The printing: that each figure is in its own column and rounded for display, the words for a flag
   or a reason, "lost" and "gained", and that every stake that's left out is named.
 
 One test makes up glaciers whose true balance is known, and expects the command to recover it from
 their field books, both as text and as CSV. They have early, late and missed visits, readings
-outside the period, lost stakes, slow and unmarked redrills, refrozen ice and varied options. A
-million readings take under a second and about 200 MB.
+outside the period, lost stakes, slow and unmarked redrills, missing densities, refrozen ice and
+varied options. A million readings take under a second and about 200 MB.
 
 Overflow, indexes and functions' preconditions that aren't proved safe are checked as the program
 runs.
