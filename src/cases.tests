@@ -1,0 +1,53 @@
+// The whole report for small glaciers, each with something amiss in its field book.
+import server/scenarios { CommandResult, run_command }
+import ./main
+
+// The rows of each file, without its header.
+data Files { stakes: List<Text>, readings: List<Text>, bands: List<Text> }
+
+fn Files.expect_report(self, options: Str, report: Str) {
+  stakes = "stake,elevation_m\n{@stakes.join("\n")}\n"
+  readings =
+    "stake,date,exposed_m,snow_depth_m,snow_density_kg_m3,redrilled\n{@readings.join("\n")}\n"
+  bands = "bottom_m,top_m,area_km2\n{@bands.join("\n")}\n"
+
+  files: [(Str, [u8])] = [("s", stakes), ("r", readings), ("b", bands)]
+  scenarios.run(main.main, autostart: false, files: files, () => {
+    expect run_command("--stakes s --readings r --bands b {options}")
+      == CommandResult { stdout: report }
+  })
+}
+
+test "a wide slack doesn't join a stake that was lost for a month" with scenarios {
+  files = Files {
+    stakes: ["A,2500", "B,2700"],
+    readings: [
+      "A,2025-05-01,1,0,,",
+      "A,2025-07-01,3,0,,",
+      "A,2025-07-30,0.5,0,,yes",
+      "A,2025-09-30,2.5,0,,",
+      "B,2025-05-20,1,0,,",
+      "B,2025-09-30,4,0,,",
+    ],
+    bands: ["2500,2700,1"],
+  }
+
+  files.expect_report(
+    "--slack 30",
+    """
+      Mass balance from 2025-05-01 to 2025-09-30
+      Balances are in metres of water equivalent (m w.e.), and a gain is positive.
+
+      Stake  Elevation (m)  From        To          Redrills   Snow     Ice  Balance
+      B               2700  2025-05-20  2025-09-30         0  0.000  -2.700   -2.700
+      Stake A is left out: it wasn't read just before its redrill on 2025-07-30.
+
+      Band (m)      Area (km²)  Balance  Water (m³)  Extrapolated (km²)  Flag
+      2500 to 2700       1.000   -2.700  -2,700,000               1.000  below
+
+      Glacier: -2.700 m w.e. over 1.000 km², or 2,700,000 m³ of water lost.
+      Extrapolated: 1.000 km² (100.0%) is outside the range of usable stakes, 2700 to 2700 m.
+
+      """,
+  )
+}
