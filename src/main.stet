@@ -19,7 +19,8 @@ data Options {
   to: time.Date?,              // the period's end, if not the last reading
   snow_density: Density?,      // for readings that give none
   ice_density: Density = 900,  // for all that's under the snow
-  slack: Days = 3,             // dates this close count as one visit
+  slack: Days = 3,             // how far a reading can be from the period's start or end
+  redrill_gap: Days = 3,       // the most days from a reading to the marked one after it
   max_ice_rise: Depth = 0.5,   // leave out a stake whose ice rises more between two visits
   csv: Bool,                   // print the bands and the total as CSV
 }
@@ -33,6 +34,7 @@ Options is cli.Cli {
   snow_density as "--snow-density KG_M3",
   ice_density as "--ice-density KG_M3",
   slack as "--slack DAYS",
+  redrill_gap as "--redrill-gap DAYS",
   max_ice_rise as "--max-ice-rise METRES"
 }
 
@@ -56,10 +58,10 @@ fn load<T: Owned>(file: cli.File, parse: fn(Str) -> T fails Mistake) -> T {
 }
 
 fn run(options: Options) {
-  claim before input.parse_readings(_, heights, snow_density, slack) {
+  claim before input.parse_readings(_, heights, snow_density, redrill_gap) {
     input.parse_stakes returned heights
       and snow_density == options.snow_density
-      and slack == options.slack
+      and redrill_gap == options.redrill_gap
   }
 
   // These are the calls that survey.estimate_rests_on_usable_stakes is about.
@@ -68,6 +70,7 @@ fn run(options: Options) {
       and choose_period(all, options.from, options.to) returned period
       and method.ice_density == options.ice_density
       and method.slack == options.slack
+      and method.redrill_gap == options.redrill_gap
       and method.max_ice_rise == options.max_ice_rise
   }
 
@@ -95,6 +98,7 @@ fn run(options: Options) {
   method = Method {
     ice_density: options.ice_density,
     slack: options.slack,
+    redrill_gap: options.redrill_gap,
     max_ice_rise: options.max_ice_rise,
   }
 

@@ -14,6 +14,7 @@ type IceDensity = Int where 830 <= it <= 917
 type BandHeight = Int where 1 <= it <= 5
 type Hectares = Int where 1 <= it <= 500
 type Days = Int where 0 <= it <= 6
+type Slack = Int where 0 <= it <= 6 or 28 <= it <= 40  // A wide one reaches the next month's visit.
 type Offset = Int where -4 <= it <= 4
 
 // Visits are planned for every 30th day. Nothing melts or falls while a redrill is under way.
@@ -46,7 +47,8 @@ data Strip { height: BandHeight, area: Hectares }
 data Options {
   from: Start,
   to: End,
-  slack: Days?,
+  slack: Slack?,
+  redrill_gap: Days?,
   ice_density: IceDensity?,
   max_ice_rise: Centimetres?,
   snow_density: SnowDensity?,
@@ -83,6 +85,7 @@ fn Options.flags(self) -> Text {
   if @from.day is some(day) { flags.add(" --from {date(day)}") }
   if @to.day is some(day) { flags.add(" --to {date(day)}") }
   if @slack is some(days) { flags.add(" --slack {days}") }
+  if @redrill_gap is some(days) { flags.add(" --redrill-gap {days}") }
   if @ice_density is some(density) { flags.add(" --ice-density {density}") }
   if @max_ice_rise is some(rise) { flags.add(" --max-ice-rise {metres(rise)}") }
   if @snow_density is some(density) { flags.add(" --snow-density {density}") }
@@ -126,7 +129,7 @@ fn visit_site(name: Int, site: Site, options: Options, edit book: List<Text>) ->
     if month.visit is :redrilled(exposed) and mishap is not some(:lost(_)) {
       if mishap is some(:slow_redrill(wait)) { day += wait }
       if mishap is some(:one_density(is_before, wait)) and options.snow_density is not none {
-        day += min(wait, options.slack else 3)
+        day += min(wait, options.redrill_gap else 3)
         row_without_density = if is_before { 1 } else { 0 }
       }
 
@@ -177,7 +180,7 @@ fn truth_at(
   for at in first..last {
     (before, after) = (entries[at], entries[at + 1])
     if after.is_marked {
-      if after.day - before.day <= slack { continue }
+      if after.day - before.day <= (options.redrill_gap else 3) { continue }
       fail Unusable { reason: "it wasn't read just before its redrill on {date(after.day)}" }
     }
 

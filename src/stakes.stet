@@ -19,7 +19,8 @@ pub type Days = Int where it >= 0
 
 pub data Method {
   ice_density: Density,
-  slack: Days,          // how far apart two dates can be and still count as one visit
+  slack: Days,          // how far a reading can be from the period's date that it stands for
+  redrill_gap: Days,    // how long a marked reading can follow the one that it's joined to
   max_ice_rise: Depth,  // more than this between two visits is taken for a mistake
 }
 
@@ -86,6 +87,15 @@ pub fn Stake.balance(self, period: Period, method: Method) -> Balance {
     }
   }
 
+  // Whatever the slack, a balance never skips more days at a redrill than the gap.
+  claim if succeeds {
+    every at in 1..@readings.size {
+      if @readings[at].is_redrilled and result.start < @readings[at].date <= result.end {
+        distance(@readings[at - 1].date, @readings[at].date) <= method.redrill_gap
+      }
+    }
+  }
+
   // The reason that's given for leaving a stake out is true.
   claim if fails Unusable.not_read_near(date) {
     (date == period.start or date == period.end)
@@ -96,7 +106,7 @@ pub fn Stake.balance(self, period: Period, method: Method) -> Balance {
     any at in 1..@readings.size {
       @readings[at].date == date
         and @readings[at].is_redrilled
-        and distance(@readings[at - 1].date, date) > method.slack
+        and distance(@readings[at - 1].date, date) > method.redrill_gap
     }
   }
 
@@ -234,11 +244,11 @@ spec fn stands_for(readings: [Reading], at: Int, date: time.Date, slack: Int) ->
     and (every later in at..readings.size { distance(readings[later].date, date) >= days })
 }
 
-// A redrill has to follow a reading within the slack. At any other step the ice can't rise by more
+// A redrill has to follow a reading within the gap. At any other step the ice can't rise by more
 // than the limit, whether it's bare or under snow.
 spec fn is_believable(before: Reading, after: Reading, method: Method) -> Bool {
   if after.is_redrilled {
-    distance(before.date, after.date) <= method.slack
+    distance(before.date, after.date) <= method.redrill_gap
   } else {
     millimetres_to_ice(before) - millimetres_to_ice(after) <= method.max_ice_rise.units
   }
