@@ -5,10 +5,6 @@
   flagged "partly", and the same share of its area as of its height counts as extrapolated.
 - **What about firn?** The spec knows only snow and ice, so whatever lies under the measured snow is
   converted at the density of ice. That overstates the loss where old firn melts.
-- **How soon is "just before" a redrill?** Within the slack, which is 3 days unless the user sets
-  it. After a longer gap the change is unknown, and the stake is left out of a period that spans it.
-  Within it, the change is dropped with no warning, so `--slack 30` can lose a month's melt. Should
-  redrills have a limit of their own?
 - **Should snow that differs across a redrill count?** It doesn't, so that a replacement in deeper
   snow isn't snowfall. But real snow that falls between the two rows is then only counted as it
   melts: 0.6 m at 300 kg/m³ is a false loss of 0.18 m of water.
@@ -28,6 +24,7 @@
 6. Every band that reaches above or below the usable stakes is flagged, and the total says how much
    area that is.
 7. A mistake in a file is refused with its place, and never turned into a number.
+8. However wide the slack, a stake is never joined across more days than the redrill gap.
 
 ## Other rules
 - A file's lengths are rounded to a millimetre, densities to 1 kg/m³ and areas to 1 m². The options
@@ -41,7 +38,8 @@
   many commas as a row, and a number or a date on its own between them.
 - A stake has at most one ordinary and one redrilled reading a day, and the ordinary one is first.
 - If one row of a redrill has a measured density and the other would take `--snow-density`, both use
-  the measured one. A row with snow and no density still needs that option.
+  the measured one, as long as they're within the redrill gap. A row with snow and no density still
+  needs that option.
 - A missed visit's snow cells, and a density on bare ice, aren't read. A redrill can't be missed.
 - If two readings are as near to a period's date, the earlier is used, so a stake's seasons add up
   to its year. The glacier's add up too, apart from rounding, if the same stakes are usable in each.

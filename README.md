@@ -35,7 +35,8 @@ Extrapolated: 0.600 km² (12.0%) is outside the range of usable stakes, 2450 to 
 | `--from DATE`, `--to DATE` | first and last reading | The period. `--to 2025-04-26` gives the example's winter. |
 | `--ice-density KG_M3` | 900 | The density of all that's under the snow. |
 | `--snow-density KG_M3` | none | The snow's density in readings that give none. |
-| `--slack DAYS` | 3 | Dates this close count as one visit. |
+| `--slack DAYS` | 3 | How far a reading can be from the period's start or end, and still stand for it. |
+| `--redrill-gap DAYS` | 3 | The most days between a marked reading and the one before it. |
 | `--max-ice-rise METRES` | 0.5 | A stake whose ice rises more between two visits is left out. |
 | `--csv` | | Print the bands and the total as CSV. Stakes left out go to standard error. |
 
@@ -69,8 +70,8 @@ older snow melts later, it's then converted at the density of ice, which oversta
   Its movement is converted at the density of ice. The snow is weighed at each visit as its depth
   times its density, and the difference is added.
 - **Redrills.** Nothing is gained or lost between a marked reading and the one before it. If they're
-  further apart than the slack, as when a stake was lost, it's left out of a period that spans them.
-  A wider `--slack` keeps more stakes, but drops any melt or snowfall between those two readings.
+  further apart than the redrill gap, as when a stake was lost, it's left out of a period that spans
+  them. A wider `--redrill-gap` keeps more stakes, but drops any melt between those two readings.
 - **Missed visits.** One inside the period costs nothing. At each end of the period the nearest
   reading is used, and a stake with none within the slack is left out. Nothing is interpolated in
   time, because melt and snowfall are far from even over a year.
@@ -94,11 +95,11 @@ Proved, for every calculation that finishes:
   nearest to the period's dates, and of two that are as near, the earlier is used. If it's usable in
   two seasons, it's usable in the year that they make up, and its balances add up.
 - **A stake is used exactly when** those two readings are within the slack of the dates, each
-  redrill in the run is within the slack of the reading before it, the run has a step that isn't a
-  redrill, and at no such step does the ice rise past the limit, whether it's bare or under snow.
+  redrill in the run is within the redrill gap of the reading before it, the run has a step that
+  isn't a redrill, and at no such step does the ice rise past the limit, whether it's bare or under snow.
   Any other stake is recorded as left out, and a reason that names a date is true of its readings.
 - **Only usable stakes reach the estimate,** each with its own balance at its own elevation. The
-  command passes on the dates, slack, ice density and limit that it was given, and a date that isn't
+  command passes on the dates, slack, gap, ice density and limit that it was given, and a date that isn't
   given is the first or last reading's.
 - **A band's balance** is the average over its height of the line through the stakes, with those at
   one elevation averaged. Each of those steps is rounded to a millionth of a metre. The glacier's is

@@ -51,3 +51,74 @@ test "a wide slack doesn't join a stake that was lost for a month" with scenario
       """,
   )
 }
+
+test "a wide redrill gap does join a stake that was lost for a month" with scenarios {
+  files = Files {
+    stakes: ["A,2500", "B,2700"],
+    readings: [
+      "A,2025-05-01,1,0,,",
+      "A,2025-07-01,3,0,,",
+      "A,2025-07-30,0.5,0,,yes",
+      "A,2025-09-30,2.5,0,,",
+      "B,2025-05-20,1,0,,",
+      "B,2025-09-30,4,0,,",
+    ],
+    bands: ["2500,2700,1"],
+  }
+
+  files.expect_report(
+    "--slack 30 --redrill-gap 29",
+    """
+      Mass balance from 2025-05-01 to 2025-09-30
+      Balances are in metres of water equivalent (m w.e.), and a gain is positive.
+
+      Stake  Elevation (m)  From        To          Redrills   Snow     Ice  Balance
+      A               2500  2025-05-01  2025-09-30         1  0.000  -3.600   -3.600
+      B               2700  2025-05-20  2025-09-30         0  0.000  -2.700   -2.700
+
+      Band (m)      Area (km²)  Balance  Water (m³)  Extrapolated (km²)  Flag
+      2500 to 2700       1.000   -3.150  -3,150,000               0.000
+
+      Glacier: -3.150 m w.e. over 1.000 km², or 3,150,000 m³ of water lost.
+      Extrapolated: 0.000 km² (0.0%) is outside the range of usable stakes, 2500 to 2700 m.
+
+      """,
+  )
+}
+
+test "with no slack, a redrill within the gap is still joined and shares its density"
+    with scenarios {
+  files = Files {
+    stakes: ["A,2500", "B,2700"],
+    readings: [
+      "A,2024-09-30,3,0,,",
+      "A,2025-04-26,1,2,450,",
+      "A,2025-04-29,2,2,,yes",
+      "A,2025-09-30,5,0,,",
+      "B,2024-09-30,3,0,,",
+      "B,2025-04-26,1,2,450,",
+      "B,2025-04-30,2,2,,yes",
+      "B,2025-09-30,5,0,,",
+    ],
+    bands: ["2500,2700,1"],
+  }
+
+  files.expect_report(
+    "--slack 0 --snow-density 350",
+    """
+      Mass balance from 2024-09-30 to 2025-09-30
+      Balances are in metres of water equivalent (m w.e.), and a gain is positive.
+
+      Stake  Elevation (m)  From        To          Redrills   Snow     Ice  Balance
+      A               2500  2024-09-30  2025-09-30         1  0.000  -0.900   -0.900
+      Stake B is left out: it wasn't read just before its redrill on 2025-04-30.
+
+      Band (m)      Area (km²)  Balance  Water (m³)  Extrapolated (km²)  Flag
+      2500 to 2700       1.000   -0.900    -900,000               1.000  above
+
+      Glacier: -0.900 m w.e. over 1.000 km², or 900,000 m³ of water lost.
+      Extrapolated: 1.000 km² (100.0%) is outside the range of usable stakes, 2500 to 2500 m.
+
+      """,
+  )
+}

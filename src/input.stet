@@ -38,7 +38,7 @@ pub fn parse_readings(
   text: Str,
   elevations: Map<Text, Elevation>,
   snow_density: Density?,
-  slack: Days,
+  redrill_gap: Days,
 ) -> List<Stake> {
   claim if succeeds {
     every at in 1..result.size { result[at - 1].elevation <= result[at].elevation }
@@ -75,7 +75,7 @@ pub fn parse_readings(
 
   var found = elevations.map((name, height) => {
     log = logs.swap_remove(name) else panic("every stake has a log")
-    Stake(name, height, share_densities(log, slack))
+    Stake(name, height, share_densities(log, redrill_gap))
   })
 
   found.sort_by(stake => (stake.elevation, stake.name[..]))
@@ -85,16 +85,16 @@ pub fn parse_readings(
 // The rows of a redrill are one visit, so a density that's measured on one stands for the other
 // too. Otherwise the same snow would be weighed at one density as it fell and at another as it
 // melted.
-fn share_densities(take log: List<Entry>, slack: Days) -> List<Reading> {
+fn share_densities(take log: List<Entry>, redrill_gap: Days) -> List<Reading> {
   log.sort_by(entry => (entry.reading.date, entry.reading.is_redrilled))
   for at in 1..log.size {
-    if is_joined(log[at - 1].reading, log[at].reading, slack) {
+    if is_joined(log[at - 1].reading, log[at].reading, redrill_gap) {
       log[at].borrow_density(log[at - 1])
     }
   }
 
   for at in reverse 1..log.size {
-    if is_joined(log[at - 1].reading, log[at].reading, slack) {
+    if is_joined(log[at - 1].reading, log[at].reading, redrill_gap) {
       log[at - 1].borrow_density(log[at])
     }
   }

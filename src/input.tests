@@ -8,7 +8,12 @@ const reading_header = "stake,date,exposed_m,snow_depth_m,snow_density_kg_m3,red
 
 // The readings of the only stake, which is A.
 fn readings_in(rows: Str, snow_density: Density? = none) -> List<Reading> {
-  parse_readings(reading_header + rows, stakes_in("A,2500"), snow_density, slack: 3)[0].readings
+  parse_readings(
+    reading_header + rows,
+    stakes_in("A,2500"),
+    snow_density,
+    redrill_gap: 3,
+  )[0].readings
 }
 
 test "a stake needs a name of its own and an elevation" {
@@ -36,7 +41,7 @@ test "stakes are listed from the lowest up, and then by name, each with its own 
     reading_header + "A,2025-05-01,1,0,,\nD,2025-05-01,4,0,,\nB,2025-05-01,2,0,,",
     stakes_in("D,2500\nA,3000\nC,900\nB,2500"),
     none,
-    slack: 3,
+    redrill_gap: 3,
   )
   expect found.map(stake => stake.name) == ["C", "B", "D", "A"]
   expect found.map(stake => stake.readings.map(reading => reading.exposed)) == [[], [2], [4], [1]]
@@ -173,7 +178,7 @@ test "whatever its notes hold, a file is refused or gives every reading" (
     text.add("\n{cells.join(",")}")
   }
 
-  found = parse_readings(text, stakes_in("A,2500"), none, slack: 3) catch _ {
+  found = parse_readings(text, stakes_in("A,2500"), none, redrill_gap: 3) catch _ {
     expect visits.any(visit => visit.note is :ditto | :unclosed | :inches)
     return
   }

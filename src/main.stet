@@ -81,7 +81,7 @@ fn run(options: Options) {
 
   elevations = load(options.stakes, text => input.parse_stakes(text))
   all = load(options.readings, text => {
-    input.parse_readings(text, elevations, options.snow_density, options.slack)
+    input.parse_readings(text, elevations, options.snow_density, options.redrill_gap)
   })
 
   bands = load(options.bands, text => input.parse_bands(text))

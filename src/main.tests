@@ -188,3 +188,10 @@ test "a wrong command line or a missing file exits with 2" with scenarios {
     expect run_command("").exit_code == 2
   })
 }
+
+test "a limit outside its range is refused" with scenarios {
+  with_example(() => {
+    expect run_with("--redrill-gap 0").exit_code == 0
+    expect run_with("--redrill-gap {each("-1", "1.5")}").exit_code == 2
+  })
+}

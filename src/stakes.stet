@@ -160,7 +160,7 @@ fn check_step(before: Reading, after: Reading, method: Method) {
   claim succeeds == is_believable(before, after, method)
 
   if after.is_redrilled {
-    if not is_joined(before, after, method.slack) {
+    if not is_joined(before, after, method.redrill_gap) {
       fail Unusable.not_read_before_redrill(after.date)
     }
   } else {
@@ -170,8 +170,8 @@ fn check_step(before: Reading, after: Reading, method: Method) {
 }
 
 // Whether two readings were taken just before and just after a redrill.
-pub fn is_joined(before: Reading, after: Reading, slack: Days) -> Bool {
-  after.is_redrilled and days_apart(before.date, after.date) <= slack
+pub fn is_joined(before: Reading, after: Reading, redrill_gap: Days) -> Bool {
+  after.is_redrilled and days_apart(before.date, after.date) <= redrill_gap
 }
 
 fn days_apart(a: time.Date, b: time.Date) -> Int { time.days_between(a, b).abs() }

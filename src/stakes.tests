@@ -59,19 +59,19 @@ test "one visit isn't a balance of zero" {
   expect balance([visit(10, 3), redrill(12, 1)], 10, 12) fails Unusable.nothing_measured
 }
 
-test "a redrill is joined to a reading within the slack" {
+test "a redrill is joined to a reading within the gap" {
   joined = balance([visit(1, 1), visit(10, 3), redrill(each(10..=13), 0), visit(30, 1)], 1, 30)
   expect joined.change.ice == -2.7 and joined.redrills == 1
 }
 
-test "the slack says how long a redrill may follow its reading" {
-  slack = each(0, 1, 3, 10)
-  method = Method { ..usual, slack }
-  in_time = [visit(1, 1), visit(10, 3), redrill(10 + slack, 0), visit(30, 1)]
+test "the gap says how long a redrill may follow its reading, whatever the slack" {
+  gap = each(0, 1, 3, 10)
+  method = Method { ..usual, slack: each(0, 3, 30), redrill_gap: gap }
+  in_time = [visit(1, 1), visit(10, 3), redrill(10 + gap, 0), visit(30, 1)]
   expect balance(in_time, 1, 30, method).change.ice == -2.7
 
-  late = [visit(1, 1), visit(10, 3), redrill(11 + slack, 0), visit(30, 1)]
-  expect balance(late, 1, 30, method) fails Unusable.not_read_before_redrill(july(11 + slack))
+  late = [visit(1, 1), visit(10, 3), redrill(11 + gap, 0), visit(30, 1)]
+  expect balance(late, 1, 30, method) fails Unusable.not_read_before_redrill(july(11 + gap))
 }
 
 test "every step of the period is checked, and none outside it" {
