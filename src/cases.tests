@@ -122,3 +122,36 @@ test "with no slack, a redrill within the gap is still joined and shares its den
       """,
   )
 }
+
+test "a density measured a month after a stake was lost doesn't reach its winter" with scenarios {
+  files = Files {
+    stakes: ["A,2500", "B,2700"],
+    readings: [
+      "A,2024-09-30,3,0,,",
+      "A,2025-04-26,1,2,,",
+      "A,2025-05-26,2,2,450,yes",
+      "B,2024-09-30,3,0,,",
+      "B,2025-04-26,0.5,2.5,400,",
+    ],
+    bands: ["2500,2700,1"],
+  }
+
+  files.expect_report(
+    "--to 2025-04-26 --snow-density 350",
+    """
+      Mass balance from 2024-09-30 to 2025-04-26
+      Balances are in metres of water equivalent (m w.e.), and a gain is positive.
+
+      Stake  Elevation (m)  From        To          Redrills    Snow    Ice  Balance
+      A               2500  2024-09-30  2025-04-26         0  +0.700  0.000   +0.700
+      B               2700  2024-09-30  2025-04-26         0  +1.000  0.000   +1.000
+
+      Band (m)      Area (km²)  Balance  Water (m³)  Extrapolated (km²)  Flag
+      2500 to 2700       1.000   +0.850     850,000               0.000
+
+      Glacier: +0.850 m w.e. over 1.000 km², or 850,000 m³ of water gained.
+      Extrapolated: 0.000 km² (0.0%) is outside the range of usable stakes, 2500 to 2700 m.
+
+      """,
+  )
+}

@@ -74,8 +74,40 @@ test "a density that's measured at a redrill stands for all of its rows that giv
 test "a density doesn't replace a measured one, or reach another visit" {
   expect densities_in(["01,2,400,", "01,2,450,yes"]) == [400, 450]
   expect densities_in(["01,2,400,", "05,2,,yes"]) == [400, 500]
+  expect densities_in(["01,2,,", "05,2,400,yes"]) == [500, 400]
   expect densities_in(["01,2,,", "02,2,400,", "02,2,,yes", "03,2,,"]) == [500, 400, 400, 500]
   expect densities_in(["01,2,400,", "01,0,,yes"]) == [400, none]
+}
+
+type Wait = Int where 0 <= it <= 4
+data Pit { wait: Wait, is_marked: Bool, is_measured: Bool }
+
+test "a measured density reaches the readings that it's joined to, and no others" (
+  pits: [Pit; 5],
+  redrill_gap: Wait,
+) {
+  // Each row has a density of its own, and a number that it shares with those that it's joined to.
+  var rows = List<Text>(), day = 0, visits = List<Int>()
+  for at, pit in pits {
+    is_second_today = at > 0 and pit.is_marked and not pits[at - 1].is_marked
+    wait = if is_second_today { pit.wait } else { pit.wait + 1 }
+    day += wait
+    visits.push(if at > 0 and pit.is_marked and wait <= redrill_gap { visits[at - 1] } else { at })
+
+    density = if pit.is_measured { "{400 + at}" } else { "" }
+    mark = if pit.is_marked { "yes" } else { "" }
+    rows.push("A,2025-05-{day.zero_pad(2)},1,2,{density},{mark}")
+  }
+
+  text = reading_header + rows.join("\n")
+  found = parse_readings(text, stakes_in("A,2500"), 500, redrill_gap)[0].readings
+  for at in 0..pits.size {
+    sources = List
+      .filled_by(pits.size, other => other)
+      .filter(other => pits[other].is_measured and visits[other] == visits[at])
+    source = sources.last_where(other => other <= at) else sources.first()
+    expect found[at].snow?.density == if source is some(other) { 400 + other } else { 500 }
+  }
 }
 
 test "a reading can reach the ends of each range, and no further" {
