@@ -91,6 +91,8 @@ Proved, for every calculation that finishes:
 - **Redrills.** Over a run of readings, the step to a marked redrill adds nothing, and the depth
   that the stake was reset to makes no difference. With no redrill, only the first and last readings
   matter.
+- **A measured density** passes only to a reading that gave none, and only through redrills that are
+  each within the gap. Nothing else in that reading changes.
 - **A stake's readings** are always in order of time. Its balance is that of the run between those
   nearest to the period's dates, and of two that are as near, the earlier is used. If it's usable in
   two seasons, it's usable in the year that they make up, and its balances add up.
@@ -115,7 +117,8 @@ Proved, for every calculation that finishes:
 The proofs start from the stakes, readings and bands that were made from the files, and stop before
 anything is written as text. So these are only tested:
 - Reading the files: that every row is kept with its own values, which stake a row belongs to, missed
-  visits, the density of snow that has none, and refusing each mistake with its place.
+  visits, that snow with no density does get a redrill's or the option's, and refusing each mistake
+  with its place.
 - That good files and dates are accepted, the options' defaults, the exit codes, and that "no two
   visits to compare" is the right reason.
 - The printing: that each figure is in its own column and rounded for display, the words for a flag

@@ -53,6 +53,8 @@ pub fn parse_readings(
       })
   }
 
+  claim before share_densities(_, days) { days == redrill_gap }
+
   var logs = Map.of(elevations.keys(), name => (name, List<Entry>()))
   var lines = Map<(Text, time.Date, Bool), Size>()
   each_row(text, reading_columns, row => {
@@ -86,14 +88,27 @@ pub fn parse_readings(
 // too. Otherwise the same snow would be weighed at one density as it fell and at another as it
 // melted.
 fn share_densities(take log: List<Entry>, redrill_gap: Days) -> List<Reading> {
+  // No reading changes, except to take a density from one that it's joined to.
+  spec written = (old log).sorted_by(entry => (entry.reading.date, entry.reading.is_redrilled))
+  claim result.size == written.size
+  claim every at, reading in result {
+    is_as_written(reading, written[at])
+      and (reading == written[at].reading or has_joined_density(reading, written, at, redrill_gap))
+  }
+
   log.sort_by(entry => (entry.reading.date, entry.reading.is_redrilled))
+  prove log == written
   for at in 1..log.size {
+    invariant are_accounted_for(log, written, redrill_gap)
+
     if is_joined(log[at - 1].reading, log[at].reading, redrill_gap) {
       log[at].borrow_density(log[at - 1])
     }
   }
 
   for at in reverse 1..log.size {
+    invariant are_accounted_for(log, written, redrill_gap)
+
     if is_joined(log[at - 1].reading, log[at].reading, redrill_gap) {
       log[at - 1].borrow_density(log[at])
     }
@@ -175,3 +190,36 @@ pub fn parse_bands(text: Str) -> List<Band> {
 }
 
 fn elevation(row: Row, column: Str) -> Elevation { row.number<Metres>(column, -1000, 10_000) }
+
+spec fn are_accounted_for(log: [Entry], written: [Entry], redrill_gap: Days) -> Bool {
+  log.size == written.size and every at, entry in log {
+    is_as_written(entry.reading, written[at])
+      and if entry.is_density_assumed {
+        entry == written[at]
+      } else {
+        has_joined_density(entry.reading, written, at, redrill_gap)
+      }
+  }
+}
+
+// Whether a reading is the entry's, apart from a density that was only assumed.
+spec fn is_as_written(reading: Reading, entry: Entry) -> Bool {
+  reading.date == entry.reading.date
+    and reading.is_redrilled == entry.reading.is_redrilled
+    and reading.exposed == entry.reading.exposed
+    and reading.snow?.depth == entry.reading.snow?.depth
+    and (entry.is_density_assumed or reading.snow == entry.reading.snow)
+}
+
+// Whether a reading's density was measured at `at`, or with only joined redrills in between.
+spec fn has_joined_density(reading: Reading, written: [Entry], at: Int, redrill_gap: Days) -> Bool {
+  any source in 0..written.size {
+    not written[source].is_density_assumed
+      and written[source].reading.snow?.density == reading.snow?.density
+      and every step in 1..written.size {
+        if source < step <= at or at < step <= source {
+          is_joined(written[step - 1].reading, written[step].reading, redrill_gap)
+        }
+      }
+  }
+}

@@ -171,6 +171,8 @@ fn check_step(before: Reading, after: Reading, method: Method) {
 
 // Whether two readings were taken just before and just after a redrill.
 pub fn is_joined(before: Reading, after: Reading, redrill_gap: Days) -> Bool {
+  claim result == (after.is_redrilled and distance(before.date, after.date) <= redrill_gap)
+
   after.is_redrilled and days_apart(before.date, after.date) <= redrill_gap
 }
 
