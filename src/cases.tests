@@ -155,3 +155,39 @@ test "a density measured a month after a stake was lost doesn't reach its winter
       """,
   )
 }
+
+test "centimetres typed as metres don't become a total" with scenarios {
+  files = Files {
+    stakes: ["A,2500", "B,2700", "C,2900"],
+    readings: [
+      "A,2024-09-30,1,0,,",
+      "A,2025-09-30,4,0,,",
+      "B,2024-09-30,0.25,0,,",
+      "B,2025-09-30,85,0,,",
+      "C,2024-09-30,3,0,,",
+      "C,2025-09-30,2.4,0.6,500,",
+    ],
+    bands: ["2500,2700,1", "2700,2900,1"],
+  }
+
+  files.expect_report(
+    "",
+    """
+      Mass balance from 2024-09-30 to 2025-09-30
+      Balances are in metres of water equivalent (m w.e.), and a gain is positive.
+
+      Stake  Elevation (m)  From        To          Redrills    Snow     Ice  Balance
+      A               2500  2024-09-30  2025-09-30         0   0.000  -2.700   -2.700
+      C               2900  2024-09-30  2025-09-30         0  +0.300   0.000   +0.300
+      Stake B is left out: its ice dropped 84.750 m from 2024-09-30 to 2025-09-30, which suggests a mistyped length.
+
+      Band (m)      Area (km²)  Balance  Water (m³)  Extrapolated (km²)  Flag
+      2500 to 2700       1.000   -1.950  -1,950,000               0.000
+      2700 to 2900       1.000   -0.450    -450,000               0.000
+
+      Glacier: -1.200 m w.e. over 2.000 km², or 2,400,000 m³ of water lost.
+      Extrapolated: 0.000 km² (0.0%) is outside the range of usable stakes, 2500 to 2900 m.
+
+      """,
+  )
+}
