@@ -22,6 +22,7 @@ data Options {
   slack: Days = 3,             // how far a reading can be from the period's start or end
   redrill_gap: Days = 3,       // the most days from a reading to the marked one after it
   max_ice_rise: Depth = 0.5,   // leave out a stake whose ice rises more between two visits
+  max_ice_drop: Depth = 15,    // leave out a stake whose ice drops more between two visits
   csv: Bool,                   // print the bands and the total as CSV
 }
 
@@ -35,7 +36,8 @@ Options is cli.Cli {
   ice_density as "--ice-density KG_M3",
   slack as "--slack DAYS",
   redrill_gap as "--redrill-gap DAYS",
-  max_ice_rise as "--max-ice-rise METRES"
+  max_ice_rise as "--max-ice-rise METRES",
+  max_ice_drop as "--max-ice-drop METRES"
 }
 
 table Cause   | exit_code: u8 {
@@ -72,6 +74,7 @@ fn run(options: Options) {
       and method.slack == options.slack
       and method.redrill_gap == options.redrill_gap
       and method.max_ice_rise == options.max_ice_rise
+      and method.max_ice_drop == options.max_ice_drop
   }
 
   claim before Survey.points(measured) { Survey.new returned measured }
@@ -100,6 +103,7 @@ fn run(options: Options) {
     slack: options.slack,
     redrill_gap: options.redrill_gap,
     max_ice_rise: options.max_ice_rise,
+    max_ice_drop: options.max_ice_drop,
   }
 
   measured = Survey(all, period, method)

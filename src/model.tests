@@ -15,6 +15,7 @@ type BandHeight = Int where 1 <= it <= 5
 type Hectares = Int where 1 <= it <= 500
 type Days = Int where 0 <= it <= 6
 type Slack = Int where 0 <= it <= 6 or 28 <= it <= 40  // A wide one reaches the next month's visit.
+type DropLimit = Int where 0 <= it <= 1500
 type Offset = Int where -4 <= it <= 4
 
 // Visits are planned for every 30th day. Nothing melts or falls while a redrill is under way.
@@ -33,6 +34,7 @@ type Mishap =
   | refrozen(Centimetres)        // the ice really rises
   | lost(Centimetres)            // the stake is gone, and a new one is planted
   | unmarked_reset(Centimetres)  // by enough to be noticed, since nothing could find a smaller one
+  | mistyped(Centimetres)        // one length is written over 15 m too long
   | slow_redrill(Days)
   | second_visit(Days)  // a little more has melted by then
   | no_density
@@ -51,6 +53,7 @@ data Options {
   redrill_gap: Days?,
   ice_density: IceDensity?,
   max_ice_rise: Centimetres?,
+  max_ice_drop: DropLimit?,
   snow_density: SnowDensity?,
 }
 
@@ -88,6 +91,7 @@ fn Options.flags(self) -> Text {
   if @redrill_gap is some(days) { flags.add(" --redrill-gap {days}") }
   if @ice_density is some(density) { flags.add(" --ice-density {density}") }
   if @max_ice_rise is some(rise) { flags.add(" --max-ice-rise {metres(rise)}") }
+  if @max_ice_drop is some(drop) { flags.add(" --max-ice-drop {metres(drop)}") }
   if @snow_density is some(density) { flags.add(" --snow-density {density}") }
   flags
 }
@@ -120,6 +124,7 @@ fn visit_site(name: Int, site: Site, options: Options, edit book: List<Text>) ->
     var row_without_density: Size? = none
     first_row = entries.size
     entries.push(Entry { day, ice, snow, density, stake_top, is_marked: mishap is some(:lost(_)) })
+    if mishap is some(:mistyped(extra)) { entries[first_row].stake_top += 1501 + extra }
     if mishap is some(:second_visit(wait)) {
       day += wait + 1
       ice -= 5
@@ -190,6 +195,13 @@ fn truth_at(
       fail Unusable {
         reason: "its ice rose {metres(rise)}0 m from {date(before.day)} to {date(after.day)}, "
           + "which suggests an unmarked redrill",
+      }
+    }
+
+    if -rise > (options.max_ice_drop else 1500) {
+      fail Unusable {
+        reason: "its ice dropped {metres(-rise)}0 m from {date(before.day)} to {date(after.day)}, "
+          + "which suggests a mistyped length",
       }
     }
   }

@@ -22,6 +22,7 @@ pub data Method {
   slack: Days,          // how far a reading can be from the period's date that it stands for
   redrill_gap: Days,    // how long a marked reading can follow the one that it's joined to
   max_ice_rise: Depth,  // more than this between two visits is taken for a mistake
+  max_ice_drop: Depth,  // and so is more than this
 }
 
 // The dates are those of the readings that were used, which may be off the period's by the slack.
@@ -33,6 +34,7 @@ pub type Unusable =
   | nothing_measured
   | not_read_before_redrill(time.Date)
   | ice_rose(rise: Metres, from: time.Date, to: time.Date)
+  | ice_dropped(drop: Metres, from: time.Date, to: time.Date)
 
 pub Unusable is Shown {
   fn text(self) -> Text {
@@ -42,6 +44,8 @@ pub Unusable is Shown {
       :not_read_before_redrill(date) => "it wasn't read just before its redrill on {date}"
       :ice_rose(rise, from, to) =>
         "its ice rose {rise} m from {from} to {to}, which suggests an unmarked redrill"
+      :ice_dropped(drop, from, to) =>
+        "its ice dropped {drop} m from {from} to {to}, which suggests a mistyped length"
     }
   }
 }
@@ -96,6 +100,16 @@ pub fn Stake.balance(self, period: Period, method: Method) -> Balance {
     }
   }
 
+  // Whatever was typed, no balance includes a drop in the ice that's past the limit.
+  claim if succeeds {
+    every at in 1..@readings.size {
+      if not @readings[at].is_redrilled and result.start <= @readings[at - 1].date < result.end {
+        millimetres_to_ice(@readings[at]) - millimetres_to_ice(@readings[at - 1])
+          <= method.max_ice_drop.units
+      }
+    }
+  }
+
   // The reason that's given for leaving a stake out is true.
   claim if fails Unusable.not_read_near(date) {
     (date == period.start or date == period.end)
@@ -116,6 +130,22 @@ pub fn Stake.balance(self, period: Period, method: Method) -> Balance {
         and @readings[at].date == to
         and not @readings[at].is_redrilled
         and rise.units == millimetres_to_ice(@readings[at - 1]) - millimetres_to_ice(@readings[at])
+    }
+  }
+
+  claim if fails Unusable.ice_dropped(drop, from, to) {
+    drop > method.max_ice_drop and any at in 1..@readings.size {
+      @readings[at - 1].date == from
+        and @readings[at].date == to
+        and not @readings[at].is_redrilled
+        and drop.units == millimetres_to_ice(@readings[at]) - millimetres_to_ice(@readings[at - 1])
+    }
+  }
+
+  // Of the steps that can't be believed, the earliest gives the reason.
+  claim every at in 1..@readings.size {
+    if is_first_bad_step(@readings, at, period, method) {
+      fails reason and is_about_step_to(reason, @readings[at])
     }
   }
 
@@ -237,6 +267,26 @@ spec fn covers(readings: [Reading], first: Int, last: Int, period: Period, metho
     and (any at in first + 1..=last { not readings[at].is_redrilled })
 }
 
+// Whether the step to `at` is the first of the period's that can't be believed.
+spec fn is_first_bad_step(readings: [Reading], at: Int, period: Period, method: Method) -> Bool {
+  0 < at < readings.size
+    and not is_believable(readings[at - 1], readings[at], method)
+    and (any last in at..readings.size { stands_for(readings, last, period.end, method.slack) })
+    and any first in 0..at {
+      stands_for(readings, first, period.start, method.slack) and every good in first..at - 1 {
+        is_believable(readings[good], readings[good + 1], method)
+      }
+    }
+}
+
+spec fn is_about_step_to(reason: Unusable, reading: Reading) -> Bool {
+  match reason {
+    :not_read_before_redrill(to) => reading.is_redrilled and to == reading.date
+    :ice_rose(_, _, to) | :ice_dropped(_, _, to) => not reading.is_redrilled and to == reading.date
+    else => false
+  }
+}
+
 // Whether a reading is within the slack of a date, and is the first of those nearest to it.
 spec fn stands_for(readings: [Reading], at: Int, date: time.Date, slack: Int) -> Bool {
   reading = readings.get(at) else return false
@@ -246,13 +296,14 @@ spec fn stands_for(readings: [Reading], at: Int, date: time.Date, slack: Int) ->
     and (every later in at..readings.size { distance(readings[later].date, date) >= days })
 }
 
-// A redrill has to follow a reading within the gap. At any other step the ice can't rise by more
-// than the limit, whether it's bare or under snow.
+// A redrill has to follow a reading within the gap. At any other step the ice can't rise or drop by
+// more than its limit, whether it's bare or under snow.
 spec fn is_believable(before: Reading, after: Reading, method: Method) -> Bool {
   if after.is_redrilled {
     distance(before.date, after.date) <= method.redrill_gap
   } else {
     millimetres_to_ice(before) - millimetres_to_ice(after) <= method.max_ice_rise.units
+      and millimetres_to_ice(after) - millimetres_to_ice(before) <= method.max_ice_drop.units
   }
 }
 

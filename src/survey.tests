@@ -1,7 +1,13 @@
 import ./readings { Reading, Snow }
 import ./units { Exposed }
 
-const usual = Method { ice_density: 900, slack: 3, redrill_gap: 3, max_ice_rise: 0.5 }
+const usual = Method {
+  ice_density: 900,
+  slack: 3,
+  redrill_gap: 3,
+  max_ice_rise: 0.5,
+  max_ice_drop: 15,
+}
 
 fn july(day: Int) -> time.Date { time.Date.of(2025, 7, day) else panic("July has that day") }
 
