@@ -8,9 +8,6 @@
 - **Should snow that differs across a redrill count?** It doesn't, so that a replacement in deeper
   snow isn't snowfall. But real snow that falls between the two rows is then only counted as it
   melts: 0.6 m at 300 kg/m³ is a false loss of 0.18 m of water.
-- **Should a reading that's possible but unlikely be questioned?** Only a rise in the ice is. So 85 cm
-  typed as 85 at the last visit is a loss of 75 m of water, and a redrill with no mark, or with the
-  mark on the wrong row, can hide melt. A limit on the melt in a day would catch the first.
 - **Should a stake that's outside all the bands be used?** It is, so 245 typed for 2450 bends the
   line and takes the flag off the lowest band.
 

@@ -38,6 +38,7 @@ Extrapolated: 0.600 km² (12.0%) is outside the range of usable stakes, 2450 to 
 | `--slack DAYS` | 3 | How far a reading can be from the period's start or end, and still stand for it. |
 | `--redrill-gap DAYS` | 3 | The most days between a marked reading and the one before it. |
 | `--max-ice-rise METRES` | 0.5 | A stake whose ice rises more between two visits is left out. |
+| `--max-ice-drop METRES` | 15 | A stake whose ice drops more between two visits is left out. At most 100. |
 | `--csv` | | Print the bands and the total as CSV. Stakes left out go to standard error. |
 
 It exits with 1 if the data has a mistake or gives no usable stake or period, 2 for a wrong option
@@ -79,6 +80,9 @@ older snow melts later, it's then converted at the density of ice, which oversta
   is left out. Raise `--max-ice-rise` where much meltwater refreezes. This can't catch a reset
   that's hidden by as much melt before the next reading, or one that leaves more of the stake
   exposed.
+- **Mistyped lengths.** A stake whose ice, bare or under snow, drops by more than 15 m from one of
+  the period's readings to the next is left out, as when 85 is typed for 0.85. `--max-ice-drop` sets
+  that limit. The step to a marked redrill isn't tested, and a smaller slip can't be told from melt.
 - **Bands.** The balance runs in a straight line from each usable stake to the next by elevation,
   and a band gets that line's average over its height. Above the highest stake and below the lowest
   the line stays level. Bands there are flagged, and that area is reported as extrapolated.
@@ -98,10 +102,11 @@ Proved, for every calculation that finishes:
   two seasons, it's usable in the year that they make up, and its balances add up.
 - **A stake is used exactly when** those two readings are within the slack of the dates, each
   redrill in the run is within the redrill gap of the reading before it, the run has a step that
-  isn't a redrill, and at no such step does the ice rise past the limit, whether it's bare or under snow.
-  Any other stake is recorded as left out, and a reason that names a date is true of its readings.
+  isn't a redrill, and at no such step does the ice rise or drop past its limit, whether it's bare
+  or under snow. Any other stake is recorded as left out, and a reason that names a date is true of
+  its readings. If several steps fail, it's about the earliest.
 - **Only usable stakes reach the estimate,** each with its own balance at its own elevation. The
-  command passes on the dates, slack, gap, ice density and limit that it was given, and a date that isn't
+  command passes on the dates, slack, gap, ice density and limits that it was given, and a date that isn't
   given is the first or last reading's.
 - **A band's balance** is the average over its height of the line through the stakes, with those at
   one elevation averaged. Each of those steps is rounded to a millionth of a metre. The glacier's is

@@ -74,6 +74,17 @@ test "the options' densities and limit are used" with scenarios {
   })
 }
 
+test "ice can drop by 15 m between two visits, unless the limit is raised" with scenarios {
+  with_example(() => {
+    write_file("readings.csv", reading_header + "S1,2025-05-01,0,0,,\nS1,2025-09-01,15,0,,\n")
+    expect run_with("").stdout.contains("Glacier: -13.500 m w.e.")
+
+    write_file("readings.csv", reading_header + "S1,2025-05-01,0,0,,\nS1,2025-09-01,15.001,0,,\n")
+    expect run_with("").stderr.contains("S1 is left out: its ice dropped 15.001 m")
+    expect run_with("--max-ice-drop 16").stdout.contains("Glacier: -13.501 m w.e.")
+  })
+}
+
 test "a redrill isn't snowfall when only one of its rows gives the snow's density" with scenarios {
   with_example(() => {
     // The winter's snow all melts again, and no ice does.
@@ -192,6 +203,15 @@ test "a wrong command line or a missing file exits with 2" with scenarios {
 test "a limit outside its range is refused" with scenarios {
   with_example(() => {
     expect run_with("--redrill-gap 0").exit_code == 0
-    expect run_with("--redrill-gap {each("-1", "1.5")}").exit_code == 2
+    expect run_with("--max-ice-drop 0").exit_code == 0
+    expect run_with("--max-ice-drop 100").exit_code == 0
+
+    option = each(
+      "--redrill-gap -1",
+      "--redrill-gap 1.5",
+      "--max-ice-drop -0.001",
+      "--max-ice-drop 100.001",
+    )
+    expect run_with(option).exit_code == 2
   })
 }

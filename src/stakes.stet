@@ -196,6 +196,7 @@ fn check_step(before: Reading, after: Reading, method: Method) {
   } else {
     rise = ice_rise(before, after)
     if rise > method.max_ice_rise { fail Unusable.ice_rose(rise, before.date, after.date) }
+    if -rise > method.max_ice_drop { fail Unusable.ice_dropped(-rise, before.date, after.date) }
   }
 }
 

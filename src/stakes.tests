@@ -122,3 +122,22 @@ test "a little refrozen ice is a gain" {
     july(30),
   )
 }
+
+test "the ice can drop by the limit at each step, and no further" {
+  expect balance([visit(1, 0), visit(10, 15), visit(30, 30)], 1, 30).change.ice == -27
+
+  log = [visit(1, 0), visit(30, 15.001)]
+  expect balance(log, 1, 30) fails Unusable.ice_dropped(15.001, july(1), july(30))
+}
+
+test "a drop isn't tested outside the period, or on the way to a redrill" {
+  log = [visit(1, 0), visit(10, 20), redrill(10, 50), visit(20, 51), visit(30, 85)]
+  expect balance(log, 10, 20).change.ice == -0.9
+}
+
+test "of several steps that can't be believed, the earliest gives the reason" {
+  log = [visit(1, 1), visit(5, 85), visit(10, 2), redrill(20, 0), visit(30, 85)]
+  expect balance(log, 1, 30) fails Unusable.ice_dropped(84, july(1), july(5))
+  expect balance(log, 5, 30) fails Unusable.ice_rose(83, july(5), july(10))
+  expect balance(log, 10, 30) fails Unusable.not_read_before_redrill(july(20))
+}

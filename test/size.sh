@@ -22,15 +22,19 @@ echo "1,000,000 readings took $(( $(date +%s) - start )) s"
 grep -qF 'Glacier: -44.100 m w.e. over 10000.000 km², or 441,000,000,000 m³ of water lost.' out
 
 # The greatest loss, 9,999 times over, on the greatest area. Its volume doesn't fit in 64 bits.
-printf 'stake,elevation_m\n0,10000\n' > stakes.csv
+printf 'stake,elevation_m\n0,10000\n1,10000\n' > stakes.csv
 printf 'bottom_m,top_m,area_km2\n-1000,10000,20000000\n' > bands.csv
+# Stake 0 loses 100 m each of snow and ice a year. Stake 1 has the greatest drop that can be typed.
 awk -v header=$header 'BEGIN {
   print header
   for (year = 0; year <= 9999; year++) {
-    printf "0,%04d-01-01,100,100,10,\n0,%04d-01-01,-100,0,,yes\n", year, year
+    printf "0,%04d-01-01,100,0,,\n0,%04d-01-01,-100,100,1000,yes\n", year, year
+    printf "1,%04d-01-01,100,100,10,\n1,%04d-01-01,-100,0,,yes\n", year, year
   }
 }' > readings.csv
 
-"$PROGRAM" --stakes stakes.csv --readings readings.csv --bands bands.csv --ice-density 1000 > out
-grep -qF 'Glacier: -2989701.000 m w.e.' out
-grep -qF '59,794,020,000,000,000,000 m³ of water lost' out
+"$PROGRAM" --stakes stakes.csv --readings readings.csv --bands bands.csv \
+  --ice-density 1000 --max-ice-drop 100 > out
+grep -qF 'Glacier: -1999800.000 m w.e.' out
+grep -qF '39,996,000,000,000,000,000 m³ of water lost' out
+grep -qF 'Stake 1 is left out: its ice dropped 300.000 m from 0000-01-01 to 0001-01-01' out
