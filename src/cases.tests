@@ -231,3 +231,39 @@ test "--max-ice-drop limits each step, and measures the ice under any snow" with
       """,
   )
 }
+
+test "a mistyped elevation doesn't take the flag off a band" with scenarios {
+  files = Files {
+    stakes: ["A,245", "B,2700", "C,2900"],
+    readings: [
+      "A,2024-09-30,1,0,,",
+      "A,2025-09-30,4,0,,",
+      "B,2024-09-30,1,0,,",
+      "B,2025-09-30,2.5,0,,",
+      "C,2024-09-30,3,0,,",
+      "C,2025-09-30,2.5,0.5,500,",
+    ],
+    bands: ["2500,2700,1", "2700,2900,1"],
+  }
+
+  files.expect_report(
+    "",
+    """
+      Mass balance from 2024-09-30 to 2025-09-30
+      Balances are in metres of water equivalent (m w.e.), and a gain is positive.
+
+      Stake  Elevation (m)  From        To          Redrills    Snow     Ice  Balance
+      B               2700  2024-09-30  2025-09-30         0   0.000  -1.350   -1.350
+      C               2900  2024-09-30  2025-09-30         0  +0.250   0.000   +0.250
+      Stake A is left out: its elevation, 245 m, is more than 500 m outside the bands.
+
+      Band (m)      Area (km²)  Balance  Water (m³)  Extrapolated (km²)  Flag
+      2500 to 2700       1.000   -1.350  -1,350,000               1.000  below
+      2700 to 2900       1.000   -0.550    -550,000               0.000
+
+      Glacier: -0.950 m w.e. over 2.000 km², or 1,900,000 m³ of water lost.
+      Extrapolated: 1.000 km² (50.0%) is outside the range of usable stakes, 2700 to 2900 m.
+
+      """,
+  )
+}
