@@ -6,6 +6,9 @@ import ./units { Area, Elevation, SquareKilometres, Water }
 
 pub data Band { bottom: Elevation, top: Elevation, area: Area } where bottom < top
 
+// The heights that the bands span, with any gaps between them.
+pub data Extent { bottom: Elevation, top: Elevation }
+
 // Where a band lies, compared with the range of the usable stakes.
 pub table Coverage | flag: Str {
   within           | ""
@@ -25,6 +28,20 @@ pub data Estimate {
   extrapolated: SquareKilometres,  // the part of the area that's above or below all the stakes
   lowest_stake: Elevation,
   highest_stake: Elevation,
+}
+
+// A band counts even if it has no area.
+pub fn extent_of(bands: [Band]) -> Extent {
+  require not bands.is_empty()
+
+  claim bands.any(band => band.bottom == result.bottom)
+    and bands.any(band => band.top == result.top)
+  claim every band in bands { result.bottom <= band.bottom and band.top <= result.top }
+
+  Extent {
+    bottom: bands.map(band => band.bottom).min() else panic("there's a band"),
+    top: bands.map(band => band.top).max() else panic("there's a band"),
+  }
 }
 
 pub fn estimate(stakes: [Point], bands: [Band]) -> Estimate {

@@ -75,8 +75,10 @@ fn run(options: Options) {
       and method.redrill_gap == options.redrill_gap
       and method.max_ice_rise == options.max_ice_rise
       and method.max_ice_drop == options.max_ice_drop
+      and glacier.extent_of returned method.extent
   }
 
+  claim before glacier.extent_of(bands) { input.parse_bands returned bands }
   claim before Survey.points(measured) { Survey.new returned measured }
   claim before glacier.estimate(points, bands) {
     Survey.points returned points and input.parse_bands returned bands
@@ -104,6 +106,7 @@ fn run(options: Options) {
     redrill_gap: options.redrill_gap,
     max_ice_rise: options.max_ice_rise,
     max_ice_drop: options.max_ice_drop,
+    extent: glacier.extent_of(bands),
   }
 
   measured = Survey(all, period, method)

@@ -45,6 +45,10 @@ type MonthNumber = Int where 0 <= it <= 6
 data Site { slice: Level, months: [Month; 5], unlucky_month: MonthNumber, is_punctual: Bool }
 data Strip { height: BandHeight, area: Hectares }
 
+// One stake may be listed about 500 m outside the bands, in place of its site's elevation.
+type Name = Int where 0 <= it <= 7
+data Stray { name: Name, is_above: Bool, slices_further: Offset }
+
 // What's none is left off the command line.
 data Options {
   from: Start,
@@ -331,23 +335,31 @@ fn check_report(report: Str, truths: [Truth], left_out: Str, rows: [Printed]) {
 test "the command recovers a made-up glacier's true balance" (
   sites: [Site; 8],
   strips: [Strip; 4],
+  stray: Stray?,
   options: Options,
   is_newest_first: Bool,
 ) with scenarios {
-  var stake_file = "stake,elevation_m\n", book = List<Text>(), logs = List<List<Entry>>()
-  for name, site in sites {
-    stake_file.add("{name},{site.slice * 10}\n")
-    logs.push(visit_site(name, site, options, edit book))
-  }
-
-  if is_newest_first { book.reverse() }
-  reading_file = "stake,date,exposed_m,snow_depth_m,snow_density_kg_m3,redrilled\n{book.join("\n")}"
-
   var band_file = "bottom_m,top_m,area_km2\n", edges: List<Int> = [0]
   for at, strip in strips {
     edges.push(edges[at] + strip.height)
     band_file.add("{edges[at] * 10},{edges[at + 1] * 10},{F64(strip.area) / 100.0}\n")
   }
+
+  var slices = sites.map(site => Int(site.slice)), too_far: Name? = none
+  if stray is some(moved) {
+    outside = 50 + moved.slices_further
+    slices[moved.name] = if moved.is_above { edges[strips.size] + outside } else { -outside }
+    if moved.slices_further > 0 { too_far = moved.name }
+  }
+
+  var stake_file = "stake,elevation_m\n", book = List<Text>(), logs = List<List<Entry>>()
+  for name, site in sites {
+    stake_file.add("{name},{slices[name] * 10}\n")
+    logs.push(visit_site(name, site, options, edit book))
+  }
+
+  if is_newest_first { book.reverse() }
+  reading_file = "stake,date,exposed_m,snow_depth_m,snow_density_kg_m3,redrilled\n{book.join("\n")}"
 
   files: [(Str, [u8])] = [("s", stake_file), ("r", reading_file), ("b", band_file)]
   scenarios.run(main.main, autostart: false, files: files, () => {
@@ -363,8 +375,14 @@ test "the command recovers a made-up glacier's true balance" (
     }
 
     var truths = List<Truth>(), left_out = ""
-    for name in List.filled_by(sites.size, at => at).sorted_by(at => sites[at].slice) {
-      truths.push(truth_at(name, sites[name].slice, logs[name], start, end, options) catch e {
+    for name in List.filled_by(sites.size, at => at).sorted_by(at => slices[at]) {
+      if too_far == name {
+        left_out.add("Stake {name} is left out: its elevation, {slices[name] * 10} m, ")
+        left_out.add("is more than 500 m outside the bands.\n")
+        continue
+      }
+
+      truths.push(truth_at(name, slices[name], logs[name], start, end, options) catch e {
         left_out.add("Stake {name} is left out: {e.reason}.\n")
         continue
       })

@@ -5,7 +5,7 @@ import printf
 import unicode
 import ./glacier { Estimate }
 import ./survey { Survey }
-import ./units { Elevation, Metres, SquareKilometres, Water }
+import ./units { Metres, SquareKilometres, Water, elevation_text }
 
 type Percent = Decimal(1)
 type RoundedArea = Decimal(3)
@@ -164,8 +164,5 @@ fn share_text(portion: SquareKilometres, whole: SquareKilometres) -> Text {
   "{rounded}%"
 }
 
-fn elevation_text(elevation: Elevation) -> Text { elevation.text().without_trailing_zeros() }
-
 expect signed_text(1.2346) == "+1.235"
 expect signed_text(-0.0004) == "0.000"
-expect elevation_text(2500) == "2500"

@@ -1,10 +1,14 @@
 // Decides which readings of a stake cover a period, and whether they can be trusted.
 
 import time
+import ./glacier { Extent }
 import ./readings {
   Change, Reading, ice_rise, joined_ice, joined_snow, millimetres_to_ice, runs_add_up, total_change,
 }
-import ./units { Density, Depth, Elevation, Metres }
+import ./units { Density, Depth, Elevation, Metres, elevation_text }
+
+// A stake that's further than this above or below all the bands has a mistyped elevation.
+const max_metres_outside = 500
 
 pub type Stake {
   pub readonly name: Text,
@@ -23,6 +27,7 @@ pub data Method {
   redrill_gap: Days,    // how long a marked reading can follow the one that it's joined to
   max_ice_rise: Depth,  // more than this between two visits is taken for a mistake
   max_ice_drop: Depth,  // and so is more than this
+  extent: Extent,       // of the bands, which a stake has to be in or near
 }
 
 // The dates are those of the readings that were used, which may be off the period's by the slack.
@@ -30,6 +35,7 @@ pub data Balance { start: time.Date, end: time.Date, change: Change, redrills: S
 
 // Why a stake can't be used for a period.
 pub type Unusable =
+  | outside_bands(Elevation)
   | not_read_near(time.Date)
   | nothing_measured
   | not_read_before_redrill(time.Date)
@@ -39,6 +45,7 @@ pub type Unusable =
 pub Unusable is Shown {
   fn text(self) -> Text {
     match self {
+      :outside_bands(elevation) => "its elevation, {elevation_text(elevation)} m, is more than {max_metres_outside} m outside the bands"
       :not_read_near(date) => "it wasn't read on or near {date}"
       :nothing_measured => "it has no two visits to compare in this period"
       :not_read_before_redrill(date) => "it wasn't read just before its redrill on {date}"
@@ -76,11 +83,12 @@ pub fn Stake.balance(self, period: Period, method: Method) -> Balance {
       and (result.end.day_number() - period.end.day_number()).abs() <= method.slack
   }
 
-  // A stake is used just when a run of its readings covers the period, and that's the run it uses.
+  // A stake is used just when it's near the bands and a run of its readings covers the period, and
+  // that's the run it uses.
   claim succeeds == is_usable(self, period, method)
   claim every first in 0..@readings.size {
     every last in first + 1..@readings.size {
-      if covers(@readings, first, last, period, method) {
+      if is_near_bands(self, method) and covers(@readings, first, last, period, method) {
         succeeds
           and result.start == @readings[first].date
           and result.end == @readings[last].date
@@ -110,7 +118,10 @@ pub fn Stake.balance(self, period: Period, method: Method) -> Balance {
     }
   }
 
-  // The reason that's given for leaving a stake out is true.
+  // The reason that's given for leaving a stake out is true. Its elevation comes before any other.
+  claim (fails Unusable.outside_bands(_)) == not is_near_bands(self, method)
+  claim if fails Unusable.outside_bands(elevation) { elevation == @elevation }
+
   claim if fails Unusable.not_read_near(date) {
     (date == period.start or date == period.end)
       and @readings.all(reading => distance(reading.date, date) > method.slack)
@@ -144,7 +155,7 @@ pub fn Stake.balance(self, period: Period, method: Method) -> Balance {
 
   // Of the steps that can't be believed, the earliest gives the reason.
   claim every at in 1..@readings.size {
-    if is_first_bad_step(@readings, at, period, method) {
+    if is_near_bands(self, method) and is_first_bad_step(@readings, at, period, method) {
       fails reason and is_about_step_to(reason, @readings[at])
     }
   }
@@ -252,11 +263,15 @@ spec fn is_in_order(readings: [Reading]) -> Bool {
 }
 
 pub spec fn is_usable(stake: Stake, period: Period, method: Method) -> Bool {
-  any first in 0..stake.readings.size {
+  is_near_bands(stake, method) and any first in 0..stake.readings.size {
     any last in first + 1..stake.readings.size {
       covers(stake.readings, first, last, period, method)
     }
   }
+}
+
+spec fn is_near_bands(stake: Stake, method: Method) -> Bool {
+  method.extent.bottom - 500 <= stake.elevation <= method.extent.top + 500
 }
 
 // Whether the readings from `first` to `last` stand for the period, can all be believed, and

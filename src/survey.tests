@@ -1,3 +1,4 @@
+import ./glacier { Extent }
 import ./readings { Reading, Snow }
 import ./units { Exposed }
 
@@ -7,6 +8,7 @@ const usual = Method {
   redrill_gap: 3,
   max_ice_rise: 0.5,
   max_ice_drop: 15,
+  extent: Extent { bottom: 2000, top: 3000 },
 }
 
 fn july(day: Int) -> time.Date { time.Date.of(2025, 7, day) else panic("July has that day") }

@@ -22,6 +22,8 @@ pub type SquareKilometres = Decimal(6)
 // All the ice on Earth fits.
 pub type Area = SquareKilometres where 0 <= it <= 20_000_000
 
+pub fn elevation_text(elevation: Elevation) -> Text { elevation.text().without_trailing_zeros() }
+
 // The depth of water that a layer would make if it melted. Water weighs 1000 kg/m³, so a millimetre
 // at 1 kg/m³ is exactly one unit of Water.
 pub fn water_equivalent(thickness: Metres, density: Density) -> Water {
@@ -30,3 +32,4 @@ pub fn water_equivalent(thickness: Metres, density: Density) -> Water {
 
 expect water_equivalent(1, 1000) == 1
 expect water_equivalent(-2.5, 900) == -2.25
+expect elevation_text(2500) == "2500"
