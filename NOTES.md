@@ -8,8 +8,6 @@
 - **Should snow that differs across a redrill count?** It doesn't, so that a replacement in deeper
   snow isn't snowfall. But real snow that falls between the two rows is then only counted as it
   melts: 0.6 m at 300 kg/m³ is a false loss of 0.18 m of water.
-- **Should a stake that's outside all the bands be used?** It is, so 245 typed for 2450 bends the
-  line and takes the flag off the lowest band.
 
 ## Rules that must always hold
 1. Redrilling a stake never looks like snowfall or melt, however deep it's reset.
@@ -22,6 +20,8 @@
    area that is.
 7. A mistake in a file is refused with its place, and never turned into a number.
 8. However wide the slack, a stake is never joined across more days than the redrill gap.
+9. A stake that's left out has no effect on any band's balance, any flag or the total for that period.
+10. A stake that's usable in two seasons is usable in their year, and its balances add up.
 
 ## Other rules
 - A file's lengths are rounded to a millimetre, densities to 1 kg/m³ and areas to 1 m². The options
@@ -41,6 +41,8 @@
 - If two readings are as near to a period's date, the earlier is used, so a stake's seasons add up
   to its year. The glacier's add up too, apart from rounding, if the same stakes are usable in each.
 - A stake with only one visit in the period, or only a redrill, is left out.
+- A stake that's left out still counts toward the default period, even if it's far outside the bands.
+- A stake in a gap between two bands is used, however wide the gap.
 - A rise in the ice within `--max-ice-rise` is a gain, at the density of ice.
 - Stakes at the same elevation are averaged. With only one elevation, all the area is extrapolated.
 - A band's extrapolated area is rounded up to 1 m², so any flagged area adds to the total.

@@ -83,6 +83,9 @@ older snow melts later, it's then converted at the density of ice, which oversta
 - **Mistyped lengths.** A stake whose ice, bare or under snow, drops by more than 15 m from one of
   the period's readings to the next is left out, as when 85 is typed for 0.85. `--max-ice-drop` sets
   that limit. The step to a marked redrill isn't tested, and a smaller slip can't be told from melt.
+- **Mistyped elevations.** A stake that's more than 500 m below the lowest band's bottom or above the
+  highest band's top is left out, as when 245 is typed for 2450. Bands with no area count. A smaller
+  slip can't be told from a real elevation.
 - **Bands.** The balance runs in a straight line from each usable stake to the next by elevation,
   and a band gets that line's average over its height. Above the highest stake and below the lowest
   the line stays level. Bands there are flagged, and that area is reported as extrapolated.
@@ -100,14 +103,15 @@ Proved, for every calculation that finishes:
 - **A stake's readings** are always in order of time. Its balance is that of the run between those
   nearest to the period's dates, and of two that are as near, the earlier is used. If it's usable in
   two seasons, it's usable in the year that they make up, and its balances add up.
-- **A stake is used exactly when** those two readings are within the slack of the dates, each
-  redrill in the run is within the redrill gap of the reading before it, the run has a step that
-  isn't a redrill, and at no such step does the ice rise or drop past its limit, whether it's bare
-  or under snow. Any other stake is recorded as left out, and a reason that names a date is true of
-  its readings. If several steps fail, it's about the earliest.
+- **A stake is used exactly when** it's at most 500 m below or above all the bands, those two
+  readings are within the slack of the dates, each redrill in the run is within the redrill gap of
+  the reading before it, the run has a step that isn't a redrill, and at no such step does the ice
+  rise or drop past its limit, whether it's bare or under snow. Any other stake is recorded as left
+  out, and a reason that names a date is true of its readings. Its elevation comes before any other
+  reason, and if several steps fail, the earliest gives it.
 - **Only usable stakes reach the estimate,** each with its own balance at its own elevation. The
-  command passes on the dates, slack, gap, ice density and limits that it was given, and a date that isn't
-  given is the first or last reading's.
+  command passes on the dates, slack, gap, ice density and limits that it was given, and the heights
+  that the bands span, and a date that isn't given is the first or last reading's.
 - **A band's balance** is the average over its height of the line through the stakes, with those at
   one elevation averaged. Each of those steps is rounded to a millionth of a metre. The glacier's is
   the area-weighted average of the bands', rounded likewise. All of them lie between the least and

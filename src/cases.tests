@@ -267,3 +267,41 @@ test "a mistyped elevation doesn't take the flag off a band" with scenarios {
       """,
   )
 }
+
+test "a stake can be 500 m outside the bands, counting those with no area, and no further"
+    with scenarios {
+  files = Files {
+    stakes: ["A,1999.9", "B,2000", "C,3400", "D,3400.1"],
+    readings: [
+      "B,2024-09-30,1,0,,",
+      "B,2025-09-30,4.5,0,,",
+      "C,2024-09-30,3,0,,",
+      "C,2025-09-30,2.3,0.7,500,",
+      "D,2024-09-30,3,0,,",
+      "D,2025-09-30,1,2,500,",
+    ],
+    bands: ["2500,2700,1", "2700,2900,0"],
+  }
+
+  files.expect_report(
+    "",
+    """
+      Mass balance from 2024-09-30 to 2025-09-30
+      Balances are in metres of water equivalent (m w.e.), and a gain is positive.
+
+      Stake  Elevation (m)  From        To          Redrills    Snow     Ice  Balance
+      B               2000  2024-09-30  2025-09-30         0   0.000  -3.150   -3.150
+      C               3400  2024-09-30  2025-09-30         0  +0.350   0.000   +0.350
+      Stake A is left out: its elevation, 1999.9 m, is more than 500 m outside the bands.
+      Stake D is left out: its elevation, 3400.1 m, is more than 500 m outside the bands.
+
+      Band (m)      Area (km²)  Balance  Water (m³)  Extrapolated (km²)  Flag
+      2500 to 2700       1.000   -1.650  -1,650,000               0.000
+      2700 to 2900       0.000   -1.150           0               0.000
+
+      Glacier: -1.650 m w.e. over 1.000 km², or 1,650,000 m³ of water lost.
+      Extrapolated: 0.000 km² (0.0%) is outside the range of usable stakes, 2000 to 3400 m.
+
+      """,
+  )
+}

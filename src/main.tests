@@ -63,6 +63,27 @@ test "a stake that's left out doesn't count toward the range of the stakes" with
   })
 }
 
+test "a stake that's far outside the bands still counts toward the default period" with scenarios {
+  with_example(() => {
+    write_file("stakes.csv", "stake,elevation_m\nS1,245\nS2,2700\n")
+    rows = ["S1,2025-05-01,1,0,,", "S2,2025-05-03,1,0,,", "S2,2025-09-01,2,0,,"]
+    write_file("readings.csv", reading_header + rows.join("\n"))
+
+    outcome = run_with("--csv")
+    expect outcome.stdout.contains("glacier,2025-05-01,2025-09-01,,,5.000000,-0.900000,")
+    expect outcome.stderr
+      == "Stake S1 is left out: its elevation, 245 m, is more than 500 m outside the bands.\n"
+  })
+}
+
+test "a stake in a wide gap between the bands is used" with scenarios {
+  with_example(() => {
+    write_file("bands.csv", "bottom_m,top_m,area_km2\n5000,5100,1\n1000,1100,1\n")
+    expect run_with("--csv").stderr
+      == "Stake S3 is left out: it wasn't read just before its redrill on 2025-09-27.\n"
+  })
+}
+
 test "the options' densities and limit are used" with scenarios {
   with_example(() => {
     write_file("readings.csv", reading_header + "S1,2025-05-01,1,1,,\nS1,2025-09-01,3,0,,\n")

@@ -8,7 +8,7 @@ import ./readings {
 import ./units { Density, Depth, Elevation, Metres, elevation_text }
 
 // A stake that's further than this above or below all the bands has a mistyped elevation.
-const max_metres_outside = 500
+const max_outside: Metres = 500
 
 pub type Stake {
   pub readonly name: Text,
@@ -45,7 +45,8 @@ pub type Unusable =
 pub Unusable is Shown {
   fn text(self) -> Text {
     match self {
-      :outside_bands(elevation) => "its elevation, {elevation_text(elevation)} m, is more than {max_metres_outside} m outside the bands"
+      :outside_bands(elevation) => "its elevation, {elevation_text(elevation)} m, "
+        + "is more than {elevation_text(max_outside)} m outside the bands"
       :not_read_near(date) => "it wasn't read on or near {date}"
       :nothing_measured => "it has no two visits to compare in this period"
       :not_read_before_redrill(date) => "it wasn't read just before its redrill on {date}"
@@ -160,6 +161,8 @@ pub fn Stake.balance(self, period: Period, method: Method) -> Balance {
     }
   }
 
+  @check_elevation(method.extent)
+
   first = @nearest_reading(period.start, method.slack)
   last = @nearest_reading(period.end, method.slack)
   if first >= last { fail Unusable.nothing_measured }
@@ -179,6 +182,11 @@ pub fn Stake.balance(self, period: Period, method: Method) -> Balance {
     change: total_change(used, method.ice_density),
     redrills,
   }
+}
+
+fn Stake.check_elevation(self, extent: Extent) {
+  outside = max(extent.bottom - @elevation, @elevation - extent.top)
+  if outside > max_outside { fail Unusable.outside_bands(@elevation) }
 }
 
 // A tie goes to the earlier reading, whether the date starts a period or ends one, so that the
@@ -247,6 +255,7 @@ pub proof fn seasons_add_up(
     prove first < middle and covers(log, first, middle, winter, method)
     prove middle < last and covers(log, middle, last, summer, method)
     prove covers(log, first, last, year, method)
+    prove is_usable(stake, year, method)
     runs_add_up(log, first, middle, last)
   }
 }
