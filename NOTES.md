@@ -1,13 +1,9 @@
 # Notes
 
 ## Open questions about the spec
-- **Is a band that holds the lowest or the highest stake outside their range?** Part of it is. It's
-  flagged "partly", and the same share of its area as of its height counts as extrapolated.
-- **What about firn?** The spec knows only snow and ice, so whatever lies under the measured snow is
-  converted at the density of ice. That overstates the loss where old firn melts.
-- **Should snow that differs across a redrill count?** It doesn't, so that a replacement in deeper
-  snow isn't snowfall. But real snow that falls between the two rows is then only counted as it
-  melts: 0.6 m at 300 kg/m³ is a false loss of 0.18 m of water.
+- **Should the redrill gap also limit several marked readings in a row?** It's measured from each to
+  the one before it. So a reading on 1 July and marked ones on the 4th and the 7th are all joined,
+  and six days' melt is missed.
 
 ## Rules that must always hold
 1. Redrilling a stake never looks like snowfall or melt, however deep it's reset.
@@ -44,6 +40,9 @@
 - A stake that's left out still counts toward the default period, even if it's far outside the bands.
 - A stake in a gap between two bands is used, however wide the gap.
 - A rise in the ice within `--max-ice-rise` is a gain, at the density of ice.
+- Snow that differs across a redrill doesn't count, so a replacement in deeper snow isn't snowfall.
+- A band that holds the lowest or the highest stake is flagged "partly", and the same share of its
+  area as of its height counts as extrapolated.
 - Stakes at the same elevation are averaged. With only one elevation, all the area is extrapolated.
 - A band's extrapolated area is rounded up to 1 m², so any flagged area adds to the total.
 - The report never rounds an area to nothing: up to 500 m² is shown to six places. A share that's

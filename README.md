@@ -60,11 +60,13 @@ ignored, and rows can come in any order.
   | `snow_density_kg_m3` | The average over that depth. Not needed on bare ice. |
   | `redrilled` | `yes` on the reading taken just **after** the stake was reset or replaced. |
 
-So a redrill takes two rows: an ordinary one before it, and a marked one after.
+So a redrill takes two rows: an ordinary one before it, and a marked one after. Snow that falls
+between the two rows is missed, so both are best read at one visit.
 
-Where the snow lies on firn, measure down to the same old surface at every visit. To start from a
-new summer surface, add a marked row with the same exposed length and a snow depth of 0. If that
-older snow melts later, it's then converted at the density of ice, which overstates the loss.
+All that's under the snow is converted as ice, firn included. Where the snow lies on firn, measure
+down to the same old surface at every visit. To start from a new summer surface, add a marked row
+with the same exposed length and a snow depth of 0. If that older snow melts later, it's then
+converted at the density of ice, which overstates the loss.
 
 ## The method
 - **A stake.** The ice's surface lies the exposed length plus the snow depth below the stake's top.
@@ -73,13 +75,14 @@ older snow melts later, it's then converted at the density of ice, which oversta
 - **Redrills.** Nothing is gained or lost between a marked reading and the one before it. If they're
   further apart than the redrill gap, as when a stake was lost, it's left out of a period that spans
   them. A wider `--redrill-gap` keeps more stakes, but drops any melt between those two readings.
-- **Missed visits.** One inside the period costs nothing. At each end of the period the nearest
-  reading is used, and a stake with none within the slack is left out. Nothing is interpolated in
-  time, because melt and snowfall are far from even over a year.
+- **Missed visits.** One inside the period costs nothing, unless the longer step takes the ice past
+  its limit for a rise or a drop. At each end of the period the nearest reading is used, and a stake
+  with none within the slack is left out. Nothing is interpolated in time, because melt and snowfall
+  are far from even over a year.
 - **Unmarked redrills.** Ice that seems to rise is usually a redrill that nobody marked, so the stake
   is left out. Raise `--max-ice-rise` where much meltwater refreezes. This can't catch a reset
   that's hidden by as much melt before the next reading, or one that leaves more of the stake
-  exposed.
+  exposed, short of `--max-ice-drop`.
 - **Mistyped lengths.** A stake whose ice, bare or under snow, drops by more than 15 m from one of
   the period's readings to the next is left out, as when 85 is typed for 0.85. `--max-ice-drop` sets
   that limit. The step to a marked redrill isn't tested, and a smaller slip can't be told from melt.
@@ -135,8 +138,9 @@ anything is written as text. So these are only tested:
 
 One test makes up glaciers whose true balance is known, and expects the command to recover it from
 their field books, both as text and as CSV. They have early, late and missed visits, readings
-outside the period, lost stakes, slow and unmarked redrills, missing densities, refrozen ice and
-varied options. A million readings take under a second and about 200 MB.
+outside the period, lost stakes, slow and unmarked redrills, missing densities, refrozen ice,
+mistyped lengths, stakes far outside the bands and varied options. A million readings take under a
+second and about 200 MB.
 
 Overflow, indexes and functions' preconditions that aren't proved safe are checked as the program
 runs.

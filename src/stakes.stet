@@ -25,8 +25,8 @@ pub data Method {
   ice_density: Density,
   slack: Days,          // how far a reading can be from the period's date that it stands for
   redrill_gap: Days,    // how long a marked reading can follow the one that it's joined to
-  max_ice_rise: Depth,  // more than this between two visits is taken for a mistake
-  max_ice_drop: Depth,  // and so is more than this
+  max_ice_rise: Depth,  // a greater rise between two visits is taken for an unmarked redrill
+  max_ice_drop: Depth,  // a greater drop is taken for a mistyped length
   extent: Extent,       // of the bands, which a stake has to be in or near
 }
 
