@@ -99,6 +99,7 @@ fn share_densities(take log: List<Entry>, redrill_gap: Days) -> List<Reading> {
   log.sort_by(entry => (entry.reading.date, entry.reading.is_redrilled))
   prove log == written
   for at in 1..log.size {
+    // A borrowed density can be traced to a measured one, so it's safe to pass it on again.
     invariant are_accounted_for(log, written, redrill_gap)
 
     if is_joined(log[at - 1].reading, log[at].reading, redrill_gap) {
