@@ -1,9 +1,7 @@
 # Notes
 
 ## Open questions about the spec
-- **Should the redrill gap also limit several marked readings in a row?** It's measured from each to
-  the one before it. So a reading on 1 July and marked ones on the 4th and the 7th are all joined,
-  and six days' melt is missed.
+None.
 
 ## Rules that must always hold
 1. Redrilling a stake never looks like snowfall or melt, however deep it's reset.
@@ -18,6 +16,11 @@
 8. However wide the slack, a stake is never joined across more days than the redrill gap.
 9. A stake that's left out has no effect on any band's balance, any flag or the total for that period.
 10. A stake that's usable in two seasons is usable in their year, and its balances add up.
+11. Snow that turns to firn is neither gained again nor lost, and when a layer melts away it takes
+    exactly the water that it held.
+12. A year's Winter and Annual are the totals that `--from` and `--to` give for those dates, with the
+    same seasons.
+13. Without `--seasons`, no snow becomes firn, and nothing that's printed mentions firn or years.
 
 ## Other rules
 - A file's lengths are rounded to a millimetre, densities to 1 kg/m³ and areas to 1 m². The options
@@ -30,6 +33,8 @@
 - A quoted cell can span lines. It's refused as a stray quote, such as a ditto mark, if it also has as
   many commas as a row, and a number or a date on its own between them.
 - A stake has at most one ordinary and one redrilled reading a day, and the ordinary one is first.
+- The redrill gap is measured from each marked reading to the one before it, so several marked
+  readings in a row can be joined across more days than the gap.
 - If one row of a redrill has a measured density and the other would take `--snow-density`, both use
   the measured one, as long as they're within the redrill gap. A row with snow and no density still
   needs that option.
@@ -45,9 +50,16 @@
   area as of its height counts as extrapolated.
 - Stakes at the same elevation are averaged. With only one elevation, all the area is extrapolated.
 - A band's extrapolated area is rounded up to 1 m², so any flagged area adds to the total.
-- The report never rounds an area to nothing: up to 500 m² is shown to six places. A share that's
-  nearly none or nearly all is shown as <0.1% or >99.9%.
+- The report never rounds an area to nothing: up to 500 m² is shown to six places. An extrapolated
+  share that's nearly none or nearly all is shown as <0.1% or >99.9%, but an AAR is just rounded.
 - A volume of exactly 0 m³ is called "gained".
 - Bands may leave gaps or have no area, as long as one has some.
 - Stakes and bands are listed from the lowest up, and stakes at one elevation by name.
 - The glacier's volume is the sum of the bands'.
+- `end_of` ignores case. A date can't be repeated even on an end of winter that's outside the years.
+- With `--seasons` and only one of `--from` and `--to`, the other is still the first or last reading.
+- A reading that stands for two ends of summer makes one layer of firn.
+- A rise that stayed as ice between two layers of firn counts under Ice when it melts.
+- An ELA that's halfway between two metres goes to the even one. After `<` or `>`, the stake's
+  elevation is given in full.
+- If no year has an Annual, no Winter is printed either.
