@@ -1,10 +1,11 @@
-// The three files that describe a glacier.
+// The files that describe a glacier.
 
 import time
 import ./glacier { Band }
 import ./readings { Reading, Snow }
+import ./seasons { Year }
 import ./sheet { Mistake, Row, each_row }
-import ./stakes { Days, Stake, is_joined }
+import ./stakes { Days, Period, Stake, is_joined }
 import ./units { Area, Density, Elevation, Metres, SquareKilometres }
 
 type WholeNumber = Decimal(0)
@@ -14,6 +15,7 @@ data Entry { reading: Reading, is_density_assumed: Bool }
 
 const stake_columns: [Str] = ["stake", "elevation_m"]
 const band_columns: [Str] = ["bottom_m", "top_m", "area_km2"]
+const season_columns: [Str] = ["date", "end_of"]
 
 const reading_columns: [Str] = [
   "stake", "date", "exposed_m", "snow_depth_m", "snow_density_kg_m3", "redrilled",
@@ -188,6 +190,61 @@ pub fn parse_bands(text: Str) -> List<Band> {
   if total_area == 0 { fail Mistake { line: none, message: "no band has any area" } }
 
   found.map(((band, _)) => band)
+}
+
+// Returns the years, earliest first.
+pub fn parse_seasons(text: Str) -> List<Year> {
+  // There's a year, and no day is left out of them or counted twice.
+  claim if succeeds {
+    not result.is_empty()
+      and every at in 1..result.size { result[at - 1].whole.end == result[at].whole.start }
+  }
+
+  var lines = Map<time.Date, Size>(), summers = List<time.Date>(), winters = List<time.Date>()
+  each_row(text, season_columns, row => {
+    date = row.date("date")
+    match row.text("end_of").lower_ascii() {
+      "summer" => summers.push(date)
+      "winter" => winters.push(date)
+      else => fail row.bad_cell("end_of", "winter or summer")
+    }
+
+    if lines.get(date) is some(earlier) {
+      fail row.mistake("{date} is already listed, at line {earlier}")
+    }
+
+    lines[date] = row.line()
+  })
+
+  if summers.size < 2 {
+    fail Mistake { line: none, message: "there have to be two ends of summer, to make a year" }
+  }
+
+  summers.sort()
+  var years = List.filled_by(summers.size - 1, at => Year {
+    whole: Period { start: summers[at], end: summers[at + 1] },
+    winter_end: none,
+  })
+
+  for date in winters {
+    invariant years.size == summers.size - 1
+    invariant every at, year in years {
+      year.whole.start == summers[at] and year.whole.end == summers[at + 1]
+    }
+
+    edit year = years.first_where(each => each.whole.start < date < each.whole.end) else continue
+    if year.winter_end is some(earlier) {
+      fail Mistake {
+        line: lines[date],
+        message: "the year from {year.whole.start} to {year.whole.end} already has an end of "
+          + "winter, at line {lines[earlier]}",
+      }
+    }
+
+    year.winter_end = date
+  }
+
+  years
 }
 
 fn elevation(row: Row, column: Str) -> Elevation { row.number<Metres>(column, -1000, 10_000) }

@@ -217,3 +217,44 @@ test "whatever its notes hold, a file is refused or gives every reading" (
 
   expect found[0].readings.map(reading => (Int(reading.date.day), reading.exposed)) == written
 }
+
+// Each year as its start, its end of winter and its end.
+fn years_in(rows: [Str]) -> List<Text> {
+  parse_seasons("date,end_of\n{rows.join("\n")}").map(year => {
+    winter_end = year.winter().map(winter => "{winter.end}") else "-"
+    "{year.whole.start} {winter_end} {year.whole.end}"
+  })
+}
+
+test "a year runs from one end of summer to the next, whatever the order of the rows" {
+  rows = ["2025-09-30,summer", "2025-04-30,Winter", "2021-10-02, SUMMER", "2024-09-28,summer"]
+  expect years_in(rows) == ["2021-10-02 - 2024-09-28", "2024-09-28 2025-04-30 2025-09-30"]
+}
+
+test "ends of winter outside the years are ignored, however many there are" {
+  rows = [
+    "2024-04-30,winter", "2024-05-30,winter", "2024-09-30,summer", "2025-09-30,summer",
+    "2026-04-30,winter", "2026-05-30,winter",
+  ]
+  expect years_in(rows) == ["2024-09-30 - 2025-09-30"]
+}
+
+test "there have to be two ends of summer" {
+  expect years_in([]) fails Mistake { line: none, .. }
+  expect years_in(["2024-09-30,summer", "2025-04-30,winter"]) fails Mistake { line: none, .. }
+}
+
+test "a mistake in the seasons is refused at the later line" {
+  row = each(
+    "2024-09-30,summer",  // a repeated date
+    "2024-09-30,winter",  // the same, for the other season
+    "2020-04-30,winter",  // the same, outside the years
+    "2025-05-20,winter",  // a second end of winter
+    "2025-03-20,winter",  // the same, with an earlier date
+    "2023-09-30,autumn",
+    "2023-09-30,",
+    "2023-09-31,summer",
+  )
+  rows = ["2020-04-30,winter", "2024-09-30,summer", "2025-04-30,winter", row, "2025-09-30,summer"]
+  expect years_in(rows) fails Mistake { line: 5, .. }
+}
