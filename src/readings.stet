@@ -6,6 +6,9 @@ import ./units { Density, Depth, Exposed, Metres, Water, water_equivalent }
 // The snow that lies on the ice. Its density is the average over its whole depth.
 pub data Snow { depth: Depth, density: Density }
 
+// All the firn that lies under the snow. Its depth leaves out any ice between its layers.
+pub data Firn { depth: Metres = 0, water: Water = 0 }
+
 pub data Reading {
   date: time.Date,
   exposed: Exposed,            // from the surface, whether snow or ice, to the stake's top
