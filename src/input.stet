@@ -265,6 +265,8 @@ spec fn is_as_written(reading: Reading, entry: Entry) -> Bool {
   reading.date == entry.reading.date
     and reading.is_redrilled == entry.reading.is_redrilled
     and reading.exposed == entry.reading.exposed
+    and reading.firn == entry.reading.firn
+    and reading.ends_summer == entry.reading.ends_summer
     and reading.snow?.depth == entry.reading.snow?.depth
     and (entry.is_density_assumed or reading.snow == entry.reading.snow)
 }

@@ -44,3 +44,27 @@ test "a replacement that stands in deeper snow isn't snowfall" {
   readings = [bare(2), snowy(1, 1, 400), redrilled(snowy(0.5, 1.5, 400)), snowy(1, 1, 400)]
   expect total_change(readings, 900) == Change { snow: 0.2, ice: 0 }
 }
+
+fn on_firn(reading: Reading, depth: Metres, water: Water) -> Reading {
+  Reading { ..reading, firn: Firn { depth, water } }
+}
+
+const end_of_summer = Reading { ..snowy(2, 1, 500), ends_summer: true }
+
+test "snow that turns to firn is neither gained again nor lost" {
+  next = on_firn(bare(2), 1, 0.5)
+  expect surface_rise(end_of_summer, next) == 0
+  expect change_between(end_of_summer, next, 900) == Change { snow: 0, firn: 0, ice: 0 }
+  expect total_change([bare(3), end_of_summer, next], 900) == Change { snow: 0.5, firn: 0, ice: 0 }
+}
+
+test "later snow is measured down to the firn" {
+  expect change_between(end_of_summer, on_firn(snowy(0, 2, 400), 1, 0.5), 900)
+    == Change { snow: 0.8, firn: 0, ice: 0 }
+}
+
+test "a drop that goes through the firn is shared between it and the ice" {
+  change = change_between(end_of_summer, bare(3.5), 900)
+  expect change == Change { snow: 0, firn: -0.5, ice: -0.45 }
+  expect change.total() == -0.95
+}

@@ -3,7 +3,8 @@
 import time
 import ./glacier { Extent }
 import ./readings {
-  Change, Reading, ice_rise, joined_ice, joined_snow, millimetres_to_ice, runs_add_up, total_change,
+  Change, Reading, joined_firn, joined_ice, joined_snow, millimetres_risen, runs_add_up,
+  surface_rise, total_change,
 }
 import ./units { Density, Depth, Elevation, Metres, elevation_text }
 
@@ -94,6 +95,7 @@ pub fn Stake.balance(self, period: Period, method: Method) -> Balance {
           and result.start == @readings[first].date
           and result.end == @readings[last].date
           and result.change.snow.units == joined_snow(@readings[first..last + 1])
+          and result.change.firn.units == joined_firn(@readings[first..last + 1])
           and result.change.ice.units == joined_ice(@readings[first..last + 1]) * method.ice_density
           and result.redrills == @readings[first + 1..last + 1].count(each => each.is_redrilled)
       }
@@ -113,8 +115,7 @@ pub fn Stake.balance(self, period: Period, method: Method) -> Balance {
   claim if succeeds {
     every at in 1..@readings.size {
       if not @readings[at].is_redrilled and result.start <= @readings[at - 1].date < result.end {
-        millimetres_to_ice(@readings[at]) - millimetres_to_ice(@readings[at - 1])
-          <= method.max_ice_drop.units
+        -millimetres_risen(@readings[at - 1], @readings[at]) <= method.max_ice_drop.units
       }
     }
   }
@@ -141,7 +142,7 @@ pub fn Stake.balance(self, period: Period, method: Method) -> Balance {
       @readings[at - 1].date == from
         and @readings[at].date == to
         and not @readings[at].is_redrilled
-        and rise.units == millimetres_to_ice(@readings[at - 1]) - millimetres_to_ice(@readings[at])
+        and rise.units == millimetres_risen(@readings[at - 1], @readings[at])
     }
   }
 
@@ -150,7 +151,7 @@ pub fn Stake.balance(self, period: Period, method: Method) -> Balance {
       @readings[at - 1].date == from
         and @readings[at].date == to
         and not @readings[at].is_redrilled
-        and drop.units == millimetres_to_ice(@readings[at]) - millimetres_to_ice(@readings[at - 1])
+        and drop.units == -millimetres_risen(@readings[at - 1], @readings[at])
     }
   }
 
@@ -213,7 +214,7 @@ fn check_step(before: Reading, after: Reading, method: Method) {
       fail Unusable.not_read_before_redrill(after.date)
     }
   } else {
-    rise = ice_rise(before, after)
+    rise = surface_rise(before, after)
     if rise > method.max_ice_rise { fail Unusable.ice_rose(rise, before.date, after.date) }
     if -rise > method.max_ice_drop { fail Unusable.ice_dropped(-rise, before.date, after.date) }
   }
@@ -243,6 +244,7 @@ pub proof fn seasons_add_up(
       and stake.balance(summer, method) returns late {
     stake.balance(year, method) returns whole
       and whole.change.snow.units == early.change.snow.units + late.change.snow.units
+      and whole.change.firn.units == early.change.firn.units + late.change.firn.units
       and whole.change.ice.units == early.change.ice.units + late.change.ice.units
   }
 
@@ -321,14 +323,13 @@ spec fn stands_for(readings: [Reading], at: Int, date: time.Date, slack: Int) ->
     and (every later in at..readings.size { distance(readings[later].date, date) >= days })
 }
 
-// A redrill has to follow a reading within the gap. At any other step the ice can't rise or drop by
-// more than its limit, whether it's bare or under snow.
+// A redrill has to follow a reading within the gap. At any other step the ice or firn can't rise or
+// drop by more than its limit, whether it's bare or under snow.
 spec fn is_believable(before: Reading, after: Reading, method: Method) -> Bool {
   if after.is_redrilled {
     distance(before.date, after.date) <= method.redrill_gap
   } else {
-    millimetres_to_ice(before) - millimetres_to_ice(after) <= method.max_ice_rise.units
-      and millimetres_to_ice(after) - millimetres_to_ice(before) <= method.max_ice_drop.units
+    -method.max_ice_drop.units <= millimetres_risen(before, after) <= method.max_ice_rise.units
   }
 }
 

@@ -79,7 +79,9 @@ pub fn Survey.points(self) -> List<Point> {
   claim every at, stake in @usable {
     result[at].elevation == stake.elevation
       and result[at].balance.units
-        == stake.balance.change.snow.units + stake.balance.change.ice.units
+        == stake.balance.change.snow.units
+          + stake.balance.change.firn.units
+          + stake.balance.change.ice.units
   }
 
   @usable.map(stake => Point { elevation: stake.elevation, balance: stake.balance.change.total() })
@@ -160,11 +162,11 @@ spec fn is_among(water: Water, stakes: [Stake], period: Period, method: Method) 
     and (any stake in stakes { gain(stake, period, method) >= water.units })
 }
 
-// A usable stake's snow and ice together, in units of Water.
+// A usable stake's snow, firn and ice together, in units of Water.
 spec fn gain(stake: Stake, period: Period, method: Method) -> Int {
   opaque
   if stake.balance(period, method) returns found {
-    found.change.snow.units + found.change.ice.units
+    found.change.snow.units + found.change.firn.units + found.change.ice.units
   } else {
     0
   }
