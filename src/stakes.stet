@@ -1,6 +1,9 @@
 // Decides which readings of a stake cover a period, and whether they can be trusted.
 
+part summers
+
 import time
+import ./firn { Column, Measure, snow_below }
 import ./glacier { Extent }
 import ./readings {
   Change, Reading, joined_firn, joined_ice, joined_snow, millimetres_risen, runs_add_up,

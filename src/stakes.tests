@@ -142,3 +142,68 @@ test "of several steps that can't be believed, the earliest gives the reason" {
   expect balance(log, 5, 30) fails Unusable.ice_rose(83, july(5), july(10))
   expect balance(log, 10, 30) fails Unusable.not_read_before_redrill(july(20))
 }
+
+// The stake, if summers end on those days of July.
+fn layered(log: [Reading], summer_ends: [Int], method: Method = usual) -> Stake {
+  Stake("A", 2500, log).with_firn(summer_ends.map(day => july(day)), method)
+}
+
+fn Stake.change(self, start: Int, end: Int) -> Change {
+  @balance(Period { start: july(start), end: july(end) }, usual).change
+}
+
+fn Stake.closing_days(self) -> List<Int> {
+  @readings.filter(reading => reading.ends_summer).map(reading => Int(reading.date.day))
+}
+
+test "snow that's probed to last summer's surface isn't rising ice" {
+  log = [visit(1, 5), under_snow(visit(10, 3), 2), under_snow(visit(20, 2), 1)]
+  expect balance(log, 1, 20) fails Unusable.ice_rose(2, july(10), july(20))
+  expect layered(log, [10]).change(1, 20) == Change { snow: 1.2, firn: 0, ice: 0 }
+}
+
+test "a summer ends at the reading that stands for it, or the last that's joined on after that" {
+  log = [visit(8, 1), visit(10, 3), redrill(12, 1), redrill(15, 2), redrill(19, 0), visit(30, 1)]
+  expect layered(log, [each(7, 9)]).closing_days() == [8]
+  expect layered(log, [each(10, 12, 15)]).closing_days() == [15]
+  expect layered(log, [19]).closing_days() == [19]
+  expect layered(log, [10], Method { ..usual, redrill_gap: 1 }).closing_days() == [10]
+}
+
+test "with no reading at an end of summer, nothing changes" {
+  log = [visit(1, 3), under_snow(visit(10, 2), 1), visit(20, 4)]
+  expect layered(log, [14]).readings == log
+  expect layered([], [14]).readings == []
+}
+
+test "a reading that stands for two ends of summer makes one layer" {
+  log = [under_snow(visit(10, 2), 1), visit(20, 4)]
+  expect layered(log, [9, 11]).change(10, 20) == Change { snow: 0, firn: -0.4, ice: -0.9 }
+}
+
+test "a layer from before the period counts, less what had melted" {
+  log = [under_snow(visit(1, 2), 1), visit(10, 2.25), visit(20, 4)]
+  expect layered(log, [1]).change(10, 20) == Change { snow: 0, firn: -0.3, ice: -0.9 }
+}
+
+test "a redrill, joined or not, or a step past a limit, doesn't move the surface through the firn" {
+  jump = each(redrill(6, 4), redrill(10, 4), visit(10, 17.001), visit(10, 1.499))
+  log = [under_snow(visit(1, 2), 1), visit(5, 2), jump, visit(20, jump.exposed + 2)]
+  expect layered(log, [1]).change(jump.date.day, 20) == Change { snow: 0, firn: -0.4, ice: -0.9 }
+}
+
+test "the limits apply to the surface under the snow, from the top of a new layer" {
+  start = under_snow(visit(1, 2), 3)
+  expect layered([start, visit(20, 1.5)], [1]).change(1, 20).ice == 0.45
+  expect layered([start, visit(20, 1.499)], [1]).change(1, 20) fails Unusable.ice_rose(
+    0.501,
+    july(1),
+    july(20),
+  )
+  expect layered([start, visit(20, 17)], [1]).change(1, 20).total() == -12
+  expect layered([start, visit(20, 17.001)], [1]).change(1, 20) fails Unusable.ice_dropped(
+    15.001,
+    july(1),
+    july(20),
+  )
+}
