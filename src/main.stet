@@ -5,6 +5,7 @@ import time
 import ./glacier
 import ./input
 import ./report
+import ./seasons
 import ./sheet { Mistake }
 import ./stakes { Days, Method }
 import ./survey { Survey, choose_period }
@@ -15,10 +16,11 @@ data Options {
   stakes: cli.File,            // stake,elevation_m
   readings: cli.File,          // stake,date,exposed_m,snow_depth_m,snow_density_kg_m3,redrilled
   bands: cli.File,             // bottom_m,top_m,area_km2
+  seasons: cli.File?,          // date,end_of
   from: time.Date?,            // the period's start, if not the first reading
   to: time.Date?,              // the period's end, if not the last reading
   snow_density: Density?,      // for readings that give none
-  ice_density: Density = 900,  // for all that's under the snow
+  ice_density: Density = 900,  // for all that's under the snow, apart from layers of firn
   slack: Days = 3,             // how far a reading can be from the period's start or end
   redrill_gap: Days = 3,       // the most days from a reading to the marked one after it
   max_ice_rise: Depth = 0.5,   // leave out a stake whose ice rises more between two visits
@@ -30,6 +32,7 @@ Options is cli.Cli {
   stakes as "--stakes CSV",
   readings as "--readings CSV",
   bands as "--bands CSV",
+  seasons as "--seasons CSV",
   from as "--from DATE",
   to as "--to DATE",
   snow_density as "--snow-density KG_M3",
@@ -66,16 +69,25 @@ fn run(options: Options) {
       and redrill_gap == options.redrill_gap
   }
 
-  // These are the calls that survey.estimate_rests_on_usable_stakes is about.
-  claim before Survey.new(all, period, method) {
-    input.parse_readings returned all
-      and choose_period(all, options.from, options.to) returned period
+  claim before seasons.with_firn(as_read, years, method) {
+    input.parse_readings returned as_read
+      and (if options.seasons is none {
+        years.is_empty()
+      } else {
+        input.parse_seasons returned years
+      })
       and method.ice_density == options.ice_density
       and method.slack == options.slack
       and method.redrill_gap == options.redrill_gap
       and method.max_ice_rise == options.max_ice_rise
       and method.max_ice_drop == options.max_ice_drop
       and glacier.extent_of returned method.extent
+  }
+
+  // These are the calls that survey.estimate_rests_on_usable_stakes is about.
+  claim before Survey.new(all, period, method) {
+    seasons.with_firn(_, _, method) returned all
+      and choose_period(all, options.from, options.to) returned period
   }
 
   claim before glacier.extent_of(bands) { input.parse_bands returned bands }
@@ -85,19 +97,15 @@ fn run(options: Options) {
   }
 
   elevations = load(options.stakes, text => input.parse_stakes(text))
-  all = load(options.readings, text => {
+  as_read = load(options.readings, text => {
     input.parse_readings(text, elevations, options.snow_density, options.redrill_gap)
   })
 
   bands = load(options.bands, text => input.parse_bands(text))
-
-  period = choose_period(all, options.from, options.to) catch e {
-    message: Text = match e {
-      :no_readings => "{options.readings.text()}: there are no readings"
-      :empty(start, end) => "the period from {start} to {end} has to end after it starts"
-    }
-
-    fail Failure { cause: :bad_data, message }
+  years = if options.seasons is some(file) {
+    load(file, text => input.parse_seasons(text))
+  } else {
+    []
   }
 
   method = Method {
@@ -107,6 +115,16 @@ fn run(options: Options) {
     max_ice_rise: options.max_ice_rise,
     max_ice_drop: options.max_ice_drop,
     extent: glacier.extent_of(bands),
+  }
+
+  all = seasons.with_firn(as_read, years, method)
+  period = choose_period(all, options.from, options.to) catch e {
+    message: Text = match e {
+      :no_readings => "{options.readings.text()}: there are no readings"
+      :empty(start, end) => "the period from {start} to {end} has to end after it starts"
+    }
+
+    fail Failure { cause: :bad_data, message }
   }
 
   measured = Survey(all, period, method)
@@ -123,7 +141,7 @@ fn run(options: Options) {
     warn_of_left_out(measured)
     report.as_csv(measured, whole)
   } else {
-    report.as_text(measured, whole)
+    report.as_text(measured, whole, shows_firn: options.seasons is not none)
   }
 
   io.write_stdout(output) catch e {

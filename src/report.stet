@@ -10,11 +10,11 @@ import ./units { Metres, SquareKilometres, Water, elevation_text }
 type Percent = Decimal(1)
 type RoundedArea = Decimal(3)
 
-pub fn as_text(survey: Survey, whole: Estimate) -> Text {
+pub fn as_text(survey: Survey, whole: Estimate, shows_firn: Bool) -> Text {
   sections: List<Text> = [
     "Mass balance from {survey.period.start} to {survey.period.end}\n"
       + "Balances are in metres of water equivalent (m w.e.), and a gain is positive.\n",
-    stake_table(survey) + left_out_lines(survey),
+    stake_table(survey, shows_firn) + left_out_lines(survey),
     band_table(whole),
     summary(whole),
   ]
@@ -69,9 +69,9 @@ pub fn left_out_lines(survey: Survey) -> Text {
   lines.join("")
 }
 
-fn stake_table(survey: Survey) -> Text {
+fn stake_table(survey: Survey, shows_firn: Bool) -> Text {
   var rows: List<List<Text>> = [
-    ["Stake", "Elevation (m)", "From", "To", "Redrills", "Snow", "Ice", "Balance"],
+    ["Stake", "Elevation (m)", "From", "To", "Redrills", "Snow", "Firn", "Ice", "Balance"],
   ]
   for stake in survey.usable {
     balance = stake.balance
@@ -82,12 +82,18 @@ fn stake_table(survey: Survey) -> Text {
       "{balance.end}",
       "{balance.redrills}",
       signed_text(balance.change.snow),
+      signed_text(balance.change.firn),
       signed_text(balance.change.ice),
       signed_text(balance.change.total()),
     ])
   }
 
-  unicode.format_table(rows, [:left, :right, :left, :left, :right, :right, :right, :right])
+  if not shows_firn {
+    column = rows[0].find("Firn") else panic("that's a heading")
+    for edit row in rows { _ = row.remove(column) }
+  }
+
+  unicode.format_table(rows, [:left, :right, :left, :left, :right, :right, :right, :right, :right])
 }
 
 fn band_table(whole: Estimate) -> Text {

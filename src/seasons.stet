@@ -1,10 +1,36 @@
 // The years that a glacier's record is kept in.
 
 import time
-import ./stakes { Period }
+import ./stakes { Method, Period, Stake }
 
 // It runs from one end of summer to the next.
 pub data Year { whole: Period, winter_end: time.Date? }
   where winter_end is not some(end) or whole.start < end < whole.end
 
 pub fn Year.winter(self) -> Period? { Period { start: @whole.start, end: try @winter_end } }
+
+// Gives each stake the firn of these years. With no years, there's none.
+pub fn with_firn(take all: List<Stake>, years: [Year], method: Method) -> List<Stake> {
+  claim if years.is_empty() { result == old all }
+  claim result.size == (old all).size
+  claim if not years.is_empty() {
+    every at, stake in result { stake == (old all)[at].with_firn(summer_ends(years), method) }
+  }
+
+  if years.is_empty() { return all }
+
+  dates = summer_ends(years)
+  for edit stake in all { stake = stake.with_firn(dates, method) }
+  all
+}
+
+fn summer_ends(years: [Year]) -> List<time.Date> {
+  require not years.is_empty()
+
+  claim result.size == years.size + 1 and result[0] == years[0].whole.start
+  claim every at, year in years { result[at + 1] == year.whole.end }
+
+  var dates: List<time.Date> = [years[0].whole.start]
+  dates.extend(years.map(year => year.whole.end))
+  dates
+}
