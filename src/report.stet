@@ -5,9 +5,8 @@ import printf
 import unicode
 import ./glacier { Estimate }
 import ./survey { Survey }
-import ./units { Metres, SquareKilometres, Water, elevation_text }
+import ./units { Metres, Percent, SquareKilometres, Water, elevation_text }
 
-type Percent = Decimal(1)
 type RoundedArea = Decimal(3)
 
 pub fn as_text(survey: Survey, whole: Estimate, shows_firn: Bool) -> Text {

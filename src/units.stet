@@ -22,6 +22,8 @@ pub type SquareKilometres = Decimal(6)
 // All the ice on Earth fits.
 pub type Area = SquareKilometres where 0 <= it <= 20_000_000
 
+pub type Percent = Decimal(1)
+
 pub fn elevation_text(elevation: Elevation) -> Text { elevation.text().without_trailing_zeros() }
 
 // The depth of water that a layer would make if it melted. Water weighs 1000 kg/m³, so a millimetre
