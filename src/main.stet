@@ -2,12 +2,13 @@ import cli
 import io
 import system
 import time
-import ./glacier
+import ./glacier { Band }
 import ./input
+import ./record { Record }
 import ./report
-import ./seasons
+import ./seasons { Year }
 import ./sheet { Mistake }
-import ./stakes { Days, Method }
+import ./stakes { Days, Method, Stake }
 import ./survey { Survey, choose_period }
 import ./units { Density, Depth }
 
@@ -16,7 +17,7 @@ data Options {
   stakes: cli.File,            // stake,elevation_m
   readings: cli.File,          // stake,date,exposed_m,snow_depth_m,snow_density_kg_m3,redrilled
   bands: cli.File,             // bottom_m,top_m,area_km2
-  seasons: cli.File?,          // date,end_of
+  seasons: cli.File?,          // date,end_of; without --from or --to, print each year
   from: time.Date?,            // the period's start, if not the first reading
   to: time.Date?,              // the period's end, if not the last reading
   snow_density: Density?,      // for readings that give none
@@ -25,7 +26,7 @@ data Options {
   redrill_gap: Days = 3,       // the most days from a reading to the marked one after it
   max_ice_rise: Depth = 0.5,   // leave out a stake whose ice rises more between two visits
   max_ice_drop: Depth = 15,    // leave out a stake whose ice drops more between two visits
-  csv: Bool,                   // print the bands and the total as CSV
+  csv: Bool,                   // print the bands and the total, or the years, as CSV
 }
 
 Options is cli.Cli {
@@ -84,16 +85,17 @@ fn run(options: Options) {
       and glacier.extent_of returned method.extent
   }
 
-  // These are the calls that survey.estimate_rests_on_usable_stakes is about.
-  claim before Survey.new(all, period, method) {
+  claim before glacier.extent_of(bands) { input.parse_bands returned bands }
+
+  // One period and the record of all the years are worked out from the same things.
+  claim before period_output(all, method, bands, given) {
     seasons.with_firn(_, _, method) returned all
-      and choose_period(all, options.from, options.to) returned period
+      and input.parse_bands returned bands
+      and given == options
   }
 
-  claim before glacier.extent_of(bands) { input.parse_bands returned bands }
-  claim before Survey.points(measured) { Survey.new returned measured }
-  claim before glacier.estimate(points, bands) {
-    Survey.points returned points and input.parse_bands returned bands
+  claim before record_output(all, years, method, bands, _) {
+    seasons.with_firn(_, years, method) returned all and input.parse_bands returned bands
   }
 
   elevations = load(options.stakes, text => input.parse_stakes(text))
@@ -118,6 +120,30 @@ fn run(options: Options) {
   }
 
   all = seasons.with_firn(as_read, years, method)
+  output = if options.seasons is not none and options.from is none and options.to is none {
+    record_output(all, years, method, bands, options.csv)
+  } else {
+    period_output(all, method, bands, options)
+  }
+
+  io.write_stdout(output) catch e {
+    fail Failure { cause: :output_lost, message: "the output is incomplete: {e.reason}" }
+  }
+}
+
+fn period_output(all: [Stake], method: Method, bands: [Band], options: Options) -> Text {
+  // These are the calls that survey.estimate_rests_on_usable_stakes is about.
+  claim before Survey.new(surveyed, period, used) {
+    surveyed == all
+      and used == method
+      and choose_period(all, options.from, options.to) returned period
+  }
+
+  claim before Survey.points(measured) { Survey.new returned measured }
+  claim before glacier.estimate(points, estimated) {
+    Survey.points returned points and estimated == bands
+  }
+
   period = choose_period(all, options.from, options.to) catch e {
     message: Text = match e {
       :no_readings => "{options.readings.text()}: there are no readings"
@@ -129,7 +155,7 @@ fn run(options: Options) {
 
   measured = Survey(all, period, method)
   if measured.usable.is_empty() {
-    warn_of_left_out(measured)
+    warn(report.left_out_lines(measured))
     fail Failure {
       cause: :bad_data,
       message: "no stake is usable from {period.start} to {period.end}; see --from, --to and --slack",
@@ -137,20 +163,36 @@ fn run(options: Options) {
   }
 
   whole = glacier.estimate(measured.points(), bands)
-  output = if options.csv {
-    warn_of_left_out(measured)
+  if options.csv {
+    warn(report.left_out_lines(measured))
     report.as_csv(measured, whole)
   } else {
     report.as_text(measured, whole, shows_firn: options.seasons is not none)
   }
+}
 
-  io.write_stdout(output) catch e {
-    fail Failure { cause: :output_lost, message: "the output is incomplete: {e.reason}" }
+fn record_output(all: [Stake], years: [Year], method: Method, bands: [Band], is_csv: Bool) -> Text {
+  claim before Record.new(a, b, c, d) { a == all and b == years and c == method and d == bands }
+
+  found = Record(all, years, method, bands)
+  if found.rows.all(row => row.figures.annual is none) {
+    warn(report.omission_lines(found))
+    fail Failure {
+      cause: :bad_data,
+      message: "no stake is usable for a whole year from {found.period.start} to {found.period.end}; see --seasons and --slack",
+    }
+  }
+
+  if is_csv {
+    warn(report.omission_lines(found))
+    report.record_as_csv(found)
+  } else {
+    report.record_as_text(found)
   }
 }
 
-fn warn_of_left_out(measured: Survey) {
-  for line in report.left_out_lines(measured).lines() { io.print_error(line) }
+fn warn(lines: Str) {
+  for line in lines.lines() { io.print_error(line) }
 }
 
 fn main() -> u8 {

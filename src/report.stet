@@ -3,16 +3,18 @@
 import csv
 import printf
 import unicode
+import ./equilibrium { Altitude }
 import ./glacier { Estimate }
-import ./survey { Survey }
+import ./record { Record, Row }
+import ./stakes { Period }
+import ./survey { LeftOut, Survey }
 import ./units { Metres, Percent, SquareKilometres, Water, elevation_text }
 
 type RoundedArea = Decimal(3)
 
 pub fn as_text(survey: Survey, whole: Estimate, shows_firn: Bool) -> Text {
   sections: List<Text> = [
-    "Mass balance from {survey.period.start} to {survey.period.end}\n"
-      + "Balances are in metres of water equivalent (m w.e.), and a gain is positive.\n",
+    title(survey.period),
     stake_table(survey, shows_firn) + left_out_lines(survey),
     band_table(whole),
     summary(whole),
@@ -61,11 +63,96 @@ pub fn as_csv(survey: Survey, whole: Estimate) -> Text {
 }
 
 pub fn left_out_lines(survey: Survey) -> Text {
-  lines = survey.left_out.map(stake => {
-    "Stake {printf.replace_control_chars(stake.name)} is left out: {stake.reason}.\n"
-  })
+  survey.left_out.map(stake => left_out_line(stake)).join("")
+}
 
-  lines.join("")
+pub fn record_as_text(record: Record) -> Text {
+  var rows: List<List<Text>> = [
+    [
+      "From", "To", "Winter", "Summer", "Annual", "Cumulative", "ELA (m)", "AAR (%)",
+      "Extrapolated (km²)",
+    ],
+  ]
+  for row in record.rows {
+    rows.push(year_cells(row, signed_text, area_text, missing: "-"))
+  }
+
+  years = unicode.format_table(rows, [
+    :left,
+    :left,
+    :right,
+    :right,
+    :right,
+    :right,
+    :right,
+    :right,
+    :right,
+  ])
+  "{title(record.period)}\n{years}{omission_lines(record)}"
+}
+
+// The same rows, with every place that was worked out.
+pub fn record_as_csv(record: Record) -> Text {
+  var out = csv.Writer.for_programs(',', line_ending: :lf)
+  out.write_row([
+    "from", "to", "winter_m_we", "summer_m_we", "annual_m_we", "cumulative_m_we", "ela_m",
+    "aar_percent", "extrapolated_km2",
+  ])
+  for row in record.rows {
+    out.write_row(year_cells(row, water => "{water}", area => "{area}", missing: ""))
+  }
+
+  out.take_text()
+}
+
+pub fn omission_lines(record: Record) -> Text {
+  var lines = ""
+  for row in record.rows {
+    for omission in row.figures.omissions {
+      for stake in omission.stakes {
+        lines.add("{omission.period.start} to {omission.period.end}: {left_out_line(stake)}")
+      }
+    }
+  }
+
+  lines
+}
+
+fn title(period: Period) -> Text {
+  "Mass balance from {period.start} to {period.end}\n"
+    + "Balances are in metres of water equivalent (m w.e.), and a gain is positive.\n"
+}
+
+fn left_out_line(stake: LeftOut) -> Text {
+  "Stake {printf.replace_control_chars(stake.name)} is left out: {stake.reason}.\n"
+}
+
+fn year_cells(
+  row: Row,
+  show_water: fn(Water) -> Text,
+  show_area: fn(SquareKilometres) -> Text,
+  missing: Str,
+) -> List<Text> {
+  figures = row.figures
+  [
+    "{figures.year.start}",
+    "{figures.year.end}",
+    figures.winter.map(show_water) else missing,
+    figures.summer().map(show_water) else missing,
+    figures.annual.map(show_water) else missing,
+    row.cumulative.map(show_water) else missing,
+    figures.altitude.map(altitude_text) else missing,
+    figures.area_ratio.map(ratio => "{ratio}") else missing,
+    figures.extrapolated.map(show_area) else missing,
+  ]
+}
+
+fn altitude_text(altitude: Altitude) -> Text {
+  match altitude {
+    :at(metres) => "{metres}"
+    :below(lowest) => "<{elevation_text(lowest)}"
+    :above(highest) => ">{elevation_text(highest)}"
+  }
 }
 
 fn stake_table(survey: Survey, shows_firn: Bool) -> Text {

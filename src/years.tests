@@ -180,3 +180,110 @@ test "a year's second end of winter is refused at its line" with scenarios {
       + "winter, at line 3\n",
   })
 }
+
+test "the record has a row for each year" with scenarios {
+  three_years.expect_report(
+    "",
+    """
+      Mass balance from 2022-09-30 to 2025-09-30
+      Balances are in metres of water equivalent (m w.e.), and a gain is positive.
+
+      From        To          Winter  Summer  Annual  Cumulative  ELA (m)  AAR (%)  Extrapolated (km²)
+      2022-09-30  2023-09-30  +1.025  -1.410  -0.385      -0.385     2929     36.9               1.000
+      2023-09-30  2024-09-30  +1.025  -1.808  -0.783      -1.169     3025     22.9               1.000
+      2024-09-30  2025-09-30  +0.625  -2.831  -2.206      -3.375    >3100      0.0               1.000
+
+      """,
+  )
+}
+
+// It lacks three ends of winter, a winter's reading and all of one summer's.
+const patchy = Files {
+  stakes: ["A,2500", "B,3000"],
+  readings: [
+    "A,2020-09-30,3.0,0,,",
+    "A,2021-04-30,1.0,2.0,400,",
+    "A,2021-09-30,2.6,0.4,500,",
+    "A,2022-09-30,5.0,0,,",
+    "A,2023-04-30,3.0,2.0,400,",
+    "A,2024-09-30,8.0,0,,",
+    "A,2025-09-30,9.0,0,,",
+    "B,2020-09-30,4.0,0,,",
+    "B,2021-04-30,,,,",
+    "B,2021-09-30,2.0,2.0,500,",
+    "B,2022-09-30,2.8,0,,",
+    "B,2023-04-30,-0.2,3.0,400,",
+    "B,2024-09-30,3.0,0,,",
+    "B,2025-09-30,2.4,0.6,500,",
+  ],
+  bands: ["2500,2750,1", "2750,3000,3"],
+  seasons: [
+    "2025-09-30,summer", "2020-04-30,winter", "2020-09-30,summer", "2021-04-30,winter",
+    "2021-09-30,summer", "2022-09-30,summer", "2023-04-30,winter", "2023-09-30,summer",
+    "2024-09-30,summer", "2026-04-30,winter",
+  ],
+}
+
+test "a figure that lacks a date or a usable stake is a dash" with scenarios {
+  patchy.expect_report(
+    "",
+    """
+      Mass balance from 2020-09-30 to 2025-09-30
+      Balances are in metres of water equivalent (m w.e.), and a gain is positive.
+
+      From        To          Winter  Summer  Annual  Cumulative  ELA (m)  AAR (%)  Extrapolated (km²)
+      2020-09-30  2021-09-30  +0.800  -0.100  +0.700      +0.700    <2500    100.0               4.000
+      2021-09-30  2022-09-30       -       -  -1.000      -0.300    >3000      0.0               0.000
+      2022-09-30  2023-09-30  +1.050       -       -           -        -        -               0.000
+      2023-09-30  2024-09-30       -       -       -           -        -        -                   -
+      2024-09-30  2025-09-30       -       -  -0.150           -     2875     37.5               0.000
+      2020-09-30 to 2021-04-30: Stake B is left out: it wasn't read on or near 2021-04-30.
+      2022-09-30 to 2023-09-30: Stake A is left out: it wasn't read on or near 2023-09-30.
+      2022-09-30 to 2023-09-30: Stake B is left out: it wasn't read on or near 2023-09-30.
+      2023-09-30 to 2024-09-30: Stake A is left out: it wasn't read on or near 2023-09-30.
+      2023-09-30 to 2024-09-30: Stake B is left out: it wasn't read on or near 2023-09-30.
+
+      """,
+  )
+}
+
+test "--csv prints the record's rows, and names the stakes left out on standard error"
+    with scenarios {
+  patchy.expect_result("--csv", CommandResult {
+    stdout: """
+      from,to,winter_m_we,summer_m_we,annual_m_we,cumulative_m_we,ela_m,aar_percent,extrapolated_km2
+      2020-09-30,2021-09-30,0.800000,-0.100000,0.700000,0.700000,<2500,100.0,4.000000
+      2021-09-30,2022-09-30,,,-1.000000,-0.300000,>3000,0.0,0.000000
+      2022-09-30,2023-09-30,1.050000,,,,,,0.000000
+      2023-09-30,2024-09-30,,,,,,,
+      2024-09-30,2025-09-30,,,-0.150000,,2875,37.5,0.000000
+
+      """,
+    stderr: """
+      2020-09-30 to 2021-04-30: Stake B is left out: it wasn't read on or near 2021-04-30.
+      2022-09-30 to 2023-09-30: Stake A is left out: it wasn't read on or near 2023-09-30.
+      2022-09-30 to 2023-09-30: Stake B is left out: it wasn't read on or near 2023-09-30.
+      2023-09-30 to 2024-09-30: Stake A is left out: it wasn't read on or near 2023-09-30.
+      2023-09-30 to 2024-09-30: Stake B is left out: it wasn't read on or near 2023-09-30.
+
+      """,
+  })
+}
+
+test "with no year's Annual there's no record, even if there's a Winter" with scenarios {
+  files = Files {
+    ..three_years,
+    seasons: ["2022-09-30,summer", "2023-04-30,winter", "2023-08-31,summer"],
+  }
+
+  files.expect_result(each("", "--csv"), CommandResult {
+    exit_code: 1,
+    stderr: """
+      2022-09-30 to 2023-08-31: Stake A is left out: it wasn't read on or near 2023-08-31.
+      2022-09-30 to 2023-08-31: Stake B is left out: it wasn't read on or near 2023-08-31.
+      2022-09-30 to 2023-08-31: Stake C is left out: it wasn't read on or near 2023-08-31.
+      mass-balance: no stake is usable for a whole year from 2022-09-30 to 2023-08-31; see --seasons and --slack
+
+      """,
+  })
+}
