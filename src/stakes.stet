@@ -201,11 +201,23 @@ fn Stake.nearest_reading(self, date: time.Date, slack: Days) -> Size {
     reason == :not_read_near(date) and @readings.all(each => distance(each.date, date) > slack)
   }
 
-  at = @readings.find_min_by(reading => days_apart(reading.date, date))
-    else fail Unusable.not_read_near(date)
-  if days_apart(@readings[at].date, date) > slack { fail Unusable.not_read_near(date) }
+  if @readings.is_empty() { fail Unusable.not_read_near(date) }
 
-  at
+  // A record asks this several times for each year, so it can't look at every reading.
+  next = @count_before(date)
+  earlier = @readings[max(next - 1, 0)].date
+  later = @readings[min(next, @readings.size - 1)].date
+  nearest = if days_apart(earlier, date) <= days_apart(later, date) { earlier } else { later }
+  if days_apart(nearest, date) > slack { fail Unusable.not_read_near(date) }
+
+  @count_before(nearest)
+}
+
+fn Stake.count_before(self, date: time.Date) -> Size {
+  claim result <= @readings.size
+  claim every at, reading in @readings { (reading.date < date) == (at < result) }
+
+  @readings.partition_point(reading => reading.date < date)
 }
 
 // Fails if the change from one reading to the next is unknown, or can't be believed.
