@@ -21,6 +21,17 @@ start=$(date +%s)
 echo "1,000,000 readings took $(( $(date +%s) - start )) s"
 grep -qF 'Glacier: -44.100 m w.e. over 10000.000 km², or 441,000,000,000 m³ of water lost.' out
 
+# The same glacier's record, with a line for each stake in each winter, when it wasn't read.
+awk 'BEGIN {
+  print "date,end_of"
+  for (year = 1976; year <= 2025; year++) print year "-04-30,winter\n" year "-09-30,summer"
+}' > seasons.csv
+
+"$PROGRAM" --stakes stakes.csv --readings readings.csv --bands bands.csv --seasons seasons.csv \
+  --csv > out 2> left_out
+[ "$(tail -n 1 out)" = '2024-09-30,2025-09-30,,,-0.900000,-44.100000,>9999,0.0,1.000000' ]
+[ "$(wc -l < left_out)" -eq 490000 ]
+
 # The greatest loss, 9,999 times over, on the greatest area. Its volume doesn't fit in 64 bits.
 printf 'stake,elevation_m\n0,10000\n1,10000\n' > stakes.csv
 printf 'bottom_m,top_m,area_km2\n-1000,10000,20000000\n' > bands.csv
@@ -38,3 +49,23 @@ awk -v header=$header 'BEGIN {
 grep -qF 'Glacier: -1999800.000 m w.e.' out
 grep -qF '39,996,000,000,000,000,000 m³ of water lost' out
 grep -qF 'Stake 1 is left out: its ice dropped 300.000 m from 0000-01-01 to 0001-01-01' out
+
+# The longest record. 5,000 layers pile up and then melt, one a year.
+printf 'stake,elevation_m\n0,10000\n' > stakes.csv
+awk 'BEGIN {
+  print "date,end_of"
+  for (year = 0; year <= 9999; year++) printf "%04d-01-01,summer\n", year
+}' > seasons.csv
+awk -v header=$header 'BEGIN {
+  print header
+  for (year = 0; year < 5000; year++) {
+    printf "0,%04d-01-01,0,10,%d,\n", year, 400 + year % 300
+    printf "0,%04d-01-01,10,10,%d,yes\n", year, 400 + year % 300
+    printf "0,%04d-01-01,20,0,,\n0,%04d-01-01,10,0,,yes\n", year + 5000, year + 5000
+  }
+}' > readings.csv
+
+# The first layer was there before the record began, so it's all that's lost.
+"$PROGRAM" --stakes stakes.csv --readings readings.csv --bands bands.csv --seasons seasons.csv \
+  --csv > out
+[ "$(tail -n 1 out)" = '9998-01-01,9999-01-01,,,-4.000000,-4.000000,>10000,0.0,20000000.000000' ]
