@@ -38,13 +38,18 @@ pub fn Record.new(all: [Stake], years: [Year], method: Method, bands: [Band]) ->
   }
 
   claim every at, row in result.rows {
-    if row.cumulative is some(sum) {
-      sum.units == result.rows[..at + 1].sum(each => each.figures.annual?.units else 0)
-    }
+    if row.cumulative is some(sum) { sum.units == annual_sum(result.rows[..at + 1]) }
   }
 
   var rows = List<Row>(), cumulative: Water? = 0
-  for year in years {
+  for done, year in years {
+    invariant rows.size == done
+    invariant (cumulative is none) == rows.any(row => row.figures.annual is none)
+    invariant if cumulative is some(sum) { sum.units == annual_sum(rows) }
+    invariant every at, row in rows {
+      if row.cumulative is some(sum) { sum.units == annual_sum(rows[..at + 1]) }
+    }
+
     figures = Figures(all, year, method, bands)
     cumulative = if cumulative is some(sum) and figures.annual is some(gain) {
       sum + gain
@@ -107,6 +112,8 @@ fn estimate_of(measured: Survey, bands: [Band]) -> Estimate? {
 fn greater(a: SquareKilometres?, b: SquareKilometres?) -> SquareKilometres? {
   if a is some(first) and b is some(second) { max(first, second) } else { a else b }
 }
+
+spec fn annual_sum(rows: [Row]) -> Int { rows.sum(row => row.figures.annual?.units else 0) }
 
 spec fn are_totals_of(
   figures: Figures,

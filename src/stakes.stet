@@ -3,11 +3,11 @@
 part summers
 
 import time
-import ./firn { Column, Measure, snow_below }
+import ./firn { Column, Measure, firn_fits, snow_below }
 import ./glacier { Extent }
 import ./readings {
-  Change, Reading, joined_firn, joined_ice, joined_snow, millimetres_risen, runs_add_up,
-  surface_rise, total_change,
+  Change, Reading, joined_firn, joined_ice, joined_snow, millimetres_risen, new_firn_grams,
+  runs_add_up, surface_rise, total_change,
 }
 import ./units { Density, Depth, Elevation, Metres, elevation_text }
 

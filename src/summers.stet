@@ -13,6 +13,7 @@ pub fn Stake.with_firn(self, summer_ends: [time.Date], method: Method) -> Stake 
   }
 
   claim has_true_firn(result.readings, method)
+  claim is_firn_conserved(result.readings, method)
 
   var readings = @readings.map(reading => Reading { ..reading, ends_summer: false })
   for date in summer_ends {
@@ -43,14 +44,42 @@ fn follow_firn(readings: [Reading], method: Method) -> List<Reading> {
   }
 
   claim has_true_firn(result, method)
+  claim is_firn_conserved(result, method)
 
   var column = Column(), followed = List<Reading>()
   for at, reading in readings {
+    invariant followed.size == at
+    invariant every done, each in followed {
+      is_same_visit(each, readings[done]) and each.ends_summer == readings[done].ends_summer
+    }
+
+    invariant has_true_firn(followed, method)
+    invariant is_firn_conserved(followed, method)
+    invariant every height: Int, measure: Measure {
+      column.below(height, measure) == firn_below(followed, height, measure, method)
+    }
+
+    invariant if followed.last() is some(last) {
+      column.surface.units == surface_height(followed, method) + new_layer(last)
+        and column.below(column.surface.units, :millimetres)
+          == last.firn.depth.units + new_layer(last)
+        and column.below(column.surface.units, :grams)
+          == last.firn.water.units + new_firn_grams(last)
+    } else {
+      column.surface == 0
+    }
+
+    spec earlier = followed
+    spec from = column.surface.units
     if at > 0 {
       column.move_surface(believed_rise(readings[at - 1], reading, method))
     }
 
+    proof firn_fits(column, min(from, column.surface.units), max(from, column.surface.units))
     followed.push(Reading { ..reading, firn: column.firn() })
+    prove followed[..at] == earlier
+    prove column.surface.units == surface_height(followed, method)
+    prove every done in 0..=at { followed[..done] == earlier[..done] }
     if reading.ends_summer { column.end_summer(reading.snow) }
   }
 
@@ -94,6 +123,23 @@ spec fn has_true_firn(readings: [Reading], method: Method) -> Bool {
     height = surface_height(readings[..at + 1], method)
     reading.firn.depth.units == firn_below(readings[..at], height, :millimetres, method)
       and reading.firn.water.units == firn_below(readings[..at], height, :grams, method)
+  }
+}
+
+// Firn only comes from an end of summer's snow. Apart from that it changes only as the surface
+// moves, in the same direction, by no more than that movement, and at a density that snow can have.
+spec fn is_firn_conserved(readings: [Reading], method: Method) -> Bool {
+  every at in 1..readings.size { is_conserved_between(readings[at - 1], readings[at], method) }
+}
+
+spec fn is_conserved_between(before: Reading, after: Reading, method: Method) -> Bool {
+  moved = millimetres_moved(before, after, method)
+  depth = after.firn.depth.units - before.firn.depth.units - new_layer(before)
+  grams = after.firn.water.units - before.firn.water.units - new_firn_grams(before)
+  if moved >= 0 {
+    0 <= depth <= moved and 10 * depth <= grams <= 1000 * depth
+  } else {
+    moved <= depth <= 0 and 1000 * depth <= grams <= 10 * depth
   }
 }
 
