@@ -59,12 +59,10 @@ pub fn Column.end_summer(edit self, snow: Snow?) {
 
   var kept = List<Layer>()
   for at, layer in @layers {
-    invariant are_stacked(kept)
     invariant every each in kept {
       top(each) <= surface and (at == 0 or top(each) <= top(@layers[at - 1]))
     }
 
-    invariant if at == 0 { kept.is_empty() }
     invariant every height: Int, measure: Measure {
       layers_below(kept, height, measure)
         == layers_below(@layers[..at], min(height, surface), measure)
@@ -114,11 +112,11 @@ proof fn layers_fit(layers: [Layer], low: Int, high: Int) {
   claim layers_below(layers, high, :millimetres) - layers_below(layers, low, :millimetres)
     <= high - low
 
+  // The other layers all lie under the last one, so they only have the room below its bottom.
   last = layers.last() else return
   spec rest = layers[..layers.size - 1]
   spec cut = last.bottom.units.clamp(low, high)
   layers_fit(rest, low, cut)
-  prove layers_below(rest, high, :millimetres) == layers_below(rest, cut, :millimetres)
 }
 
 // The firn that's below a height in millimetres. Its mass is that on a square metre.

@@ -227,11 +227,6 @@ pub fn parse_seasons(text: Str) -> List<Year> {
   })
 
   for date in winters {
-    invariant years.size == summers.size - 1
-    invariant every at, year in years {
-      year.whole.start == summers[at] and year.whole.end == summers[at + 1]
-    }
-
     edit year = years.first_where(each => each.whole.start < date < each.whole.end) else continue
     if year.winter_end is some(earlier) {
       fail Mistake {

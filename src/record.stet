@@ -46,9 +46,6 @@ pub fn Record.new(all: [Stake], years: [Year], method: Method, bands: [Band]) ->
     invariant rows.size == done
     invariant (cumulative is none) == rows.any(row => row.figures.annual is none)
     invariant if cumulative is some(sum) { sum.units == annual_sum(rows) }
-    invariant every at, row in rows {
-      if row.cumulative is some(sum) { sum.units == annual_sum(rows[..at + 1]) }
-    }
 
     figures = Figures(all, year, method, bands)
     cumulative = if cumulative is some(sum) and figures.annual is some(gain) {

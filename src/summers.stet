@@ -53,8 +53,7 @@ fn follow_firn(readings: [Reading], method: Method) -> List<Reading> {
       is_same_visit(each, readings[done]) and each.ends_summer == readings[done].ends_summer
     }
 
-    invariant has_true_firn(followed, method)
-    invariant is_firn_conserved(followed, method)
+    // The column holds just what the readings so far have left, and stands where they put it.
     invariant every height: Int, measure: Measure {
       column.below(height, measure) == firn_below(followed, height, measure, method)
     }
@@ -69,7 +68,6 @@ fn follow_firn(readings: [Reading], method: Method) -> List<Reading> {
       column.surface == 0
     }
 
-    spec earlier = followed
     spec from = column.surface.units
     if at > 0 {
       column.move_surface(believed_rise(readings[at - 1], reading, method))
@@ -77,9 +75,7 @@ fn follow_firn(readings: [Reading], method: Method) -> List<Reading> {
 
     proof firn_fits(column, min(from, column.surface.units), max(from, column.surface.units))
     followed.push(Reading { ..reading, firn: column.firn() })
-    prove followed[..at] == earlier
     prove column.surface.units == surface_height(followed, method)
-    prove every done in 0..=at { followed[..done] == earlier[..done] }
     if reading.ends_summer { column.end_summer(reading.snow) }
   }
 
