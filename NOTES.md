@@ -1,7 +1,9 @@
 # Notes
 
 ## Open questions about the spec
-None.
+- **Should a reading whose step is past a limit still make a layer of firn?** It does, since it
+  stands for the end of summer. So 85 typed for a snow depth of 0.85 leaves the stake out of that
+  year, but later years use it, and convert 85 m of melt at that snow's density with no warning.
 
 ## Rules that must always hold
 1. Redrilling a stake never looks like snowfall or melt, however deep it's reset.
@@ -20,7 +22,7 @@ None.
     exactly the water that it held.
 12. A year's Winter and Annual are the totals that `--from` and `--to` give for those dates, with the
     same seasons.
-13. Without `--seasons`, no snow becomes firn, and nothing that's printed mentions firn or years.
+13. Without `--seasons`, no snow becomes firn, and the report has no Firn column.
 
 ## Other rules
 - A file's lengths are rounded to a millimetre, densities to 1 kg/m³ and areas to 1 m². The options
@@ -33,8 +35,8 @@ None.
 - A quoted cell can span lines. It's refused as a stray quote, such as a ditto mark, if it also has as
   many commas as a row, and a number or a date on its own between them.
 - A stake has at most one ordinary and one redrilled reading a day, and the ordinary one is first.
-- The redrill gap is measured from each marked reading to the one before it, so several marked
-  readings in a row can be joined across more days than the gap.
+- The redrill gap is measured from each marked reading to the one before it. So a reading on 1 July
+  and marked ones on the 4th and the 7th are all joined.
 - If one row of a redrill has a measured density and the other would take `--snow-density`, both use
   the measured one, as long as they're within the redrill gap. A row with snow and no density still
   needs that option.

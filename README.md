@@ -1,7 +1,7 @@
 # Glacier Mass Balance Integrator
 
 `mass-balance` turns glacier stake readings and snow densities into water gained or lost, for each
-stake, each elevation band and the whole glacier.
+stake, each elevation band and the whole glacier. It can also keep a record of many years.
 
 Build it, and run it on the example:
 
@@ -32,17 +32,50 @@ Extrapolated: 0.600 km² (12.0%) is outside the range of usable stakes, 2450 to 
 
 | Option | Default | Meaning |
 |-|-|-|
+| `--seasons CSV` | none | The ends of winter and summer, for [firn](#firn) and [the record](#the-record). |
 | `--from DATE`, `--to DATE` | first and last reading | The period. `--to 2025-04-26` gives the example's winter. |
-| `--ice-density KG_M3` | 900 | The density of all that's under the snow. |
+| `--ice-density KG_M3` | 900 | The density of all that's under the snow, apart from layers of firn. |
 | `--snow-density KG_M3` | none | The snow's density in readings that give none. |
 | `--slack DAYS` | 3 | How far a reading can be from the period's start or end, and still stand for it. |
 | `--redrill-gap DAYS` | 3 | The most days between a marked reading and the one before it. |
 | `--max-ice-rise METRES` | 0.5 | A stake whose ice rises more between two visits is left out. |
 | `--max-ice-drop METRES` | 15 | A stake whose ice drops more between two visits is left out. At most 100. |
-| `--csv` | | Print the bands and the total as CSV. Stakes left out go to standard error. |
+| `--csv` | | Print the bands and the total, or the record, as CSV. Stakes left out go to standard error. |
 
 It exits with 1 if the data has a mistake or gives no usable stake or period, 2 for a wrong option
 or an unreadable file, and 3 if the output couldn't be written.
+
+## The record
+With `--seasons`, and neither `--from` nor `--to`, it prints a row for each year:
+
+    cd example/record
+    ../../out/mass-balance --stakes stakes.csv --readings readings.csv --bands bands.csv --seasons seasons.csv
+
+```text
+Mass balance from 2022-09-30 to 2025-09-30
+Balances are in metres of water equivalent (m w.e.), and a gain is positive.
+
+From        To          Winter  Summer  Annual  Cumulative  ELA (m)  AAR (%)  Extrapolated (km²)
+2022-09-30  2023-09-30  +1.025  -1.410  -0.385      -0.385     2929     36.9               1.000
+2023-09-30  2024-09-30  +1.025  -1.808  -0.783      -1.169     3025     22.9               1.000
+2024-09-30  2025-09-30  +0.625  -2.831  -2.206      -3.375    >3100      0.0               1.000
+```
+
+- **Winter** and **Annual** are the glacier's balances from the year's start to its end of winter,
+  and to its end. **Summer** is Annual minus Winter, even if they rest on different stakes.
+  **Cumulative** sums Annual before it's rounded for display.
+- **ELA,** the equilibrium line's altitude, is the lowest elevation where the year's line through the
+  stakes reaches 0. With usable stakes from 2500 to 3100 m, it's `<2500` if the line is above 0 at
+  2500, and `>3100` if it's below 0 throughout.
+- **AAR,** the accumulation area ratio, is the share of the area where that line is 0 or more. A
+  band's area is spread evenly over its height. Ties in rounding go to even.
+- **Extrapolated** is the greater of the year's area and its winter's.
+
+A figure that lacks a date or a usable stake is `-`, or empty in CSV, and so is Cumulative from the
+first missing Annual on. If no year has an Annual, it exits with 1. Stakes that are left out are
+listed below, each after its period's dates.
+
+Add `--from` or `--to` for one period's report, which then has a Firn column, or for its CSV.
 
 ## The files
 They're comma-separated UTF-8, with a header. Every column below has to be there. Other columns are
@@ -50,23 +83,27 @@ ignored, and rows can come in any order.
 
 - **Stakes:** `stake`, `elevation_m`.
 - **Bands:** `bottom_m`, `top_m`, `area_km2`. Bands can't overlap.
+- **Seasons:** `date`, `end_of` (`winter` or `summer`). A year runs from one end of summer to the
+  next, so there have to be two. No date can be repeated, and a year has at most one end of winter.
+  An end of winter outside the years is ignored.
 - **Readings:**
 
   | Column | Holds |
   |-|-|
   | `stake`, `date` | A name from the stakes file, and a date such as 2025-09-27. |
   | `exposed_m` | The length above the surface. Negative if the top is buried, empty for a missed visit. |
-  | `snow_depth_m` | The snow at the stake, down to the ice. 0 on bare ice. |
+  | `snow_depth_m` | The snow at the stake, down to the ice, or with `--seasons` to last summer's surface. 0 if there's none. |
   | `snow_density_kg_m3` | The average over that depth. Not needed on bare ice. |
   | `redrilled` | `yes` on the reading taken just **after** the stake was reset or replaced. |
 
 So a redrill takes two rows: an ordinary one before it, and a marked one after. Snow that falls
 between the two rows is missed, so both are best read at one visit.
 
-All that's under the snow is converted as ice, firn included. Where the snow lies on firn, measure
-down to the same old surface at every visit. To start from a new summer surface, add a marked row
-with the same exposed length and a snow depth of 0. If that older snow melts later, it's then
-converted at the density of ice, which overstates the loss.
+Without `--seasons`, all that's under the snow is converted as ice, firn included. Where the snow
+lies on firn, measure down to the same old surface at every visit. To start from a new summer
+surface, add a marked row with the same exposed length and a snow depth of 0. If that older snow
+melts later, it's then converted at the density of ice, which overstates the loss. With `--seasons`,
+take such rows out, or they'll leave no snow to become firn.
 
 ## The method
 - **A stake.** The ice's surface lies the exposed length plus the snow depth below the stake's top.
@@ -94,13 +131,38 @@ converted at the density of ice, which overstates the loss.
   the line stays level. Bands there are flagged, and that area is reported as extrapolated.
 - **The glacier** is the average of its bands, weighted by area.
 
+## Firn
+With `--seasons`, each stake keeps layers of firn, including those from before the period.
+- **At each end of summer,** the snow becomes a layer, with its depth and density. It's the snow of
+  the reading that stands for that date, or of the last marked reading that's joined on after it.
+  It stays counted under Snow, and later snow is measured down to its top.
+- **Until the next,** the surface under the snow moves through the layers, down or back up, each at
+  its own density. That's the Firn column. Above and below them is ice. At that end of summer, what
+  melted is gone, and any rise stays as ice under the new layer.
+- **The limits** on a rise and a drop apply to that surface, which the reasons still call ice.
+
+What this misses:
+- Firn's settling is ignored. A layer keeps the depth and density that it began with.
+- Firn that's older than the readings is converted as ice, unless it's entered as the snow of a first
+  reading at an end of summer.
+- A redrill, joined or not, or a step past a limit, doesn't move the surface through the layers. So
+  firn that melted while a stake was lost is taken to be still there.
+- A stake that wasn't read at an end of summer gets no layer. If its snow is then probed to that
+  summer's surface, the ice seems to rise.
+
 ## How far it's checked
 Proved, for every calculation that finishes:
-- **Snow and ice.** The change between two readings converts each at its own density. On bare ice, a
-  longer exposed length is always a loss.
-- **Redrills.** Over a run of readings, the step to a marked redrill adds nothing, and the depth
-  that the stake was reset to makes no difference. With no redrill, only the first and last readings
-  matter.
+- **Snow and ice.** The change between two readings converts each at its own density. On bare ice
+  with no firn, a longer exposed length is always a loss.
+- **Redrills.** Over a run of readings, the step to a marked redrill adds nothing. Given the same
+  firn, the depth that the stake was reset to makes no difference. With no redrill, only the first
+  and last readings, and the firn under them, matter to the balance.
+- **Firn.** Snow becomes a layer at just the readings that are named above, and nothing that was
+  measured changes. Each reading's firn is what the earlier ends of summer left below its surface.
+  Snow that turns to firn is neither gained again nor lost, and a surface that sinks through a layer
+  takes exactly the water that it held. Apart from new layers, firn changes only as the surface
+  moves, in the same direction and by no more, and never at a redrill or a step past a limit. Without
+  `--seasons`, the stakes are used just as they were read.
 - **A measured density** passes only to a reading that gave none, and only through redrills that are
   each within the gap. Nothing else in that reading changes.
 - **A stake's readings** are always in order of time. Its balance is that of the run between those
@@ -108,10 +170,10 @@ Proved, for every calculation that finishes:
   two seasons, it's usable in the year that they make up, and its balances add up.
 - **A stake is used exactly when** it's at most 500 m below or above all the bands, those two
   readings are within the slack of the dates, each redrill in the run is within the redrill gap of
-  the reading before it, the run has a step that isn't a redrill, and at no such step does the ice
-  rise or drop past its limit, whether it's bare or under snow. Any other stake is recorded as left
-  out, and a reason that names a date is true of its readings. Its elevation comes before any other
-  reason, and if several steps fail, the earliest gives it.
+  the reading before it, the run has a step that isn't a redrill, and at no such step does the ice or
+  firn rise or drop past its limit, whether it's bare or under snow. Any other stake is recorded as
+  left out, and a reason that names a date is true of its readings. Its elevation comes before any
+  other reason, and if several steps fail, the earliest gives it.
 - **Only usable stakes reach the estimate,** each with its own balance at its own elevation. The
   command passes on the dates, slack, gap, ice density and limits that it was given, and the heights
   that the bands span, and a date that isn't given is the first or last reading's.
@@ -124,23 +186,34 @@ Proved, for every calculation that finishes:
   metre, so a flagged band with any area always adds to the total, which is their sum.
 - **Volumes.** A band's is its balance times its area, to the nearest cubic metre, and the glacier's
   is the sum of the bands'.
-- **Order.** Stakes and bands are kept from the lowest up, and no two bands overlap.
+- **The record.** A year's Winter and Annual are the totals that the same stakes and firn give for
+  those periods, and are missing exactly when there's no date or no usable stake. Winter and Summer
+  add up to Annual. Cumulative is the sum of the Annuals, and stops at the first that's missing.
+- **A line's ELA** is within half a metre of where it first reaches 0, and is `<` or `>` exactly
+  when the line starts above 0 or stays below it.
+- **Order.** Stakes and bands are kept from the lowest up, and no two bands overlap. Each year
+  starts where the one before it ends.
 
-The proofs start from the stakes, readings and bands that were made from the files, and stop before
+The proofs start from the stakes, readings, bands and years that were made from the files, and stop before
 anything is written as text. So these are only tested:
 - Reading the files: that every row is kept with its own values, which stake a row belongs to, missed
   visits, that snow with no density does get a redrill's or the option's, and refusing each mistake
   with its place.
 - That good files and dates are accepted, the options' defaults, the exit codes, and that "no two
   visits to compare" is the right reason.
+- When the record is printed in place of a report, that its ELA comes from the year's own line and
+  rounds ties to even, its AAR, and its Extrapolated.
 - The printing: that each figure is in its own column and rounded for display, the words for a flag
   or a reason, "lost" and "gained", and that every stake that's left out is named.
 
 One test makes up glaciers whose true balance is known, and expects the command to recover it from
 their field books, both as text and as CSV. They have early, late and missed visits, readings
 outside the period, lost stakes, slow and unmarked redrills, missing densities, refrozen ice,
-mistyped lengths, stakes far outside the bands and varied options. A million readings take under a
-second and about 200 MB.
+mistyped lengths, stakes far outside the bands and varied options. Others compare the firn with a
+pile of thin slices, and the record with what `--from` and `--to` print.
+
+A million readings take under a second and about 230 MB. As a record of 50 years they take a few
+seconds.
 
 Overflow, indexes and functions' preconditions that aren't proved safe are checked as the program
 runs.

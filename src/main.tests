@@ -1,10 +1,11 @@
 // These tests run the real main on a simulated machine, which starts with the example's files.
-import server/scenarios { CommandResult, run_command, write_file }
+import server/scenarios { CommandResult, read_file, run_command, write_file }
 
 const example_stakes: [u8] = embed "../example/stakes.csv"
 const example_readings: [u8] = embed "../example/readings.csv"
 const example_bands: [u8] = embed "../example/bands.csv"
 const example_report: [u8] = embed "../example/report.txt"
+const example_record: [(Str, [u8])] = embed "../example/record/"
 
 const reading_header = "stake,date,exposed_m,snow_depth_m,snow_density_kg_m3,redrilled\n"
 
@@ -28,6 +29,12 @@ fn refusal(exit_code: u8, message: Str) -> CommandResult {
 test "the example's year" with scenarios {
   with_example(() => {
     expect run_with("") == CommandResult { stdout: example_report.utf8_lossy() }
+  })
+}
+
+test "the example's record" with scenarios {
+  scenarios.run(main, autostart: false, files: example_record, () => {
+    expect run_with("--seasons seasons.csv").stdout == read_file("report.txt")
   })
 }
 
