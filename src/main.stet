@@ -172,14 +172,17 @@ fn period_output(all: [Stake], method: Method, bands: [Band], options: Options) 
 }
 
 fn record_output(all: [Stake], years: [Year], method: Method, bands: [Band], is_csv: Bool) -> Text {
-  claim before Record.new(a, b, c, d) { a == all and b == years and c == method and d == bands }
+  claim before Record.new(surveyed, listed, used, estimated) {
+    surveyed == all and listed == years and used == method and estimated == bands
+  }
 
   found = Record(all, years, method, bands)
   if found.rows.all(row => row.figures.annual is none) {
     warn(report.omission_lines(found))
     fail Failure {
       cause: :bad_data,
-      message: "no stake is usable for a whole year from {found.period.start} to {found.period.end}; see --seasons and --slack",
+      message: "no stake is usable for a whole year from {found.period.start} "
+        + "to {found.period.end}; see --seasons and --slack",
     }
   }
 
