@@ -194,8 +194,8 @@ Proved, for every calculation that finishes:
 - **Order.** Stakes and bands are kept from the lowest up, and no two bands overlap. Each year
   starts where the one before it ends.
 
-The proofs start from the stakes, readings, bands and years that were made from the files, and stop before
-anything is written as text. So these are only tested:
+The proofs start from the stakes, readings, bands and years that were made from the files, and
+stop before anything is written as text. So these are only tested:
 - Reading the files: that every row is kept with its own values, which stake a row belongs to, missed
   visits, that snow with no density does get a redrill's or the option's, and refusing each mistake
   with its place.
