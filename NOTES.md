@@ -1,12 +1,14 @@
 # Notes
 
 ## Open questions about the spec
-- **Should a reading whose step is past a limit still make a layer of firn?** It does, since it
-  stands for the end of summer. So 85 typed for a snow depth of 0.85 leaves the stake out of that
-  year, but later years use it, and convert 85 m of melt at that snow's density with no warning.
+- **Did the redrill still happen, if its marked row is rejected?** It's taken to have happened, or the
+  reset would look like snowfall or melt (rule 1). So the stake's next reading counts as marked, and
+  if that's past the redrill gap from the one before, the stake is left out of a period that spans
+  them. Where the mark itself was the mistake, it has to be cleared.
 
 ## Rules that must always hold
-1. Redrilling a stake never looks like snowfall or melt, however deep it's reset.
+1. Redrilling a stake never looks like snowfall or melt, however deep it's reset, and even if its
+   marked row is rejected.
 2. Snow and ice are each converted at their own density, even when both melt between visits.
 3. A stake's balance comes only from real readings. A missed visit is never filled with a guess, and
    a stake that's left out is named, with the reason.
@@ -23,6 +25,8 @@
 12. A year's Winter and Annual are the totals that `--from` and `--to` give for those dates, with the
     same seasons.
 13. Without `--seasons`, no snow becomes firn, and the report has no Firn column.
+14. Whatever length, depth or density a rejected row holds, the answer is the same.
+15. With no row rejected, the `rejected` column changes no answer.
 
 ## Other rules
 - A file's lengths are rounded to a millimetre, densities to 1 kg/m³ and areas to 1 m². The options
@@ -35,6 +39,10 @@
 - A quoted cell can span lines. It's refused as a stray quote, such as a ditto mark, if it also has as
   many commas as a row, and a number or a date on its own between them.
 - A stake has at most one ordinary and one redrilled reading a day, and the ordinary one is first.
+  Rejected rows don't count toward that, but a rejected redrill also follows its day's ordinary one.
+- A rejected row still has to be good CSV, with no stray quote, and its `redrilled` is checked.
+- Rejected redrills with no reading between them count as one, and so does a marked reading that
+  comes next. A reason gives the date of that marked reading, or else of the earliest of them.
 - The redrill gap is measured from each marked reading to the one before it. So a reading on 1 July
   and marked ones on the 4th and the 7th are all joined.
 - If one row of a redrill has a measured density and the other would take `--snow-density`, both use
