@@ -7,17 +7,18 @@ const cell_ends = ascii_set(",\n")
 
 pub data Mistake { line: Size?, message: Text }
 
-pub type Row { reader: read csv.Reader, headings: [Text] }
+pub type Row { reader: read csv.Reader, headings: [Text], optional: [Str] }
 
 // Calls `handle` for each row that isn't blank. All of `columns` have to be there, even those that
-// may be left empty, since a misspelled heading would otherwise hide every redrill.
-pub fn each_row(text: Str, columns: [Str], handle: fn(Row) fails Mistake) {
+// may be left empty, since a misspelled heading would otherwise hide every redrill. A column in
+// `optional` can be left out, and its cells are then empty.
+pub fn each_row(text: Str, columns: [Str], handle: fn(Row) fails Mistake, optional: [Str] = []) {
   {
     // A named reader would refuse a repeated heading even if its columns are ignored.
     var reader = csv.reader(text, ',')
     headings = if reader.next() { reader.row.map(name => name.trim().lower_ascii()) } else { [] }
     check_quotes(headings, reader.line)
-    check_headings(headings, columns, reader.line)
+    check_headings(headings, columns, optional, reader.line)
 
     while reader.next() {
       if reader.row.size != headings.size {
@@ -25,23 +26,31 @@ pub fn each_row(text: Str, columns: [Str], handle: fn(Row) fails Mistake) {
       }
 
       check_quotes(reader.row, reader.line)
-      if not reader.row.all(cell => cell.is_blank()) { handle(Row { reader, headings }) }
+      if not reader.row.all(cell => cell.is_blank()) { handle(Row { reader, headings, optional }) }
     }
   } catch csv.ParseError(e) {
     fail Mistake { line: e.line, message: "{e.kind.message()}" }
   }
 }
 
-fn check_headings(headings: [Text], columns: [Str], line: Size) {
+fn check_headings(headings: [Text], columns: [Str], optional: [Str], line: Size) {
   for column in columns {
-    match headings.count(heading => heading == column) {
-      0 => fail Mistake {
+    if not headings.has(column) {
+      fail Mistake {
         line: none,
         message: "there's no column {column}; the first line needs {columns.join(",")}",
       }
-      1 => {}
-      else => fail Mistake { line, message: "more than one column is headed {column}" }
     }
+
+    check_not_repeated(headings, column, line)
+  }
+
+  for column in optional { check_not_repeated(headings, column, line) }
+}
+
+fn check_not_repeated(headings: [Text], column: Str, line: Size) {
+  if headings.count(heading => heading == column) > 1 {
+    fail Mistake { line, message: "more than one column is headed {column}" }
   }
 }
 
@@ -69,8 +78,8 @@ pub fn Row.line(self) -> Size { @reader.line }
 pub fn Row.mistake(self, message: Str) -> Mistake { Mistake { line: @line(), message } }
 
 pub fn Row.text(self, column: Str) -> Str {
-  at = @headings.find(column) else panic("each_row was given every column")
-  @reader.row[at].trim()
+  if @headings.find(column) is some(at) { return @reader.row[at].trim() }
+  if @optional.has(column) { "" } else { panic("each_row was given every column") }
 }
 
 pub fn Row.has(self, column: Str) -> Bool { not @text(column).is_empty() }

@@ -74,3 +74,26 @@ test "a column is found if it's there just once, whatever the others are" (headi
     expect depths(text) fails Mistake { .. }
   }
 }
+
+fn notes(text: Str) -> List<Text> {
+  var found = List<Text>()
+  each_row(text, ["depth"], row => found.push(row.text("note")), optional: ["note"])
+  found
+}
+
+test "an optional column can stand anywhere, and is empty if it's left out" {
+  expect notes(each("depth,note\n1,wet\n2,", " Note ,depth\nwet,1\n,2")) == ["wet", ""]
+  expect notes("depth\n1\n2") == ["", ""]
+}
+
+test "an optional column can't be there twice, and isn't asked for" {
+  expect notes("note,depth,NOTE") fails Mistake {
+    line: 1,
+    message: "more than one column is headed note",
+  }
+
+  expect notes("note") fails Mistake {
+    line: none,
+    message: "there's no column depth; the first line needs depth",
+  }
+}
