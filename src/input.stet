@@ -59,9 +59,17 @@ pub fn parse_readings(
 
   var logs = Map.of(elevations.keys(), name => (name, List<Entry>()))
   var lines = Map<(Text, time.Date, Bool), Size>()
-  each_row(text, reading_columns, row => {
+  each_row(text, reading_columns, optional: ["rejected"], row => {
     name = row.text("stake")
     edit log = logs.get(name) else fail row.bad_cell("stake", "a name from the stakes file")
+    if row.is_yes("rejected") {
+      _ = row.date("date")
+
+      // Skipping a redrill's row would make the reset look like a gain.
+      if row.is_yes("redrilled") { fail row.mistake("a redrill can't be rejected") }
+      return
+    }
+
     reading = parse_reading(row, snow_density) else return
 
     key: (Text, time.Date, Bool) = (name, reading.date, reading.is_redrilled)

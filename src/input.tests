@@ -159,6 +159,43 @@ test "a reading that would have to be guessed at is refused" {
   expect readings_in("A,2025-05-01,1,0,,\n{row}") fails Mistake { line: 3, .. }
 }
 
+// Likewise, for rows that end with a cell for `rejected`.
+fn readings_kept(rows: [Str], snow_density: Density? = none) -> List<Reading> {
+  text = "{reading_header.trim()},rejected\n{rows.join("\n")}"
+  parse_readings(text, stakes_in("A,2500"), snow_density, redrill_gap: 3)[0].readings
+}
+
+test "rejected takes the same values as redrilled" {
+  expect readings_kept(["A,2025-05-01,1,0,,,{each("yes", " Y ", "TRUE", "1")}"]) == []
+  expect readings_kept(["A,2025-05-01,1,0,,,{each("", "no", "false", "0")}"])
+    == readings_in("A,2025-05-01,1,0,,")
+}
+
+test "a row that isn't used is still checked, apart from its measurements" {
+  row = each(
+    ",2025-07-01,1,0,,,yes",        // no stake
+    "A,2025-02-30,1,0,,,yes",       // no such date
+    "A,,1,0,,,yes",                 // no date
+    "A,2025-07-01,1,0,,reset,yes",  // neither redrilled nor not
+    "A,2025-07-01,,,,,maybe",       // a missed visit that's neither rejected nor not
+  )
+  expect readings_kept(["A,2025-05-01,1,0,,,", row]) fails Mistake { line: 3, .. }
+}
+
+test "a rejected row doesn't excuse a second reading on its day" {
+  rows = ["A,2025-05-01,1,0,,,", "A,2025-05-01,2,0,,,yes", "A,2025-05-01,3,0,,,no"]
+  expect readings_kept(rows) fails Mistake { line: 4, .. }
+}
+
+test "a rejected row's density isn't shared with a redrill" {
+  rows = ["A,2025-05-01,1,2,400,,yes", "A,2025-05-01,1,2,,,", "A,2025-05-01,3,2,,yes,"]
+  expect readings_kept(rows, 500).map(reading => reading.snow?.density) == [500, 500]
+}
+
+test "a rejected redrill isn't skipped" {
+  expect readings_kept(["A,2025-05-01,1,0,,yes,yes"]) fails Mistake { line: 2, .. }
+}
+
 test "bands are put in order, and may touch, leave a gap or be empty" {
   expect bands_in("2300,2400,0\n2100,2200,2\n2000,2100,1").map(band => band.bottom)
     == [2000, 2100, 2300]

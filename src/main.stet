@@ -14,8 +14,9 @@ import ./units { Density, Depth }
 
 // Turns glacier stake readings into water gained or lost, by elevation band and in all.
 data Options {
-  stakes: cli.File,            // stake,elevation_m
-  readings: cli.File,          // stake,date,exposed_m,snow_depth_m,snow_density_kg_m3,redrilled
+  stakes: cli.File,  // stake,elevation_m
+  // stake,date,exposed_m,snow_depth_m,snow_density_kg_m3,redrilled[,rejected]
+  readings: cli.File,
   bands: cli.File,             // bottom_m,top_m,area_km2
   seasons: cli.File?,          // date,end_of; without --from or --to, print each year
   from: time.Date?,            // the period's start, if not the first reading

@@ -228,6 +228,12 @@ test "a wrong command line or a missing file exits with 2" with scenarios {
   })
 }
 
+test "--help names the readings' optional column" with scenarios {
+  with_example(() => {
+    expect run_command("--help").stdout.contains("{reading_header.trim()}[,rejected]")
+  })
+}
+
 test "a limit outside its range is refused" with scenarios {
   with_example(() => {
     expect run_with("--redrill-gap 0").exit_code == 0

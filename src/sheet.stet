@@ -12,7 +12,7 @@ pub type Row { reader: read csv.Reader, headings: [Text], optional: [Str] }
 // Calls `handle` for each row that isn't blank. All of `columns` have to be there, even those that
 // may be left empty, since a misspelled heading would otherwise hide every redrill. A column in
 // `optional` can be left out, and its cells are then empty.
-pub fn each_row(text: Str, columns: [Str], handle: fn(Row) fails Mistake, optional: [Str] = []) {
+pub fn each_row(text: Str, columns: [Str], optional: [Str] = [], handle: fn(Row) fails Mistake) {
   {
     // A named reader would refuse a repeated heading even if its columns are ignored.
     var reader = csv.reader(text, ',')

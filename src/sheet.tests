@@ -77,7 +77,7 @@ test "a column is found if it's there just once, whatever the others are" (headi
 
 fn notes(text: Str) -> List<Text> {
   var found = List<Text>()
-  each_row(text, ["depth"], row => found.push(row.text("note")), optional: ["note"])
+  each_row(text, ["depth"], optional: ["note"], row => found.push(row.text("note")))
   found
 }
 

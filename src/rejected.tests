@@ -1,0 +1,234 @@
+// The whole output for field books that have rejected rows.
+import server/scenarios { CommandResult, run_command }
+import ./main
+
+const header = "stake,date,exposed_m,snow_depth_m,snow_density_kg_m3,redrilled,rejected"
+
+data Files {
+  stakes: List<Text> = ["A,2500", "B,2900"],
+  header: Text = header,
+  readings: List<Text>,
+}
+
+fn Files.expect_result(self, options: Str, expected: CommandResult) {
+  files: [(Str, [u8])] = [
+    ("s", "stake,elevation_m\n{@stakes.join("\n")}\n"),
+    ("r", "{@header}\n{@readings.join("\n")}\n"),
+    ("b", "bottom_m,top_m,area_km2\n2400,2700,1\n2700,3000,2\n"),
+    ("y", "date,end_of\n2023-09-30,summer\n2024-09-30,summer\n2025-09-30,summer\n"),
+  ]
+  scenarios.run(main.main, autostart: false, files: files, () => {
+    expect run_command("--stakes s --readings r --bands b {options}") == expected
+  })
+}
+
+fn Files.expect_report(self, options: Str, report: Str) {
+  @expect_result(options, CommandResult { stdout: report })
+}
+
+fn Files.expect_refusal(self, message: Str) {
+  @expect_result("", CommandResult { exit_code: 1, stderr: "mass-balance: r: {message}\n" })
+}
+
+test "a rejected length doesn't cost the stake its year" with scenarios {
+  files = Files {
+    readings: [
+      "A,2024-09-30,0.4,0,,,",
+      "A,2025-06-15,85,0,,,yes",
+      "A,2025-09-30,3.2,0,,,",
+      "B,2024-09-30,2.0,0,,,",
+      "B,2025-09-30,2.6,0,,,no",
+    ],
+  }
+
+  files.expect_report(
+    "",
+    """
+      Mass balance from 2024-09-30 to 2025-09-30
+      Balances are in metres of water equivalent (m w.e.), and a gain is positive.
+
+      Stake  Elevation (m)  From        To          Redrills   Snow     Ice  Balance
+      A               2500  2024-09-30  2025-09-30         0  0.000  -2.520   -2.520
+      B               2900  2024-09-30  2025-09-30         0  0.000  -0.540   -0.540
+
+      Band (m)      Area (km²)  Balance  Water (m³)  Extrapolated (km²)  Flag
+      2400 to 2700       1.000   -2.190  -2,190,000               0.333  partly below
+      2700 to 3000       2.000   -0.870  -1,740,000               0.667  partly above
+
+      Glacier: -1.310 m w.e. over 3.000 km², or 3,930,000 m³ of water lost.
+      Extrapolated: 1.000 km² (33.3%) is outside the range of usable stakes, 2500 to 2900 m.
+
+      """,
+  )
+}
+
+test "a rejected row doesn't stand for the period's end" with scenarios {
+  files = Files {
+    stakes: ["A,2500", "B,2900", "C,2700"],
+    readings: [
+      "A,2024-09-30,0.4,0,,,",
+      "A,2025-09-30,3.2,0,,,",
+      "B,2024-09-30,2.0,0,,,",
+      "B,2025-09-30,2.6,0,,,no",
+      "C,2024-09-30,1.0,0,,,",
+      "C,2025-07-15,1.5,0,,,",
+      "C,2025-09-30,1.1,0,,,yes",
+    ],
+  }
+
+  files.expect_report(
+    "",
+    """
+      Mass balance from 2024-09-30 to 2025-09-30
+      Balances are in metres of water equivalent (m w.e.), and a gain is positive.
+
+      Stake  Elevation (m)  From        To          Redrills   Snow     Ice  Balance
+      A               2500  2024-09-30  2025-09-30         0  0.000  -2.520   -2.520
+      B               2900  2024-09-30  2025-09-30         0  0.000  -0.540   -0.540
+      Stake C is left out: it wasn't read on or near 2025-09-30.
+
+      Band (m)      Area (km²)  Balance  Water (m³)  Extrapolated (km²)  Flag
+      2400 to 2700       1.000   -2.190  -2,190,000               0.333  partly below
+      2700 to 3000       2.000   -0.870  -1,740,000               0.667  partly above
+
+      Glacier: -1.310 m w.e. over 3.000 km², or 3,930,000 m³ of water lost.
+      Extrapolated: 1.000 km² (33.3%) is outside the range of usable stakes, 2500 to 2900 m.
+
+      """,
+  )
+}
+
+test "rejected rows can hold anything, and share a day with a reading" with scenarios {
+  files = Files {
+    readings: [
+      "A,2024-09-30,0.4,0,,,",
+      "A,2025-04-30,leaning,?,4000,,yes",
+      "A,2025-04-30,-1.2,1.6,400,,",
+      "A,2025-04-30,-0.9,1.3,,,YES",
+      "B,2024-09-30,2.0,0,,,",
+      "B,2025-04-30,,,,,yes",
+      "B,2025-04-30,-0.4,2.4,400,,",
+    ],
+  }
+
+  files.expect_report(
+    "",
+    """
+      Mass balance from 2024-09-30 to 2025-04-30
+      Balances are in metres of water equivalent (m w.e.), and a gain is positive.
+
+      Stake  Elevation (m)  From        To          Redrills    Snow    Ice  Balance
+      A               2500  2024-09-30  2025-04-30         0  +0.640  0.000   +0.640
+      B               2900  2024-09-30  2025-04-30         0  +0.960  0.000   +0.960
+
+      Band (m)      Area (km²)  Balance  Water (m³)  Extrapolated (km²)  Flag
+      2400 to 2700       1.000   +0.693     693,333               0.333  partly below
+      2700 to 3000       2.000   +0.907   1,813,334               0.667  partly above
+
+      Glacier: +0.836 m w.e. over 3.000 km², or 2,506,667 m³ of water gained.
+      Extrapolated: 1.000 km² (33.3%) is outside the range of usable stakes, 2500 to 2900 m.
+
+      """,
+  )
+}
+
+test "rejected rows don't count toward the default period" with scenarios {
+  files = Files {
+    header: "rejected,stake,date,exposed_m,snow_depth_m,snow_density_kg_m3,redrilled",
+    readings: [
+      "yes,A,2024-09-12,0.1,0,,",
+      ",A,2024-09-30,0.4,0,,",
+      ",A,2025-09-30,3.2,0,,",
+      ",B,2024-09-30,2.0,0,,",
+      "no,B,2025-09-30,2.6,0,,",
+      "yes,B,2025-10-20,2.9,0,,",
+    ],
+  }
+
+  files.expect_report(
+    "",
+    """
+      Mass balance from 2024-09-30 to 2025-09-30
+      Balances are in metres of water equivalent (m w.e.), and a gain is positive.
+
+      Stake  Elevation (m)  From        To          Redrills   Snow     Ice  Balance
+      A               2500  2024-09-30  2025-09-30         0  0.000  -2.520   -2.520
+      B               2900  2024-09-30  2025-09-30         0  0.000  -0.540   -0.540
+
+      Band (m)      Area (km²)  Balance  Water (m³)  Extrapolated (km²)  Flag
+      2400 to 2700       1.000   -2.190  -2,190,000               0.333  partly below
+      2700 to 3000       2.000   -0.870  -1,740,000               0.667  partly above
+
+      Glacier: -1.310 m w.e. over 3.000 km², or 3,930,000 m³ of water lost.
+      Extrapolated: 1.000 km² (33.3%) is outside the range of usable stakes, 2500 to 2900 m.
+
+      """,
+  )
+}
+
+test "a rejected row doesn't stand for an end of summer" with scenarios {
+  files = Files {
+    readings: [
+      "A,2023-09-30,0.4,0,,,",
+      "A,2024-09-30,2.4,0,,,",
+      "A,2024-09-30,0.5,0,,yes,",
+      "A,2025-09-30,4.5,0,,,",
+      "B,2023-09-30,3.0,0,,,",
+      "B,2024-09-30,2.15,85,500,,yes",
+      "B,2024-10-01,2.2,0.8,500,,",
+      "B,2025-09-30,3.6,0,,,",
+    ],
+  }
+
+  files.expect_report(
+    "--seasons y",
+    """
+      Mass balance from 2023-09-30 to 2025-09-30
+      Balances are in metres of water equivalent (m w.e.), and a gain is positive.
+
+      From        To          Winter  Summer  Annual  Cumulative  ELA (m)  AAR (%)  Extrapolated (km²)
+      2023-09-30  2024-09-30       -       -  -0.456      -0.456     2827     38.4               1.000
+      2024-09-30  2025-09-30       -       -  -1.974      -2.430    >2900      0.0               1.000
+
+      """,
+  )
+}
+
+test "a value that's neither yes nor no is refused at its line" with scenarios {
+  files = Files {
+    readings: [
+      "A,2024-09-30,0.4,0,,,",
+      "A,2025-09-30,3.2,0,,,",
+      "B,2024-09-30,2.0,0,,,",
+      "B,2025-09-30,2.6,0,,,no",
+      "A,2025-06-15,1.4,0,,,maybe",
+    ],
+  }
+
+  files.expect_refusal("line 6: rejected is \"maybe\", but must be yes, no or empty")
+}
+
+test "a rejected row's stake has to be listed" with scenarios {
+  files = Files {
+    readings: [
+      "A,2024-09-30,0.4,0,,,",
+      "A,2025-09-30,3.2,0,,,",
+      "B,2024-09-30,2.0,0,,,",
+      "B,2025-09-30,2.6,0,,,no",
+      "B,2025-06-15,2.1,0,,,yes",
+      "Z,2025-06-15,1.4,0,,,yes",
+    ],
+  }
+
+  files.expect_refusal("line 7: stake is \"Z\", but must be a name from the stakes file")
+}
+
+test "a second rejected column is refused at its line" with scenarios {
+  files = Files { header: "Rejected,{header}", readings: [",A,2024-09-30,0.4,0,,,"] }
+  files.expect_refusal("line 1: more than one column is headed rejected")
+}
+
+test "a file with only rejected rows has no readings" with scenarios {
+  files = Files { readings: ["A,2024-09-30,0.4,0,,,yes", "A,2025-09-30,3.2,0,,,yes"] }
+  files.expect_refusal("there are no readings")
+}
