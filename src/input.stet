@@ -13,6 +13,9 @@ type WholeNumber = Decimal(0)
 // A reading, and whether its snow was given the default density for want of its own.
 data Entry { reading: Reading, is_density_assumed: Bool }
 
+// All that's kept of one stake's rows.
+data Logbook { entries: List<Entry> = [], rejected_redrills: List<time.Date> = [] }
+
 const stake_columns: [Str] = ["stake", "elevation_m"]
 const band_columns: [Str] = ["bottom_m", "top_m", "area_km2"]
 const season_columns: [Str] = ["date", "end_of"]
@@ -57,16 +60,14 @@ pub fn parse_readings(
 
   claim before share_densities(_, days) { days == redrill_gap }
 
-  var logs = Map.of(elevations.keys(), name => (name, List<Entry>()))
+  var logs = Map.of(elevations.keys(), name => (name, Logbook {}))
   var lines = Map<(Text, time.Date, Bool), Size>()
   each_row(text, reading_columns, optional: ["rejected"], row => {
     name = row.text("stake")
     edit log = logs.get(name) else fail row.bad_cell("stake", "a name from the stakes file")
     if row.is_yes("rejected") {
-      _ = row.date("date")
-
-      // Skipping a redrill's row would make the reset look like a gain.
-      if row.is_yes("redrilled") { fail row.mistake("a redrill can't be rejected") }
+      date = row.date("date")
+      if row.is_yes("redrilled") { log.rejected_redrills.push(date) }
       return
     }
 
@@ -82,16 +83,41 @@ pub fn parse_readings(
 
     lines[key] = row.line()
     is_density_assumed = reading.snow is not none and not row.has("snow_density_kg_m3")
-    log.push(Entry { reading, is_density_assumed })
+    log.entries.push(Entry { reading, is_density_assumed })
   })
 
   var found = elevations.map((name, height) => {
     log = logs.swap_remove(name) else panic("every stake has a log")
-    Stake(name, height, share_densities(log, redrill_gap))
+    entries = pass_on_marks(log.entries, log.rejected_redrills)
+    Stake(name, height, share_densities(entries, redrill_gap))
   })
 
   found.sort_by(stake => (stake.elevation, stake.name[..]))
   found
+}
+
+// A stake was still reset, even if the reading after that is rejected. So the mark passes to its
+// next reading, or the reset would look like snowfall or melt.
+fn pass_on_marks(take log: List<Entry>, redrills: [time.Date]) -> List<Entry> {
+  if redrills.is_empty() { return log }
+
+  log.sort_by(entry => (entry.reading.date, entry.reading.is_redrilled))
+  var marked = log
+  for date in redrills {
+    next = log.partition_point(entry => is_before_redrill(entry.reading, date))
+    if next == log.size or log[next].reading.is_redrilled { continue }
+
+    edit reading = marked[next].reading
+    reading.is_redrilled = true
+    reading.rejected_redrill = min(reading.rejected_redrill else date, date)
+  }
+
+  marked
+}
+
+// On the day of a redrill, the ordinary reading is first.
+fn is_before_redrill(reading: Reading, date: time.Date) -> Bool {
+  reading.date < date or reading.date == date and not reading.is_redrilled
 }
 
 // The rows of a redrill are one visit, so a density that's measured on one stands for the other
@@ -267,6 +293,7 @@ spec fn are_accounted_for(log: [Entry], written: [Entry], redrill_gap: Days) -> 
 spec fn is_as_written(reading: Reading, entry: Entry) -> Bool {
   reading.date == entry.reading.date
     and reading.is_redrilled == entry.reading.is_redrilled
+    and reading.rejected_redrill == entry.reading.rejected_redrill
     and reading.exposed == entry.reading.exposed
     and reading.firn == entry.reading.firn
     and reading.ends_summer == entry.reading.ends_summer

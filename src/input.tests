@@ -160,7 +160,7 @@ test "a reading that would have to be guessed at is refused" {
 }
 
 // Likewise, for rows that end with a cell for `rejected`.
-fn readings_kept(rows: [Str], snow_density: Density? = none) -> List<Reading> {
+fn readings_kept(rows: [Text], snow_density: Density? = none) -> List<Reading> {
   text = "{reading_header.trim()},rejected\n{rows.join("\n")}"
   parse_readings(text, stakes_in("A,2500"), snow_density, redrill_gap: 3)[0].readings
 }
@@ -183,17 +183,50 @@ test "a row that isn't used is still checked, apart from its measurements" {
 }
 
 test "a rejected row doesn't excuse a second reading on its day" {
-  rows = ["A,2025-05-01,1,0,,,", "A,2025-05-01,2,0,,,yes", "A,2025-05-01,3,0,,,no"]
+  rows: List<Text> = ["A,2025-05-01,1,0,,,", "A,2025-05-01,2,0,,,yes", "A,2025-05-01,3,0,,,no"]
   expect readings_kept(rows) fails Mistake { line: 4, .. }
 }
 
 test "a rejected row's density isn't shared with a redrill" {
-  rows = ["A,2025-05-01,1,2,400,,yes", "A,2025-05-01,1,2,,,", "A,2025-05-01,3,2,,yes,"]
+  rows: List<Text> = ["A,2025-05-01,1,2,400,,yes", "A,2025-05-01,1,2,,,", "A,2025-05-01,3,2,,yes,"]
   expect readings_kept(rows, 500).map(reading => reading.snow?.density) == [500, 500]
 }
 
-test "a rejected redrill isn't skipped" {
-  expect readings_kept(["A,2025-05-01,1,0,,yes,yes"]) fails Mistake { line: 2, .. }
+// Each row is a day of May, and its cells for `redrilled` and `rejected`. A reading comes back as
+// its day, then "yes" if it's marked, and the day of any rejected redrill that marked it.
+fn marks_in(rows: [Str]) -> List<Text> {
+  readings_kept(rows.map(row => "A,2025-05-{row[..2]},1,0,{row[2..]}")).map(reading => {
+    mark = if reading.is_redrilled { " yes" } else { "" }
+    source = reading.rejected_redrill.map(date => " from {date.day}") else ""
+    "{reading.date.day}{mark}{source}"
+  })
+}
+
+test "a rejected redrill marks the next reading, which isn't that day's ordinary one" {
+  expect marks_in(["30,,", "10,yes,yes", "20,,", "10,,"]) == ["10", "20 yes from 10", "30"]
+  expect marks_in(["10,,", "10,yes,yes", "20,,yes", "30,,"]) == ["10", "30 yes from 10"]
+  expect marks_in(["10,yes,yes", "20,,", "20,yes,yes", "30,,"])
+    == ["20 yes from 10", "30 yes from 20"]
+  expect marks_in(["10,,", "10,yes,yes"]) == ["10"]
+  expect marks_in(["10,yes,yes"]) == []
+}
+
+test "a missed visit doesn't take a rejected redrill's mark" {
+  rows: List<Text> = ["A,2025-05-01,1,0,,yes,yes", "A,2025-05-02,,,,,", "A,2025-05-03,1,0,,,"]
+  expect readings_kept(rows).map(reading => reading.is_redrilled) == [true]
+}
+
+test "a redrill that's measured again needs no other mark" {
+  expect marks_in(["10,,", "10,yes,", "10,yes,yes", "20,,"]) == ["10", "10 yes", "20"]
+  expect marks_in(["10,,", "10,yes,yes", "11,yes,", "20,,"]) == ["10", "11 yes", "20"]
+}
+
+test "of several rejected redrills in a row, the earliest is named" {
+  expect marks_in(["12,yes,yes", "11,yes,yes", "13,yes,yes", "20,,"]) == ["20 yes from 11"]
+}
+
+test "a reading that takes a mark stays before its own day's redrill" {
+  expect marks_in(["20,yes,", "20,,", "10,yes,yes"]) == ["20 yes from 10", "20 yes"]
 }
 
 test "bands are put in order, and may touch, leave a gap or be empty" {

@@ -232,3 +232,81 @@ test "a file with only rejected rows has no readings" with scenarios {
   files = Files { readings: ["A,2024-09-30,0.4,0,,,yes", "A,2025-09-30,3.2,0,,,yes"] }
   files.expect_refusal("there are no readings")
 }
+
+// Stake A loses 2 m of ice by July, and is reset by less than the 2 m that then melt. So if the
+// rejected row were only skipped, no limit would notice.
+const rejected_redrill = Files {
+  readings: [
+    "A,2024-09-30,0.4,0,,,",
+    "A,2025-07-01,2.4,0,,,",
+    "A,2025-07-01,leaning,0,,yes,yes",
+    "A,2025-09-30,3.0,0,,,",
+    "B,2024-09-30,2.0,0,,,",
+    "B,2025-09-30,2.6,0,,,",
+  ],
+}
+
+test "a redrill whose reading is rejected doesn't hide melt" with scenarios {
+  rejected_redrill.expect_report(
+    "",
+    """
+      Mass balance from 2024-09-30 to 2025-09-30
+      Balances are in metres of water equivalent (m w.e.), and a gain is positive.
+
+      Stake  Elevation (m)  From        To          Redrills   Snow     Ice  Balance
+      B               2900  2024-09-30  2025-09-30         0  0.000  -0.540   -0.540
+      Stake A is left out: its reading just after its redrill on 2025-07-01 is rejected.
+
+      Band (m)      Area (km²)  Balance  Water (m³)  Extrapolated (km²)  Flag
+      2400 to 2700       1.000   -0.540    -540,000               1.000  below
+      2700 to 3000       2.000   -0.540  -1,080,000               2.000  partly below and above
+
+      Glacier: -0.540 m w.e. over 3.000 km², or 1,620,000 m³ of water lost.
+      Extrapolated: 3.000 km² (100.0%) is outside the range of usable stakes, 2900 to 2900 m.
+
+      """,
+  )
+}
+
+test "a rejected redrill is joined to a reading within the gap, whether it's marked or not"
+    with scenarios {
+  again = each("A,2025-07-01,1.0,0,,yes,", "A,2025-07-04,1.0,0,,yes,", "A,2025-07-04,1.0,0,,,")
+  files = Files { readings: rejected_redrill.readings + [again] }
+  files.expect_report(
+    "",
+    """
+      Mass balance from 2024-09-30 to 2025-09-30
+      Balances are in metres of water equivalent (m w.e.), and a gain is positive.
+
+      Stake  Elevation (m)  From        To          Redrills   Snow     Ice  Balance
+      A               2500  2024-09-30  2025-09-30         1  0.000  -3.600   -3.600
+      B               2900  2024-09-30  2025-09-30         0  0.000  -0.540   -0.540
+
+      Band (m)      Area (km²)  Balance  Water (m³)  Extrapolated (km²)  Flag
+      2400 to 2700       1.000   -3.090  -3,090,000               0.333  partly below
+      2700 to 3000       2.000   -1.050  -2,100,000               0.667  partly above
+
+      Glacier: -1.730 m w.e. over 3.000 km², or 5,190,000 m³ of water lost.
+      Extrapolated: 1.000 km² (33.3%) is outside the range of usable stakes, 2500 to 2900 m.
+
+      """,
+  )
+}
+
+test "a rejected redrill costs a stake only the year that spans it" with scenarios {
+  files = Files { readings: rejected_redrill.readings + ["A,2023-09-30,-0.6,0,,,"] }
+  files.expect_report(
+    "--seasons y",
+    """
+      Mass balance from 2023-09-30 to 2025-09-30
+      Balances are in metres of water equivalent (m w.e.), and a gain is positive.
+
+      From        To          Winter  Summer  Annual  Cumulative  ELA (m)  AAR (%)  Extrapolated (km²)
+      2023-09-30  2024-09-30       -       -  -0.900      -0.900    >2500      0.0               3.000
+      2024-09-30  2025-09-30       -       -  -0.540      -1.440    >2900      0.0               3.000
+      2023-09-30 to 2024-09-30: Stake B is left out: it wasn't read on or near 2023-09-30.
+      2024-09-30 to 2025-09-30: Stake A is left out: its reading just after its redrill on 2025-07-01 is rejected.
+
+      """,
+  )
+}

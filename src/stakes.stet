@@ -43,6 +43,7 @@ pub type Unusable =
   | not_read_near(time.Date)
   | nothing_measured
   | not_read_before_redrill(time.Date)
+  | redrill_rejected(time.Date)
   | ice_rose(rise: Metres, from: time.Date, to: time.Date)
   | ice_dropped(drop: Metres, from: time.Date, to: time.Date)
 
@@ -54,6 +55,7 @@ pub Unusable is Shown {
       :not_read_near(date) => "it wasn't read on or near {date}"
       :nothing_measured => "it has no two visits to compare in this period"
       :not_read_before_redrill(date) => "it wasn't read just before its redrill on {date}"
+      :redrill_rejected(date) => "its reading just after its redrill on {date} is rejected"
       :ice_rose(rise, from, to) =>
         "its ice rose {rise} m from {from} to {to}, which suggests an unmarked redrill"
       :ice_dropped(drop, from, to) =>
@@ -226,6 +228,7 @@ fn check_step(before: Reading, after: Reading, method: Method) {
 
   if after.is_redrilled {
     if not is_joined(before, after, method.redrill_gap) {
+      if after.rejected_redrill is some(date) { fail Unusable.redrill_rejected(date) }
       fail Unusable.not_read_before_redrill(after.date)
     }
   } else {
