@@ -23,6 +23,7 @@ data Site {
   missed: Turn,
   mistyped: Turn,
   slow_redrill: Turn,
+  rejected: Turn,  // counted in rows, so it can be a redrill's
 }
 
 data Entry { day: Int, exposed: Int, snow: Int, density: Int, is_marked: Bool }
@@ -41,7 +42,7 @@ fn date(day: Int) -> time.Date {
 
 fn metres(centimetres: Int) -> Text { (F64(centimetres) / 100.0).to_fixed(2) }
 
-fn Site.entries(self) -> List<Entry> {
+fn Site.rows(self) -> List<Entry> {
   var entries = List<Entry>(), to_surface = 300
   for at, visit in @visits {
     to_surface -= visit.rise
@@ -64,6 +65,16 @@ fn Site.entries(self) -> List<Entry> {
     if at % 3 == 0 { to_surface -= snow }
   }
 
+  entries
+}
+
+// The rows that are used. A stake was reset even if that row is rejected.
+fn Site.entries(self) -> List<Entry> {
+  var entries = @rows()
+  if @rejected >= entries.size { return entries }
+
+  rejected = entries.remove(@rejected)
+  if rejected.is_marked and @rejected < entries.size { entries[@rejected].is_marked = true }
   entries
 }
 
@@ -155,12 +166,12 @@ fn gain_between(entries: [Entry], start: Int, end: Int, slack: Int) -> Gain? {
 // Stake n stands at 2000 + 100 n metres.
 fn with_field_book(sites: [Site], winter_ends: [Int], scene: fn()) {
   var stakes = "stake,elevation_m\n"
-  var readings = "stake,date,exposed_m,snow_depth_m,snow_density_kg_m3,redrilled\n"
+  var readings = "stake,date,exposed_m,snow_depth_m,snow_density_kg_m3,redrilled,rejected\n"
   for name, site in sites {
     stakes.add("{name},{2000 + 100 * name}\n")
-    for entry in site.entries() {
+    for at, entry in site.rows() {
       readings.add("{name},{date(entry.day)},{metres(entry.exposed)},{metres(entry.snow)},")
-      readings.add("{entry.density},{entry.is_marked}\n")
+      readings.add("{entry.density},{entry.is_marked},{at == site.rejected}\n")
     }
   }
 

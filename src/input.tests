@@ -192,6 +192,17 @@ test "a rejected row's density isn't shared with a redrill" {
   expect readings_kept(rows, 500).map(reading => reading.snow?.density) == [500, 500]
 }
 
+test "whatever a rejected row's measurements hold, the readings are the same" (
+  cells: [Text; 3],
+  is_marked: Bool,
+) {
+  // A line break could make a cell look like a stray quote, which is refused in any row.
+  quoted = cells.map(cell => "\"{cell.replace("\"", "\"\"").replace("\n", " ")}\"").join(",")
+  others: List<Text> = ["A,2025-05-01,1,2,,,", "A,2025-05-02,3,2,,,"]
+  expect readings_kept(others + ["A,2025-05-01,{quoted},{is_marked},yes"], 500)
+    == readings_kept(others + ["A,2025-05-01,,,,{is_marked},yes"], 500)
+}
+
 // Each row is a day of May, and its cells for `redrilled` and `rejected`. A reading comes back as
 // its day, then "yes" if it's marked, and the day of any rejected redrill that marked it.
 fn marks_in(rows: [Str]) -> List<Text> {

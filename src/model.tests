@@ -39,6 +39,21 @@ type Mishap =
   | second_visit(Days)  // a little more has melted by then
   | no_density
   | one_density(is_before: Bool, wait: Days)  // only one row of a redrill has it
+  | rejected_visit(Scrawl)
+  | measured_twice(Scrawl)  // each of the visit's rows has a rejected twin
+  | rejected_redrill(Centimetres, Scrawl, Sequel)
+
+// When a stake is next read, after its redrill's row was rejected.
+type Sequel = next_visit | marked(Days) | unmarked(Days)
+
+// A rejected row's length, depth and density.
+table Scrawl | cells: Str {
+  plausible  | "1.5,0.5,400"
+  too_deep   | "1.5,85,400"
+  no_density | "1.5,0.5,"
+  words      | "leaning,?,\"ice, 4000\""
+  empty      | ",,"
+}
 
 // With every mishap at every stake, hardly one would be usable. So they're only in one month each.
 type MonthNumber = Int where 0 <= it <= 6
@@ -74,7 +89,15 @@ table End      | day: Int? {
 }
 
 // A row of the field book, and the truth behind it. Lengths are in centimetres.
-data Entry { day: Int, ice: Int, snow: Int, density: Int, stake_top: Int, is_marked: Bool }
+data Entry {
+  day: Int,
+  ice: Int,
+  snow: Int,
+  density: Int,
+  stake_top: Int,
+  is_marked: Bool,
+  rejected_redrill: Int? = none,  // its day, if that row and not this one has the mark
+}
 
 // A stake that was usable, and the water that it really gained.
 data Truth { name: Int, slice: Int, used: List<Entry>, snow: F64, ice: F64 }
@@ -100,16 +123,31 @@ fn Options.flags(self) -> Text {
   flags
 }
 
+fn Scrawl.row(self, name: Int, day: Int, is_marked: Bool) -> Text {
+  "{name},{date(day)},{@cells},{is_marked},yes"
+}
+
 // Adds a site's rows to the field book, and returns them in the order that they were taken.
 fn visit_site(name: Int, site: Site, options: Options, edit book: List<Text>) -> List<Entry> {
-  var ice = 0, stake_top = 100, entries = List<Entry>()
+  var ice = 0, stake_top = 100, entries = List<Entry>(), unread_reset: Int? = none
   for at, month in site.months {
     mishap: Mishap? = if at == site.unlucky_month { month.mishap } else { none }
     ice += if mishap is some(:refrozen(rise)) { rise } else { -month.ice_melt }
 
     var day = 30 * at + if site.is_punctual { 0 } else { month.days_late }
-    if month.visit is :missed {
-      if at % 2 == 0 { book.push("{name},{date(day)},,,,") }
+    visit: Visit = if mishap is some(:rejected_redrill(exposed, _, _)) {
+      :redrilled(exposed)
+    } else {
+      month.visit
+    }
+
+    if visit is :missed {
+      if at % 2 == 0 { book.push("{name},{date(day)},,,,,") }
+      continue
+    }
+
+    if mishap is some(:rejected_visit(scrawl)) {
+      book.push(scrawl.row(name, day, is_marked: false))
       continue
     }
 
@@ -128,6 +166,11 @@ fn visit_site(name: Int, site: Site, options: Options, edit book: List<Text>) ->
     var row_without_density: Size? = none
     first_row = entries.size
     entries.push(Entry { day, ice, snow, density, stake_top, is_marked: mishap is some(:lost(_)) })
+    if unread_reset.take() is some(reset) {
+      entries[first_row].is_marked = true
+      entries[first_row].rejected_redrill = reset
+    }
+
     if mishap is some(:mistyped(extra)) { entries[first_row].stake_top += 1501 + extra }
     if mishap is some(:second_visit(wait)) {
       day += wait + 1
@@ -135,7 +178,7 @@ fn visit_site(name: Int, site: Site, options: Options, edit book: List<Text>) ->
       entries.push(Entry { day, ice, snow, density, stake_top, is_marked: false })
     }
 
-    if month.visit is :redrilled(exposed) and mishap is not some(:lost(_)) {
+    if visit is :redrilled(exposed) and mishap is not some(:lost(_)) {
       if mishap is some(:slow_redrill(wait)) { day += wait }
       if mishap is some(:one_density(is_before, wait)) and options.snow_density is not none {
         day += min(wait, options.redrill_gap else 3)
@@ -143,7 +186,18 @@ fn visit_site(name: Int, site: Site, options: Options, edit book: List<Text>) ->
       }
 
       stake_top = ice + snow + exposed
-      entries.push(Entry { day, ice, snow, density, stake_top, is_marked: true })
+      after = Entry { day, ice, snow, density, stake_top, is_marked: true }
+      if mishap is some(:rejected_redrill(_, scrawl, sequel)) {
+        book.push(scrawl.row(name, day, is_marked: true))
+        match sequel {
+          :next_visit => unread_reset = day
+          :marked(wait) => entries.push(Entry { ..after, day: day + wait })
+          :unmarked(wait) =>
+            entries.push(Entry { ..after, day: day + wait + 1, rejected_redrill: day })
+        }
+      } else {
+        entries.push(after)
+      }
     }
 
     for row, entry in entries[first_row..] {
@@ -153,9 +207,13 @@ fn visit_site(name: Int, site: Site, options: Options, edit book: List<Text>) ->
         metres(entry.stake_top - entry.ice - snow),
         metres(snow),
         if assumed is none and row_without_density != row { "{density}" } else { "" },
-        if entry.is_marked { "yes" } else { "" },
+        if entry.is_marked and entry.rejected_redrill is none { "yes" } else { "" },
+        if at % 2 == 0 { "no" } else { "" },
       ]
       book.push(cells.join(","))
+      if mishap is some(:measured_twice(scrawl)) {
+        book.push(scrawl.row(name, entry.day, entry.is_marked))
+      }
     }
   }
 
@@ -190,6 +248,10 @@ fn truth_at(
     (before, after) = (entries[at], entries[at + 1])
     if after.is_marked {
       if after.day - before.day <= (options.redrill_gap else 3) { continue }
+      if after.rejected_redrill is some(day) {
+        fail Unusable { reason: "its reading just after its redrill on {date(day)} is rejected" }
+      }
+
       fail Unusable { reason: "it wasn't read just before its redrill on {date(after.day)}" }
     }
 
@@ -359,7 +421,8 @@ test "the command recovers a made-up glacier's true balance" (
   }
 
   if is_newest_first { book.reverse() }
-  reading_file = "stake,date,exposed_m,snow_depth_m,snow_density_kg_m3,redrilled\n{book.join("\n")}"
+  reading_file =
+    "stake,date,exposed_m,snow_depth_m,snow_density_kg_m3,redrilled,rejected\n" + book.join("\n")
 
   files: [(Str, [u8])] = [("s", stake_file), ("r", reading_file), ("b", band_file)]
   scenarios.run(main.main, autostart: false, files: files, () => {
