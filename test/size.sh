@@ -32,6 +32,21 @@ awk 'BEGIN {
 [ "$(tail -n 1 out)" = '2024-09-30,2025-09-30,,,-0.900000,-44.100000,>9999,0.0,1.000000' ]
 [ "$(wc -l < left_out)" -eq 490000 ]
 
+# One stake with a million rows, half of which are rejected redrills. Each passes its mark to the
+# next day's reading, so only the last day's metre of melt is measured.
+printf 'stake,elevation_m\n0,5000\n' > stakes.csv
+awk -v header=$header 'BEGIN {
+  print header ",rejected"
+  for (year = 1500; year > 0; year--) for (day = 0; day < 12 * 28; day++) {
+    date = sprintf("%04d-%02d-%02d", year, 1 + int(day / 28), 1 + day % 28)
+    print "0," date ",1,0,,,\n0," date ",leaning,?,,yes,yes"
+  }
+  print "0,1500-12-29,1,0,,,\n0,1500-12-30,2,0,,,"
+}' > readings.csv
+
+"$PROGRAM" --stakes stakes.csv --readings readings.csv --bands bands.csv --redrill-gap 4 > out
+grep -qE '^0 +5000 +0001-01-01 +1500-12-30 +504000 +0.000 +-0.900 +-0.900$' out
+
 # The greatest loss, 9,999 times over, on the greatest area. Its volume doesn't fit in 64 bits.
 printf 'stake,elevation_m\n0,10000\n1,10000\n' > stakes.csv
 printf 'bottom_m,top_m,area_km2\n-1000,10000,20000000\n' > bands.csv
