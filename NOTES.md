@@ -42,7 +42,7 @@
   Rejected rows don't count toward that, but a rejected redrill also follows its day's ordinary one.
 - A rejected row still has to be good CSV, with no stray quote, and its `redrilled` is checked.
 - Rejected redrills with no reading between them count as one, and so does a marked reading that
-  comes next. A reason gives the date of that marked reading, or else of the earliest of them.
+  comes next.
 - The redrill gap is measured from each marked reading to the one before it. So a reading on 1 July
   and marked ones on the 4th and the 7th are all joined.
 - If one row of a redrill has a measured density and the other would take `--snow-density`, both use

@@ -105,11 +105,10 @@ fn pass_on_marks(take log: List<Entry>, redrills: [time.Date]) -> List<Entry> {
   var marked = log
   for date in redrills {
     next = log.partition_point(entry => is_before_redrill(entry.reading, date))
-    if next == log.size or log[next].reading.is_redrilled { continue }
-
-    edit reading = marked[next].reading
-    reading.is_redrilled = true
-    reading.rejected_redrill = min(reading.rejected_redrill else date, date)
+    if next < log.size and not log[next].reading.is_redrilled {
+      marked[next].reading.is_redrilled = true
+      marked[next].reading.is_mark_inherited = true
+    }
   }
 
   marked
@@ -293,7 +292,7 @@ spec fn are_accounted_for(log: [Entry], written: [Entry], redrill_gap: Days) -> 
 spec fn is_as_written(reading: Reading, entry: Entry) -> Bool {
   reading.date == entry.reading.date
     and reading.is_redrilled == entry.reading.is_redrilled
-    and reading.rejected_redrill == entry.reading.rejected_redrill
+    and reading.is_mark_inherited == entry.reading.is_mark_inherited
     and reading.exposed == entry.reading.exposed
     and reading.firn == entry.reading.firn
     and reading.ends_summer == entry.reading.ends_summer

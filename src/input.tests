@@ -204,20 +204,20 @@ test "whatever a rejected row's measurements hold, the readings are the same" (
 }
 
 // Each row is a day of May, and its cells for `redrilled` and `rejected`. A reading comes back as
-// its day, then "yes" if it's marked, and the day of any rejected redrill that marked it.
+// its day, then "yes" if it's marked, and "inherited" if a rejected row marked it.
 fn marks_in(rows: [Str]) -> List<Text> {
   readings_kept(rows.map(row => "A,2025-05-{row[..2]},1,0,{row[2..]}")).map(reading => {
     mark = if reading.is_redrilled { " yes" } else { "" }
-    source = reading.rejected_redrill.map(date => " from {date.day}") else ""
+    source = if reading.is_mark_inherited { " inherited" } else { "" }
     "{reading.date.day}{mark}{source}"
   })
 }
 
 test "a rejected redrill marks the next reading, which isn't that day's ordinary one" {
-  expect marks_in(["30,,", "10,yes,yes", "20,,", "10,,"]) == ["10", "20 yes from 10", "30"]
-  expect marks_in(["10,,", "10,yes,yes", "20,,yes", "30,,"]) == ["10", "30 yes from 10"]
+  expect marks_in(["30,,", "10,yes,yes", "20,,", "10,,"]) == ["10", "20 yes inherited", "30"]
+  expect marks_in(["10,,", "10,yes,yes", "20,,yes", "30,,"]) == ["10", "30 yes inherited"]
   expect marks_in(["10,yes,yes", "20,,", "20,yes,yes", "30,,"])
-    == ["20 yes from 10", "30 yes from 20"]
+    == ["20 yes inherited", "30 yes inherited"]
   expect marks_in(["10,,", "10,yes,yes"]) == ["10"]
   expect marks_in(["10,yes,yes"]) == []
 }
@@ -232,12 +232,13 @@ test "a redrill that's measured again needs no other mark" {
   expect marks_in(["10,,", "10,yes,yes", "11,yes,", "20,,"]) == ["10", "11 yes", "20"]
 }
 
-test "of several rejected redrills in a row, the earliest is named" {
-  expect marks_in(["12,yes,yes", "11,yes,yes", "13,yes,yes", "20,,"]) == ["20 yes from 11"]
+test "several rejected redrills in a row mark only one reading" {
+  expect marks_in(["12,yes,yes", "11,yes,yes", "13,yes,yes", "20,,", "30,,"])
+    == ["20 yes inherited", "30"]
 }
 
 test "a reading that takes a mark stays before its own day's redrill" {
-  expect marks_in(["20,yes,", "20,,", "10,yes,yes"]) == ["20 yes from 10", "20 yes"]
+  expect marks_in(["20,yes,", "20,,", "10,yes,yes"]) == ["20 yes inherited", "20 yes"]
 }
 
 test "bands are put in order, and may touch, leave a gap or be empty" {

@@ -96,7 +96,7 @@ data Entry {
   density: Int,
   stake_top: Int,
   is_marked: Bool,
-  rejected_redrill: Int? = none,  // its day, if that row and not this one has the mark
+  follows_rejected: Bool = false,  // the mark is on a rejected row, and not on this one
 }
 
 // A stake that was usable, and the water that it really gained.
@@ -129,7 +129,7 @@ fn Scrawl.row(self, name: Int, day: Int, is_marked: Bool) -> Text {
 
 // Adds a site's rows to the field book, and returns them in the order that they were taken.
 fn visit_site(name: Int, site: Site, options: Options, edit book: List<Text>) -> List<Entry> {
-  var ice = 0, stake_top = 100, entries = List<Entry>(), unread_reset: Int? = none
+  var ice = 0, stake_top = 100, entries = List<Entry>(), is_reset_unread = false
   for at, month in site.months {
     mishap: Mishap? = if at == site.unlucky_month { month.mishap } else { none }
     ice += if mishap is some(:refrozen(rise)) { rise } else { -month.ice_melt }
@@ -166,9 +166,10 @@ fn visit_site(name: Int, site: Site, options: Options, edit book: List<Text>) ->
     var row_without_density: Size? = none
     first_row = entries.size
     entries.push(Entry { day, ice, snow, density, stake_top, is_marked: mishap is some(:lost(_)) })
-    if unread_reset.take() is some(reset) {
+    if is_reset_unread {
       entries[first_row].is_marked = true
-      entries[first_row].rejected_redrill = reset
+      entries[first_row].follows_rejected = true
+      is_reset_unread = false
     }
 
     if mishap is some(:mistyped(extra)) { entries[first_row].stake_top += 1501 + extra }
@@ -190,10 +191,10 @@ fn visit_site(name: Int, site: Site, options: Options, edit book: List<Text>) ->
       if mishap is some(:rejected_redrill(_, scrawl, sequel)) {
         book.push(scrawl.row(name, day, is_marked: true))
         match sequel {
-          :next_visit => unread_reset = day
+          :next_visit => is_reset_unread = true
           :marked(wait) => entries.push(Entry { ..after, day: day + wait })
           :unmarked(wait) =>
-            entries.push(Entry { ..after, day: day + wait + 1, rejected_redrill: day })
+            entries.push(Entry { ..after, day: day + wait + 1, follows_rejected: true })
         }
       } else {
         entries.push(after)
@@ -207,7 +208,7 @@ fn visit_site(name: Int, site: Site, options: Options, edit book: List<Text>) ->
         metres(entry.stake_top - entry.ice - snow),
         metres(snow),
         if assumed is none and row_without_density != row { "{density}" } else { "" },
-        if entry.is_marked and entry.rejected_redrill is none { "yes" } else { "" },
+        if entry.is_marked and not entry.follows_rejected { "yes" } else { "" },
         if at % 2 == 0 { "no" } else { "" },
       ]
       book.push(cells.join(","))
@@ -248,8 +249,11 @@ fn truth_at(
     (before, after) = (entries[at], entries[at + 1])
     if after.is_marked {
       if after.day - before.day <= (options.redrill_gap else 3) { continue }
-      if after.rejected_redrill is some(day) {
-        fail Unusable { reason: "its reading just after its redrill on {date(day)} is rejected" }
+      if after.follows_rejected {
+        fail Unusable {
+          reason: "it was redrilled between {date(before.day)} and {date(after.day)}, "
+            + "and the marked row is rejected",
+        }
       }
 
       fail Unusable { reason: "it wasn't read just before its redrill on {date(after.day)}" }

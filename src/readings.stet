@@ -14,7 +14,7 @@ pub data Reading {
   exposed: Exposed,  // from the surface, whether snow or ice, to the stake's top
   snow: Snow?,  // none on bare ice or firn
   is_redrilled: Bool = false,  // it's the first since the stake was reset or replaced
-  rejected_redrill: time.Date? = none,  // that reset's date, if the mark came from a rejected row
+  is_mark_inherited: Bool = false,  // it was a rejected row before it that was marked redrilled
   firn: Firn = Firn {},  // it isn't measured, but worked out from the earlier readings
   ends_summer: Bool = false,  // its snow then becomes firn, and later snow is measured down to that
 }

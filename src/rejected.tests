@@ -255,7 +255,7 @@ test "a redrill whose reading is rejected doesn't hide melt" with scenarios {
 
       Stake  Elevation (m)  From        To          Redrills   Snow     Ice  Balance
       B               2900  2024-09-30  2025-09-30         0  0.000  -0.540   -0.540
-      Stake A is left out: its reading just after its redrill on 2025-07-01 is rejected.
+      Stake A is left out: it was redrilled between 2025-07-01 and 2025-09-30, and the marked row is rejected.
 
       Band (m)      Area (km²)  Balance  Water (m³)  Extrapolated (km²)  Flag
       2400 to 2700       1.000   -0.540    -540,000               1.000  below
@@ -305,7 +305,7 @@ test "a rejected redrill costs a stake only the year that spans it" with scenari
       2023-09-30  2024-09-30       -       -  -0.900      -0.900    >2500      0.0               3.000
       2024-09-30  2025-09-30       -       -  -0.540      -1.440    >2900      0.0               3.000
       2023-09-30 to 2024-09-30: Stake B is left out: it wasn't read on or near 2023-09-30.
-      2024-09-30 to 2025-09-30: Stake A is left out: its reading just after its redrill on 2025-07-01 is rejected.
+      2024-09-30 to 2025-09-30: Stake A is left out: it was redrilled between 2025-07-01 and 2025-09-30, and the marked row is rejected.
 
       """,
   )

@@ -43,7 +43,7 @@ pub type Unusable =
   | not_read_near(time.Date)
   | nothing_measured
   | not_read_before_redrill(time.Date)
-  | redrill_rejected(time.Date)
+  | redrill_rejected(from: time.Date, to: time.Date)
   | ice_rose(rise: Metres, from: time.Date, to: time.Date)
   | ice_dropped(drop: Metres, from: time.Date, to: time.Date)
 
@@ -55,7 +55,8 @@ pub Unusable is Shown {
       :not_read_near(date) => "it wasn't read on or near {date}"
       :nothing_measured => "it has no two visits to compare in this period"
       :not_read_before_redrill(date) => "it wasn't read just before its redrill on {date}"
-      :redrill_rejected(date) => "its reading just after its redrill on {date} is rejected"
+      :redrill_rejected(from, to) =>
+        "it was redrilled between {from} and {to}, and the marked row is rejected"
       :ice_rose(rise, from, to) =>
         "its ice rose {rise} m from {from} to {to}, which suggests an unmarked redrill"
       :ice_dropped(drop, from, to) =>
@@ -228,7 +229,7 @@ fn check_step(before: Reading, after: Reading, method: Method) {
 
   if after.is_redrilled {
     if not is_joined(before, after, method.redrill_gap) {
-      if after.rejected_redrill is some(date) { fail Unusable.redrill_rejected(date) }
+      if after.is_mark_inherited { fail Unusable.redrill_rejected(before.date, after.date) }
       fail Unusable.not_read_before_redrill(after.date)
     }
   } else {

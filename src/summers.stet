@@ -96,7 +96,7 @@ spec fn is_same_visit(a: Reading, b: Reading) -> Bool {
     and a.exposed == b.exposed
     and a.snow == b.snow
     and a.is_redrilled == b.is_redrilled
-    and a.rejected_redrill == b.rejected_redrill
+    and a.is_mark_inherited == b.is_mark_inherited
 }
 
 // Whether a reading stands for a date, or is joined on after the one that does, and is the last
