@@ -58,7 +58,9 @@ pub fn parse_readings(
       })
   }
 
-  claim before share_densities(_, days) { days == redrill_gap }
+  claim before share_densities(entries, days) {
+    pass_on_marks returned entries and days == redrill_gap
+  }
 
   var logs = Map.of(elevations.keys(), name => (name, Logbook {}))
   var lines = Map<(Text, time.Date, Bool), Size>()
@@ -99,11 +101,29 @@ pub fn parse_readings(
 // A stake was still reset, even if the reading after that is rejected. So the mark passes to its
 // next reading, or the reset would look like snowfall or melt.
 fn pass_on_marks(take log: List<Entry>, redrills: [time.Date]) -> List<Entry> {
+  spec written = (old log).sorted_by(entry => (entry.reading.date, entry.reading.is_redrilled))
+  claim if redrills.is_empty() { result == old log }
+  claim result.size == (old log).size
+
+  // An ordinary reading is marked just when it's the first since a rejected redrill.
+  claim if not redrills.is_empty() { are_marked_for(result, written, redrills) }
+
+  // No step that's measured has a rejected redrill within it.
+  claim every date in redrills {
+    every at in 1..result.size {
+      if result[at - 1].reading.date < date < result[at].reading.date {
+        result[at].reading.is_redrilled
+      }
+    }
+  }
+
   if redrills.is_empty() { return log }
 
   log.sort_by(entry => (entry.reading.date, entry.reading.is_redrilled))
   var marked = log
-  for date in redrills {
+  for at, date in redrills {
+    invariant are_marked_for(marked, log, redrills[..at])
+
     next = log.partition_point(entry => is_before_redrill(entry.reading, date))
     if next < log.size and not log[next].reading.is_redrilled {
       marked[next].reading.is_redrilled = true
@@ -276,6 +296,28 @@ pub fn parse_seasons(text: Str) -> List<Year> {
 }
 
 fn elevation(row: Row, column: Str) -> Elevation { row.number<Metres>(column, -1000, 10_000) }
+
+// Whether the entries are as written, apart from the marks that rejected redrills pass on.
+spec fn are_marked_for(log: [Entry], written: [Entry], redrills: [time.Date]) -> Bool {
+  log.size == written.size and every at, entry in written {
+    if not entry.reading.is_redrilled and redrills.any(date => is_first_since(written, at, date)) {
+      marked = Reading { ..entry.reading, is_redrilled: true, is_mark_inherited: true }
+      log[at] == Entry { ..entry, reading: marked }
+    } else {
+      log[at] == entry
+    }
+  }
+}
+
+// Whether an entry is the first to follow a redrill on this date.
+spec fn is_first_since(log: [Entry], at: Int, date: time.Date) -> Bool {
+  follows(log[at].reading, date)
+    and every earlier in 0..at { not follows(log[earlier].reading, date) }
+}
+
+spec fn follows(reading: Reading, redrill: time.Date) -> Bool {
+  if reading.is_redrilled { redrill <= reading.date } else { redrill < reading.date }
+}
 
 spec fn are_accounted_for(log: [Entry], written: [Entry], redrill_gap: Days) -> Bool {
   log.size == written.size and every at, entry in log {

@@ -139,7 +139,17 @@ pub fn Stake.balance(self, period: Period, method: Method) -> Balance {
     any at in 1..@readings.size {
       @readings[at].date == date
         and @readings[at].is_redrilled
+        and not @readings[at].is_mark_inherited
         and distance(@readings[at - 1].date, date) > method.redrill_gap
+    }
+  }
+
+  claim if fails Unusable.redrill_rejected(from, to) {
+    distance(from, to) > method.redrill_gap and any at in 1..@readings.size {
+      @readings[at - 1].date == from
+        and @readings[at].date == to
+        and @readings[at].is_redrilled
+        and @readings[at].is_mark_inherited
     }
   }
 
@@ -327,7 +337,8 @@ spec fn is_first_bad_step(readings: [Reading], at: Int, period: Period, method: 
 
 spec fn is_about_step_to(reason: Unusable, reading: Reading) -> Bool {
   match reason {
-    :not_read_before_redrill(to) => reading.is_redrilled and to == reading.date
+    :not_read_before_redrill(to) | :redrill_rejected(_, to) =>
+      reading.is_redrilled and to == reading.date
     :ice_rose(_, _, to) | :ice_dropped(_, _, to) => not reading.is_redrilled and to == reading.date
     else => false
   }
