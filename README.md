@@ -78,8 +78,8 @@ listed below, each after its period's dates.
 Add `--from` or `--to` for one period's report, which then has a Firn column, or for its CSV.
 
 ## The files
-They're comma-separated UTF-8, with a header. Every column below has to be there. Other columns are
-ignored, and rows can come in any order.
+They're comma-separated UTF-8, with a header. Every column below has to be there, apart from
+`rejected`. Other columns are ignored, and rows can come in any order.
 
 - **Stakes:** `stake`, `elevation_m`.
 - **Bands:** `bottom_m`, `top_m`, `area_km2`. Bands can't overlap.
@@ -95,6 +95,7 @@ ignored, and rows can come in any order.
   | `snow_depth_m` | The snow at the stake, down to the ice, or with `--seasons` to last summer's surface. 0 if there's none. |
   | `snow_density_kg_m3` | The average over that depth. Not needed on bare ice. |
   | `redrilled` | `yes` on the reading taken just **after** the stake was reset or replaced. |
+  | `rejected` | Optional. `yes` on a row that's wrong, and is only kept for the archive. |
 
 So a redrill takes two rows: an ordinary one before it, and a marked one after. Snow that falls
 between the two rows is missed, so both are best read at one visit.
@@ -103,7 +104,18 @@ Without `--seasons`, all that's under the snow is converted as ice, firn include
 lies on firn, measure down to the same old surface at every visit. To start from a new summer
 surface, add a marked row with the same exposed length and a snow depth of 0. If that older snow
 melts later, it's then converted at the density of ice, which overstates the loss. With `--seasons`,
-take such rows out, or they'll leave no snow to become firn.
+take such rows out, or they'll leave no snow to become firn. To keep one in the file, reject it and
+clear its `redrilled`.
+
+### Rejected rows
+A rejected row's exposed length, snow depth and density aren't read, so they can hold anything. Its
+stake and date are still checked, and other rows can have the same ones. It never stands for a date
+or counts toward the default period, and the reports don't list it.
+
+Rejecting a marked row doesn't undo the redrill, or the reset would look like snowfall. If you
+measured again on the spot, mark the new row too. Otherwise the stake's next reading counts as the
+marked one, so unless that's within the redrill gap of the reading before it, the stake is left out
+of a period that spans them. If there was no redrill, clear the mark.
 
 ## The method
 - **A stake.** The ice's surface lies the exposed length plus the snow depth below the stake's top.
@@ -147,6 +159,10 @@ What this misses:
   reading at an end of summer.
 - A redrill, joined or not, or a step past a limit, doesn't move the surface through the layers. So
   firn that melted while a stake was lost is taken to be still there.
+- A reading whose step is past a limit still makes a layer, since the program can't tell which of
+  the two readings is wrong. So 85 typed for a snow depth of 0.85 leaves the stake out of that year,
+  but later years convert melt at that snow's density, with no warning. Correct or reject the
+  reading.
 - A stake that wasn't read at an end of summer gets no layer. If its snow is then probed to that
   summer's surface, the ice seems to rise.
 
@@ -163,6 +179,9 @@ Proved, for every calculation that finishes:
   takes exactly the water that it held. Apart from new layers, firn changes only as the surface
   moves, in the same direction and by no more, and never at a redrill or a step past a limit. Without
   `--seasons`, the stakes are used just as they were read.
+- **A rejected redrill** marks the first reading after it, and changes nothing else in the readings.
+  So the step between readings on an earlier and a later day always ends in a mark. Finding those
+  redrills in the file is only tested.
 - **A measured density** passes only to a reading that gave none, and only through redrills that are
   each within the gap. Nothing else in that reading changes.
 - **A stake's readings** are always in order of time. Its balance is that of the run between those
@@ -199,6 +218,8 @@ stop before anything is written as text. So these are only tested:
 - Reading the files: that every row is kept with its own values, which stake a row belongs to, missed
   visits, that snow with no density does get a redrill's or the option's, and refusing each mistake
   with its place.
+- That a rejected row is left out whatever it holds, and that the column changes nothing if no row
+  is rejected.
 - That good files and dates are accepted, the options' defaults, the exit codes, and that "no two
   visits to compare" is the right reason.
 - When the record is printed in place of a report, that its ELA comes from the year's own line and
@@ -209,8 +230,8 @@ stop before anything is written as text. So these are only tested:
 One test makes up glaciers whose true balance is known, and expects the command to recover it from
 their field books, both as text and as CSV. They have early, late and missed visits, readings
 outside the period, lost stakes, slow and unmarked redrills, missing densities, refrozen ice,
-mistyped lengths, stakes far outside the bands and varied options. Others compare the firn with a
-pile of thin slices, and the record with what `--from` and `--to` print.
+mistyped lengths, rejected rows, stakes far outside the bands and varied options. Others compare the
+firn with a pile of thin slices, and the record with what `--from` and `--to` print.
 
 A million readings take under a second and about 230 MB. As a record of 50 years they take a few
 seconds.
