@@ -170,29 +170,31 @@ What this misses:
 Proved, for every calculation that finishes:
 - **Snow and ice.** The change between two readings converts each at its own density. On bare ice
   with no firn, a longer exposed length is always a loss.
-- **Redrills.** Over a run of readings, the step to a marked redrill adds nothing. Given the same
-  firn, the depth that the stake was reset to makes no difference. With no redrill, only the first
-  and last readings, and the firn under them, matter to the balance.
-- **Firn.** Snow becomes a layer at just the readings that are named above, and nothing that was
+- **Redrills.** The step to a marked reading adds nothing to the balance. Given the same firn, the
+  depth that the stake was reset to makes no difference. With no redrill, a usable stake's balance
+  depends only on the period's first and last readings, and the firn under them.
+- **A rejected redrill** passes its mark to the stake's next reading, and changes nothing else in the
+  readings. An unmarked row on the redrill's own day counts as taken before the reset. If it was
+  really taken after, the reset can still look like snowfall or melt, so mark it.
+- **Firn.** Snow becomes a layer at just the readings that [Firn](#firn) names, and nothing that was
   measured changes. Each reading's firn is what the earlier ends of summer left below its surface.
-  Snow that turns to firn is neither gained again nor lost, and a surface that sinks through a layer
-  takes exactly the water that it held. Apart from new layers, firn changes only as the surface
-  moves, in the same direction and by no more, and never at a redrill or a step past a limit. Without
-  `--seasons`, the stakes are used just as they were read.
-- **A rejected redrill** marks the first reading after it, and changes nothing else in the readings.
-  So the step between readings on an earlier and a later day always ends in a mark. Finding those
-  redrills in the file is only tested.
+  Snow that turns to firn is neither gained again nor lost, and a layer that melts away takes exactly
+  the water that it held. Apart from new layers, firn changes only as the surface moves, in the same
+  direction and by no more, and never at a redrill or a step past a limit. Without `--seasons`, no
+  snow becomes firn.
 - **A measured density** passes only to a reading that gave none, and only through redrills that are
   each within the gap. Nothing else in that reading changes.
-- **A stake's readings** are always in order of time. Its balance is that of the run between those
-  nearest to the period's dates, and of two that are as near, the earlier is used. If it's usable in
-  two seasons, it's usable in the year that they make up, and its balances add up.
-- **A stake is used exactly when** it's at most 500 m below or above all the bands, those two
-  readings are within the slack of the dates, each redrill in the run is within the redrill gap of
-  the reading before it, the run has a step that isn't a redrill, and at no such step does the ice or
-  firn rise or drop past its limit, whether it's bare or under snow. Any other stake is recorded as
-  left out, and a reason that names a date is true of its readings. Its elevation comes before any
-  other reason, and if several steps fail, the earliest gives it.
+- **A stake's balance** is the change over its readings, in order of time, from the one nearest the
+  period's start to the one nearest its end. Of two that are as near, the earlier is used. If it's
+  usable in two seasons, it's usable in the year that they make up, and its balances add up.
+- **A stake is used exactly when** all of these hold:
+  - It's at most 500 m below the lowest band or above the highest.
+  - Its nearest readings to the period's start and end are each within the slack.
+  - Between those, each marked reading is within the redrill gap of the one before it.
+  - At least one step between them isn't a redrill, and at no such step does the ice or firn rise or
+    drop past its limit, whether it's bare or under snow.
+- **Any other stake is left out,** and a reason that names a date is true of its readings. Its
+  elevation comes before any other reason, and if several steps fail, the earliest gives it.
 - **Only usable stakes reach the estimate,** each with its own balance at its own elevation. The
   command passes on the dates, slack, gap, ice density and limits that it was given, and the heights
   that the bands span, and a date that isn't given is the first or last reading's.
@@ -208,16 +210,16 @@ Proved, for every calculation that finishes:
 - **The record.** A year's Winter and Annual are the totals that the same stakes and firn give for
   those periods, and are missing exactly when there's no date or no usable stake. Winter and Summer
   add up to Annual. Cumulative is the sum of the Annuals, and stops at the first that's missing.
-- **A line's ELA** is within half a metre of where it first reaches 0, and is `<` or `>` exactly
-  when the line starts above 0 or stays below it.
+- **The ELA** is within half a metre of where the line through the stakes first reaches 0, and is `<`
+  or `>` exactly when that line starts above 0 or stays below it.
 - **Order.** Stakes and bands are kept from the lowest up, and no two bands overlap. Each year
   starts where the one before it ends.
 
 The proofs start from the stakes, readings, bands and years that were made from the files, and
 stop before anything is written as text. So these are only tested:
 - Reading the files: that every row is kept with its own values, which stake a row belongs to, missed
-  visits, that snow with no density does get a redrill's or the option's, and refusing each mistake
-  with its place.
+  visits, finding the rejected redrills, that snow with no density does get a redrill's or the
+  option's, and refusing each mistake with its place.
 - That a rejected row is left out whatever it holds, and that the column changes nothing if no row
   is rejected.
 - That good files and dates are accepted, the options' defaults, the exit codes, and that "no two
