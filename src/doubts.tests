@@ -1,0 +1,61 @@
+// Field books that leave room for doubt, so that they're refused or a stake is left out.
+import server/scenarios { CommandResult, run_command }
+import ./main
+
+const columns = "stake,date,exposed_m,snow_depth_m,snow_density_kg_m3,redrilled"
+
+data Files {
+  stakes: List<Text> = ["A,2500"],
+  header: Text = "{columns},rejected",
+  readings: List<Text>,
+  bands: List<Text> = ["bottom_m,top_m,area_km2", "2400,2600,1"],
+}
+
+fn Files.run(self, options: Str, check: fn(CommandResult)) {
+  files: [(Str, [u8])] = [
+    ("s", "stake,elevation_m\n{@stakes.join("\n")}\n"),
+    ("r", "{@header}\n{@readings.join("\n")}\n"),
+    ("b", "{@bands.join("\n")}\n"),
+  ]
+  scenarios.run(main.main, autostart: false, files: files, () => {
+    check(run_command("--stakes s --readings r --bands b {options}"))
+  })
+}
+
+fn Files.expect_refusal(self, options: Str, message: Str) {
+  @run(options, outcome => {
+    expect outcome == CommandResult { exit_code: 1, stderr: "mass-balance: {message}\n" }
+  })
+}
+
+fn Files.expect_total(self, options: Str, total: Str) {
+  @run(options, outcome => { expect outcome.stdout.contains("Glacier: {total} m w.e.") })
+}
+
+// The last row could be from before the reset or after it.
+fn beside_rejected_redrill(mark: Str) -> Files {
+  Files {
+    readings: ["A,2024-09-30,1,0,,,", "A,2025-09-30,85,0,,yes,yes", "A,2025-09-30,0.85,0,,{mark},"],
+  }
+}
+
+test "a reading on the day of a rejected redrill has to say which came first" with scenarios {
+  beside_rejected_redrill("").expect_refusal(
+    "",
+    "r: line 4: stake A's redrill on 2025-09-30 is on a rejected row, so redrilled can't be empty "
+      + "here; put no if this was read before the reset, or yes if after",
+  )
+}
+
+test "a reading that says it came before a rejected redrill is measured" with scenarios {
+  beside_rejected_redrill("no").expect_total("", "+0.135")
+}
+
+test "a reading that says it came after a rejected redrill isn't a gain" with scenarios {
+  beside_rejected_redrill("yes").run("", outcome => {
+    expect outcome.exit_code == 1
+      and outcome.stderr.starts_with(
+        "Stake A is left out: it wasn't read just before its redrill on 2025-09-30.\n"
+      )
+  })
+}
