@@ -241,6 +241,57 @@ test "a reading that takes a mark stays before its own day's redrill" {
   expect marks_in(["20,yes,", "20,,", "10,yes,yes"]) == ["20 yes inherited", "20 yes"]
 }
 
+// A day's visit, which may be read before a reset, after it, or both.
+data Round { is_read_before: Bool, reset: Reset?, leaves_mark_empty: Bool }
+type Reset = kept | rejected | rejected_and_read_again
+type Rotation = Int where 0 <= it <= 20
+
+test "wherever redrilled is left empty, a file is refused or no step is measured across a reset" (
+  rounds: [[Round; 3]; 2],
+  rotation: Rotation,
+) {
+  // A row's length is the number of resets so far. It's in doubt if nothing shows which came first.
+  var rows = List<Text>(), in_doubt = Set<Text>()
+  for at, name in ["A", "B"] {
+    var resets = 0
+    for day, round in rounds[at] {
+      start = "{name},2025-05-0{day + 1}"
+      if round.is_read_before {
+        row = "{start},{resets},0,,{if round.leaves_mark_empty { "" } else { "no" }},"
+        if round.leaves_mark_empty and round.reset is some(:rejected) { in_doubt.add(row) }
+        rows.push(row)
+      } else {
+        rows.push("{start},,,,,")
+      }
+
+      reset = round.reset else continue
+      resets += 1
+      rows.push("{start},{resets},0,,yes,{reset is not :kept}")
+      if reset is :rejected_and_read_again {
+        // A second unmarked reading on one day would be refused for that.
+        is_empty = round.leaves_mark_empty and not round.is_read_before
+        row = "{start},{resets},0,,{if is_empty { "" } else { "yes" }},"
+        if is_empty { in_doubt.add(row) }
+        rows.push(row)
+      }
+    }
+  }
+
+  rows = rows[rotation % rows.size..] + rows[..rotation % rows.size]
+  text = "{reading_header.trim()},rejected\n{rows.join("\n")}"
+  found = parse_readings(text, stakes_in("A,2500\nB,2600"), none, redrill_gap: 3) catch mistake {
+    expect mistake.line is some(line) and rows.find_where(row => in_doubt.has(row)) == line - 2
+    return
+  }
+
+  for stake in found {
+    for at in 1..stake.readings.size {
+      (before, after) = (stake.readings[at - 1], stake.readings[at])
+      expect after.is_redrilled or after.exposed == before.exposed
+    }
+  }
+}
+
 test "bands are put in order, and may touch, leave a gap or be empty" {
   expect bands_in("2300,2400,0\n2100,2200,2\n2000,2100,1").map(band => band.bottom)
     == [2000, 2100, 2300]
