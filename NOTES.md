@@ -1,14 +1,11 @@
 # Notes
 
 ## Open questions about the spec
-- **Did the redrill still happen, if its marked row is rejected?** It's taken to have happened, or the
-  reset would look like snowfall or melt (rule 1). So the stake's next reading counts as marked, and
-  if that's past the redrill gap from the one before, the stake is left out of a period that spans
-  them. Where the mark itself was the mistake, it has to be cleared.
+None.
 
 ## Rules that must always hold
-1. Redrilling a stake never looks like snowfall or melt, however deep it's reset, and even if its
-   marked row is rejected.
+1. Redrilling a stake never looks like snowfall or melt, however deep it's reset. A redrill still
+   happened if its marked row is rejected.
 2. Snow and ice are each converted at their own density, even when both melt between visits.
 3. A stake's balance comes only from real readings. A missed visit is never filled with a guess, and
    a stake that's left out is named, with the reason.
@@ -40,6 +37,8 @@
   many commas as a row, and a number or a date on its own between them.
 - A stake has at most one ordinary and one redrilled reading a day, and the ordinary one is first.
   Rejected rows don't count toward that, but a rejected redrill also follows its day's ordinary one.
+- An empty `redrilled` on the day of a rejected redrill is refused after the readings' other
+  mistakes, at the first such line. A missed visit's, or a rejected row's, can stay empty.
 - A rejected row still has to be good CSV, with no stray quote, and its `redrilled` is checked.
 - Rejected redrills with no reading between them count as one, and so does a marked reading that
   comes next.

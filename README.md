@@ -112,10 +112,11 @@ A rejected row's exposed length, snow depth and density aren't read, so they can
 stake and date are still checked, and other rows can have the same ones. It never stands for a date
 or counts toward the default period, and the reports don't list it.
 
-Rejecting a marked row doesn't undo the redrill, or the reset would look like snowfall. If you
-measured again on the spot, mark the new row too. Otherwise the stake's next reading counts as the
-marked one, so unless that's within the redrill gap of the reading before it, the stake is left out
-of a period that spans them. If there was no redrill, clear the mark.
+Rejecting a marked row doesn't undo the redrill, or the reset would look like snowfall. If there was
+no redrill, clear the mark. Where a stake's only marked rows on a day are rejected, its reading of
+that day is refused if `redrilled` is empty. Put `no` if it was read before the reset, or `yes` if
+after. The stake's first reading after the reset counts as the marked one, so unless that's within
+the redrill gap of the reading before it, the stake is left out of a period that spans them.
 
 ## The method
 - **A stake.** The ice's surface lies the exposed length plus the snow depth below the stake's top.
@@ -174,8 +175,8 @@ Proved, for every calculation that finishes:
   depth that the stake was reset to makes no difference. With no redrill, a usable stake's balance
   depends only on the period's first and last readings, and the firn under them.
 - **A rejected redrill** passes its mark to the stake's next reading, and changes nothing else in the
-  readings. An unmarked row on the redrill's own day counts as taken before the reset. If it was
-  really taken after, the reset can still look like snowfall or melt, so mark it.
+  readings. An unmarked row on the redrill's own day counts as taken before the reset. That such a
+  row is refused unless it says `no`, or the day has another marked reading, is only tested.
 - **Firn.** Snow becomes a layer at just the readings that [Firn](#firn) names, and nothing that was
   measured changes. Each reading's firn is what the earlier ends of summer left below its surface.
   Snow that turns to firn is neither gained again nor lost, and a layer that melts away takes exactly

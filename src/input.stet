@@ -16,6 +16,10 @@ data Entry { reading: Reading, is_density_assumed: Bool }
 // All that's kept of one stake's rows.
 data Logbook { entries: List<Entry> = [], rejected_redrills: List<time.Date> = [] }
 
+// Where each reading is written, by its stake, its date and whether it's marked redrilled.
+type Sources = Map<(Text, time.Date, Bool), Source>
+data Source { line: Size, is_mark_empty: Bool }
+
 const stake_columns: [Str] = ["stake", "elevation_m"]
 const band_columns: [Str] = ["bottom_m", "top_m", "area_km2"]
 const season_columns: [Str] = ["date", "end_of"]
@@ -63,7 +67,7 @@ pub fn parse_readings(
   }
 
   var logs = Map.of(elevations.keys(), name => (name, Logbook {}))
-  var lines = Map<(Text, time.Date, Bool), Size>()
+  var sources = Sources()
   each_row(text, reading_columns, optional: ["rejected"], row => {
     name = row.text("stake")
     edit log = logs.get(name) else fail row.bad_cell("stake", "a name from the stakes file")
@@ -76,17 +80,19 @@ pub fn parse_readings(
     reading = parse_reading(row, snow_density) else return
 
     key: (Text, time.Date, Bool) = (name, reading.date, reading.is_redrilled)
-    if lines.get(key) is some(earlier) {
+    if sources.get(key) is some(earlier) {
       fail row.mistake(
-        "stake {name} was already read on {reading.date}, at line {earlier}; "
+        "stake {name} was already read on {reading.date}, at line {earlier.line}; "
           + "a day can have one reading before a redrill, and one marked redrilled after it"
       )
     }
 
-    lines[key] = row.line()
+    sources[key] = Source { line: row.line(), is_mark_empty: not row.has("redrilled") }
     is_density_assumed = reading.snow is not none and not row.has("snow_density_kg_m3")
     log.entries.push(Entry { reading, is_density_assumed })
   })
+
+  check_rejected_redrills(logs, sources)
 
   var found = elevations.map((name, height) => {
     log = logs.swap_remove(name) else panic("every stake has a log")
@@ -96,6 +102,27 @@ pub fn parse_readings(
 
   found.sort_by(stake => (stake.elevation, stake.name[..]))
   found
+}
+
+// If a day's only marked rows are rejected, its reading may be the one that was taken in their
+// place. So it has to say whether it came before the reset or after.
+fn check_rejected_redrills(logs: Map<Text, Logbook>, sources: Sources) {
+  var in_doubt = List<(Size, Text, time.Date)>()
+  for name, log in logs {
+    for date in log.rejected_redrills {
+      source = sources.get((name, date, false)) else continue
+      if source.is_mark_empty and not sources.has((name, date, true)) {
+        in_doubt.push((source.line, name, date))
+      }
+    }
+  }
+
+  (line, name, date) = in_doubt.min() else return
+  fail Mistake {
+    line,
+    message: "stake {name}'s redrill on {date} is on a rejected row, so redrilled can't be empty "
+      + "here; put no if this was read before the reset, or yes if after",
+  }
 }
 
 // A stake was still reset, even if the reading after that is rejected. So the mark passes to its

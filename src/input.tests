@@ -198,7 +198,7 @@ test "whatever a rejected row's measurements hold, the readings are the same" (
 ) {
   // A line break could make a cell look like a stray quote, which is refused in any row.
   quoted = cells.map(cell => "\"{cell.replace("\"", "\"\"").replace("\n", " ")}\"").join(",")
-  others: List<Text> = ["A,2025-05-01,1,2,,,", "A,2025-05-02,3,2,,,"]
+  others: List<Text> = ["A,2025-05-01,1,2,,no,", "A,2025-05-02,3,2,,,"]
   expect readings_kept(others + ["A,2025-05-01,{quoted},{is_marked},yes"], 500)
     == readings_kept(others + ["A,2025-05-01,,,,{is_marked},yes"], 500)
 }
@@ -214,11 +214,11 @@ fn marks_in(rows: [Str]) -> List<Text> {
 }
 
 test "a rejected redrill marks the next reading, which isn't that day's ordinary one" {
-  expect marks_in(["30,,", "10,yes,yes", "20,,", "10,,"]) == ["10", "20 yes inherited", "30"]
-  expect marks_in(["10,,", "10,yes,yes", "20,,yes", "30,,"]) == ["10", "30 yes inherited"]
-  expect marks_in(["10,yes,yes", "20,,", "20,yes,yes", "30,,"])
+  expect marks_in(["30,,", "10,yes,yes", "20,,", "10,no,"]) == ["10", "20 yes inherited", "30"]
+  expect marks_in(["10,no,", "10,yes,yes", "20,,yes", "30,,"]) == ["10", "30 yes inherited"]
+  expect marks_in(["10,yes,yes", "20,no,", "20,yes,yes", "30,,"])
     == ["20 yes inherited", "30 yes inherited"]
-  expect marks_in(["10,,", "10,yes,yes"]) == ["10"]
+  expect marks_in(["10,no,", "10,yes,yes"]) == ["10"]
   expect marks_in(["10,yes,yes"]) == []
 }
 
@@ -229,7 +229,7 @@ test "a missed visit doesn't take a rejected redrill's mark" {
 
 test "a redrill that's measured again needs no other mark" {
   expect marks_in(["10,,", "10,yes,", "10,yes,yes", "20,,"]) == ["10", "10 yes", "20"]
-  expect marks_in(["10,,", "10,yes,yes", "11,yes,", "20,,"]) == ["10", "11 yes", "20"]
+  expect marks_in(["10,no,", "10,yes,yes", "11,yes,", "20,,"]) == ["10", "11 yes", "20"]
 }
 
 test "several rejected redrills in a row mark only one reading" {

@@ -201,14 +201,17 @@ fn visit_site(name: Int, site: Site, options: Options, edit book: List<Text>) ->
       }
     }
 
+    // A reading has to say that it came first, if its day's only marked row is rejected.
+    says_no = mishap is some(:rejected_redrill(_, _, sequel)) and sequel is not :marked(0)
     for row, entry in entries[first_row..] {
+      no = if says_no and row == 0 { "no" } else { "" }
       cells: List<Text> = [
         "{name}",
         "{date(entry.day)}",
         metres(entry.stake_top - entry.ice - snow),
         metres(snow),
         if assumed is none and row_without_density != row { "{density}" } else { "" },
-        if entry.is_marked and not entry.follows_rejected { "yes" } else { "" },
+        if entry.is_marked and not entry.follows_rejected { "yes" } else { no },
         if at % 2 == 0 { "no" } else { "" },
       ]
       book.push(cells.join(","))

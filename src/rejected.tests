@@ -238,7 +238,7 @@ test "a file with only rejected rows has no readings" with scenarios {
 const rejected_redrill = Files {
   readings: [
     "A,2024-09-30,0.4,0,,,",
-    "A,2025-07-01,2.4,0,,,",
+    "A,2025-07-01,2.4,0,,no,",
     "A,2025-07-01,leaning,0,,yes,yes",
     "A,2025-09-30,3.0,0,,,",
     "B,2024-09-30,2.0,0,,,",

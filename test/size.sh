@@ -39,7 +39,7 @@ awk -v header=$header 'BEGIN {
   print header ",rejected"
   for (year = 1500; year > 0; year--) for (day = 0; day < 12 * 28; day++) {
     date = sprintf("%04d-%02d-%02d", year, 1 + int(day / 28), 1 + day % 28)
-    print "0," date ",1,0,,,\n0," date ",leaning,?,,yes,yes"
+    print "0," date ",1,0,,no,\n0," date ",leaning,?,,yes,yes"
   }
   print "0,1500-12-29,1,0,,,\n0,1500-12-30,2,0,,,"
 }' > readings.csv
