@@ -59,3 +59,36 @@ test "a reading that says it came after a rejected redrill isn't a gain" with sc
       )
   })
 }
+
+const rejected_last: List<Text> = [
+  "A,2024-09-30,1,0,,,", "A,2025-09-29,2,0,,,", "A,2025-09-30,8.5,0,,,yes",
+]
+
+const near_miss =
+  "r: line 1: a heading contains reject, but it must be exactly rejected for rows to be "
+    + "rejected; it may hold an invisible character"
+
+test "a heading that's nearly rejected doesn't bring the rejected rows back" with scenarios {
+  heading = each("reject", "rejected\u{a0}", "\u{200b}rejected", "Is REJECTED?")
+  Files { header: "{columns},{heading}", readings: rejected_last }.expect_refusal("", near_miss)
+}
+
+test "a second byte-order mark doesn't bring the rejected rows back" with scenarios {
+  files = Files {
+    header: "\u{feff}\u{feff}rejected,{columns}",
+    readings: [",A,2024-09-30,1,0,,", ",A,2025-09-29,2,0,,", "yes,A,2025-09-30,8.5,0,,"],
+  }
+
+  files.expect_refusal("", near_miss)
+}
+
+test "other headings can contain reject, beside a rejected column or in another file"
+    with scenarios {
+  files = Files {
+    header: "why_rejected,{columns}, Rejected",
+    readings: rejected_last.map(row => ",{row}"),
+    bands: ["bottom_m,top_m,area_km2,reject", "2400,2600,1,yes"],
+  }
+
+  files.expect_total("", "-0.900")
+}
