@@ -171,6 +171,45 @@ test "rejected takes the same values as redrilled" {
     == readings_in("A,2025-05-01,1,0,,")
 }
 
+table Affix        | text: Str {
+  nothing          | ""
+  space            | " "
+  no_break_space   | "\u{a0}"
+  zero_width_space | "\u{200b}"
+  byte_order_mark  | "\u{feff}"
+  past_tense       | "ed"
+  word             | "is_"
+}
+
+test "however its heading is dressed up, a file is refused or its rejected row is left out" (
+  prefixes: [Affix; 2],
+  suffixes: [Affix; 2],
+  capitals: [Bool; 6],
+  column: Column,
+  has_blank_line: Bool,
+) {
+  var heading = prefixes.map(affix => affix.text).join("")
+  for at, letter in ["r", "e", "j", "e", "c", "t"] {
+    heading.add(if capitals[at] { letter.upper_ascii() } else { letter })
+  }
+
+  heading.add(suffixes.map(affix => affix.text).join(""))
+
+  var headings = reading_header.trim().split(',').map(name => "{name}")
+  var cells: List<Text> = ["A", "2025-05-01", "8.5", "0", "", ""]
+  headings.insert(column, heading)
+  cells.insert(column, "yes")
+
+  text = "{if has_blank_line { "\n" } else { "" }}{headings.join(",")}\n{cells.join(",")}"
+  found = parse_readings(text, stakes_in("A,2500"), none, redrill_gap: 3) catch mistake {
+    expect heading.trim().lower_ascii() != "rejected"
+    expect mistake.line == if has_blank_line { 2 } else { 1 }
+    return
+  }
+
+  expect found[0].readings == []
+}
+
 test "a row that isn't used is still checked, apart from its measurements" {
   row = each(
     ",2025-07-01,1,0,,,yes",        // no stake
