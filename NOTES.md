@@ -23,7 +23,8 @@ None.
     same seasons.
 13. Without `--seasons`, no snow becomes firn, and the report has no Firn column.
 14. Whatever length, depth or density a rejected row holds, the answer is the same.
-15. With no row rejected, the `rejected` column changes no answer.
+15. With no row rejected, the `rejected` column changes no answer, as long as no other heading
+    contains `reject`.
 
 ## Other rules
 - A file's lengths are rounded to a millimetre, densities to 1 kg/m³ and areas to 1 m². The options

@@ -112,6 +112,10 @@ A rejected row's exposed length, snow depth and density aren't read, so they can
 stake and date are still checked, and other rows can have the same ones. It never stands for a date
 or counts toward the default period, and the reports don't list it.
 
+If there's no `rejected` column, a heading that contains `reject`, in any case, is refused. That
+catches `reject`, and an invisible character beside `rejected`. Other misspellings, such as `rejcted`,
+are still ignored like any other column, so their rows are used.
+
 Rejecting a marked row doesn't undo the redrill, or the reset would look like snowfall. If there was
 no redrill, clear the mark. Where a stake's only marked rows on a day are rejected, its reading of
 that day is refused if `redrilled` is empty. Put `no` if it was read before the reset, or `yes` if

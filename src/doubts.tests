@@ -64,9 +64,8 @@ const rejected_last: List<Text> = [
   "A,2024-09-30,1,0,,,", "A,2025-09-29,2,0,,,", "A,2025-09-30,8.5,0,,,yes",
 ]
 
-const near_miss =
-  "r: line 1: a heading contains reject, but it must be exactly rejected for rows to be "
-    + "rejected; it may hold an invisible character"
+const near_miss = "r: line 1: a heading contains reject, but it must be exactly rejected; "
+  + "it may hold an invisible character"
 
 test "a heading that's nearly rejected doesn't bring the rejected rows back" with scenarios {
   heading = each("reject", "rejected\u{a0}", "\u{200b}rejected", "Is REJECTED?")

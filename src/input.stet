@@ -4,7 +4,7 @@ import time
 import ./glacier { Band }
 import ./readings { Reading, Snow }
 import ./seasons { Year }
-import ./sheet { Mistake, Row, each_row }
+import ./sheet { Mistake, Optional, Row, each_row }
 import ./stakes { Days, Period, Stake, is_joined }
 import ./units { Area, Density, Elevation, Metres, SquareKilometres }
 
@@ -27,6 +27,8 @@ const season_columns: [Str] = ["date", "end_of"]
 const reading_columns: [Str] = [
   "stake", "date", "exposed_m", "snow_depth_m", "snow_density_kg_m3", "redrilled",
 ]
+
+const rejected_column = Optional { name: "rejected", stem: "reject" }
 
 // Returns each stake's elevation, by its name.
 pub fn parse_stakes(text: Str) -> Map<Text, Elevation> {
@@ -68,7 +70,7 @@ pub fn parse_readings(
 
   var logs = Map.of(elevations.keys(), name => (name, Logbook {}))
   var sources = Sources()
-  each_row(text, reading_columns, optional: ["rejected"], row => {
+  each_row(text, reading_columns, optional: [rejected_column], row => {
     name = row.text("stake")
     edit log = logs.get(name) else fail row.bad_cell("stake", "a name from the stakes file")
     if row.is_yes("rejected") {

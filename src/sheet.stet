@@ -7,12 +7,21 @@ const cell_ends = ascii_set(",\n")
 
 pub data Mistake { line: Size?, message: Text }
 
-pub type Row { reader: read csv.Reader, headings: [Text], optional: [Str] }
+// A column that can be left out. If it is, a heading that contains `stem` is taken to be a slip for
+// it.
+pub data Optional { name: Str, stem: Str }
+
+pub type Row { reader: read csv.Reader, headings: [Text], optional: [Optional] }
 
 // Calls `handle` for each row that isn't blank. All of `columns` have to be there, even those that
 // may be left empty, since a misspelled heading would otherwise hide every redrill. A column in
 // `optional` can be left out, and its cells are then empty.
-pub fn each_row(text: Str, columns: [Str], optional: [Str] = [], handle: fn(Row) fails Mistake) {
+pub fn each_row(
+  text: Str,
+  columns: [Str],
+  optional: [Optional] = [],
+  handle: fn(Row) fails Mistake,
+) {
   {
     // A named reader would refuse a repeated heading even if its columns are ignored.
     var reader = csv.reader(text, ',')
@@ -33,7 +42,7 @@ pub fn each_row(text: Str, columns: [Str], optional: [Str] = [], handle: fn(Row)
   }
 }
 
-fn check_headings(headings: [Text], columns: [Str], optional: [Str], line: Size) {
+fn check_headings(headings: [Text], columns: [Str], optional: [Optional], line: Size) {
   for column in columns {
     if not headings.has(column) {
       fail Mistake {
@@ -45,7 +54,17 @@ fn check_headings(headings: [Text], columns: [Str], optional: [Str], line: Size)
     check_not_repeated(headings, column, line)
   }
 
-  for column in optional { check_not_repeated(headings, column, line) }
+  for column in optional {
+    if not headings.has(column.name) and headings.any(heading => heading.contains(column.stem)) {
+      fail Mistake {
+        line,
+        message: "a heading contains {column.stem}, but it must be exactly {column.name}; "
+          + "it may hold an invisible character",
+      }
+    }
+
+    check_not_repeated(headings, column.name, line)
+  }
 }
 
 fn check_not_repeated(headings: [Text], column: Str, line: Size) {
@@ -79,7 +98,11 @@ pub fn Row.mistake(self, message: Str) -> Mistake { Mistake { line: @line(), mes
 
 pub fn Row.text(self, column: Str) -> Str {
   if @headings.find(column) is some(at) { return @reader.row[at].trim() }
-  if @optional.has(column) { "" } else { panic("each_row was given every column") }
+  if @optional.any(each => each.name == column) {
+    ""
+  } else {
+    panic("each_row was given every column")
+  }
 }
 
 pub fn Row.has(self, column: Str) -> Bool { not @text(column).is_empty() }

@@ -77,7 +77,12 @@ test "a column is found if it's there just once, whatever the others are" (headi
 
 fn notes(text: Str) -> List<Text> {
   var found = List<Text>()
-  each_row(text, ["depth"], optional: ["note"], row => found.push(row.text("note")))
+  each_row(
+    text,
+    ["depth"],
+    optional: [Optional { name: "note", stem: "note" }],
+    row => found.push(row.text("note")),
+  )
   found
 }
 
