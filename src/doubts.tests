@@ -91,3 +91,75 @@ test "other headings can contain reject, beside a rejected column or in another 
 
   files.expect_total("", "-0.900")
 }
+
+const stray_quote = "a quote here takes in the next row; remove it, or keep its cell on one line"
+
+// A year with a redrill in July, whose two rows end with these three cells each.
+fn with_remarks(before: Str, after: Str) -> Files {
+  Files {
+    header: "{columns},observer,weather,note",
+    readings: [
+      "A,2024-09-30,1.0,0,,,JB,sun,ok",
+      "A,2025-07-01,3.0,0,,,{before}",
+      "A,2025-07-01,0.5,0,,yes,{after}",
+      "A,2025-09-30,3.0,0,,,JB,fog,ok",
+    ],
+  }
+}
+
+test "several ditto marks on a row don't hide a redrill" with scenarios {
+  (before, after) = each(
+    (`",","`, `",","`),
+    (`JB,",ok`, `",","`),
+    (`",","`, `JB,",ok`),
+    (`",","`, `JB,slush 6",ok`),
+    (`"`, `",fog,ok`),  // The first row is cut short too.
+  )
+  with_remarks(before, after).expect_refusal("", "r: line 3: {stray_quote}")
+}
+
+test "ditto marks on rejected rows don't hide a redrill" with scenarios {
+  (first, second) = each(
+    (`A,2025-07-01,",",",yes,yes`, `B,2025-07-01,",",",,yes`),
+    (`A,2025-07-01,",,,yes,yes`, `",",",",",,yes`),
+  )
+  files = Files {
+    stakes: ["A,2500", "B,2550"],
+    readings: ["A,2024-09-30,1,0,,,", first, second, "A,2025-09-30,3,0,,,"],
+  }
+
+  files.expect_refusal("", "r: line 3: {stray_quote}")
+}
+
+test "ditto marks don't hide a band" with scenarios {
+  files = Files {
+    ..with_remarks(",,", ",,"),
+    bands: [
+      "bottom_m,top_m,area_km2,source,year,by",
+      "2400,2600,1,map,2020,JB",
+      `2600,2800,1,",","`,
+      `2800,3000,3,",","`,
+    ],
+  }
+
+  files.expect_refusal("", "b: line 3: {stray_quote}")
+}
+
+test "a ditto mark in the header doesn't hide the first row" with scenarios {
+  files = Files {
+    header: "{columns},\"",
+    readings: [`A,2023-09-30,0,0,,,"`, "A,2024-09-30,1,0,,,", "A,2025-09-30,3,0,,,"],
+  }
+
+  files.expect_refusal("", "r: line 1: {stray_quote}")
+}
+
+test "real notes of several lines are read, however many commas a row's notes have" with scenarios {
+  remarks = each(
+    "JB,sun,\"tape read in cm,\nsee the 2025 book, page 12\"",
+    "\"JB, KL, MN, OP\",\"sun, wind, fog, rain\",\"read twice:\n3.0, 3.1, 2.9\"",
+    "JB,\"\n1.5, 1.6\n\",\"\nwet, windy, cold, late, dark, steep, icy, slow, tired\n\"",
+    "JB,\"\n\",\"\nsee page 12,\"",
+  )
+  with_remarks(remarks, remarks).expect_total("", "-4.050")
+}
