@@ -25,6 +25,7 @@ None.
 14. Whatever length, depth or density a rejected row holds, the answer is the same.
 15. With no row rejected, the `rejected` column changes no answer, as long as no other heading
     contains `reject`.
+16. However ditto marks fall in a file, no row is lost: each is read, or the file is refused.
 
 ## Other rules
 - A file's lengths are rounded to a millimetre, densities to 1 kg/m³ and areas to 1 m². The options
@@ -36,6 +37,10 @@ None.
 - Headings ignore case, and stakes' names don't. Spaces around a cell are dropped.
 - A quoted cell can span lines. It's refused as a stray quote, such as a ditto mark, if it also has as
   many commas as a row, and a number or a date on its own between them.
+- A cell looks like a pair of ditto marks if it starts and ends with a comma or a line break, and one
+  of those is a comma. If a row that spans lines has such a cell, either sign above is enough,
+  counting all its cells that hold a comma or a line break.
+- A heading of several lines is refused if it starts and ends with a comma or a line break.
 - A stake has at most one ordinary and one redrilled reading a day, and the ordinary one is first.
   Rejected rows don't count toward that, but a rejected redrill also follows its day's ordinary one.
 - An empty `redrilled` on the day of a rejected redrill is refused after the readings' other

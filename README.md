@@ -81,6 +81,10 @@ Add `--from` or `--to` for one period's report, which then has a Firn column, or
 They're comma-separated UTF-8, with a header. Every column below has to be there, apart from
 `rejected`. Other columns are ignored, and rows can come in any order.
 
+A note in quotes can have several lines. A ditto mark (`"`) opens a quote too, so a row is refused if
+its marks would take in the next. A note that looks just like that is also refused, such as one that
+quotes a whole row. Keep it on one line.
+
 - **Stakes:** `stake`, `elevation_m`.
 - **Bands:** `bottom_m`, `top_m`, `area_km2`. Bands can't overlap.
 - **Seasons:** `date`, `end_of` (`winter` or `summer`). A year runs from one end of summer to the
@@ -225,8 +229,10 @@ stop before anything is written as text. So these are only tested:
 - Reading the files: that every row is kept with its own values, which stake a row belongs to, missed
   visits, finding the rejected redrills, that snow with no density does get a redrill's or the
   option's, and refusing each mistake with its place.
-- That a rejected row is left out whatever it holds, and that the column changes nothing if no row
-  is rejected.
+- That ditto marks lose no row, which is tried for every way to put them in a small file, and that
+  real notes are read.
+- That a rejected row is left out whatever it holds, that the column changes nothing if no row is
+  rejected, and that a heading that's nearly `rejected` is refused.
 - That good files and dates are accepted, the options' defaults, the exit codes, and that "no two
   visits to compare" is the right reason.
 - When the record is printed in place of a report, that its ELA comes from the year's own line and
