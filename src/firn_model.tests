@@ -35,6 +35,7 @@ const summer_ends = [0, 300, 600, 900]
 const gap = 3
 const max_rise = 25
 const max_drop = 1500
+const max_snow_change = 50
 
 fn date(day: Int) -> time.Date {
   time.Date { year: 2020, month: 9, day: 30 }.plus_days(day) else panic("that's within 3 years")
@@ -138,7 +139,8 @@ fn steps(entries: [Entry], slack: Int) -> List<Gain?> {
     after = entries[at]
     rise = before.exposed + before.snow - after.exposed - after.snow
     if after.is_marked {
-      gains.push(if after.day - before.day <= gap { Gain {} } else { none })
+      is_like = (after.snow - before.snow).abs() <= max_snow_change
+      gains.push(if after.day - before.day <= gap and is_like { Gain {} } else { none })
     } else if -max_drop <= rise <= max_rise {
       snow = 10 * (after.snow * after.density - before.snow * before.density)
       gains.push(Gain { ..pile.move_surface(rise), snow })

@@ -17,17 +17,18 @@ data Options {
   stakes: cli.File,  // stake,elevation_m
   // stake,date,exposed_m,snow_depth_m,snow_density_kg_m3,redrilled[,rejected]
   readings: cli.File,
-  bands: cli.File,             // bottom_m,top_m,area_km2
-  seasons: cli.File?,          // date,end_of; without --from or --to, print each year
-  from: time.Date?,            // the period's start, if not the first reading
-  to: time.Date?,              // the period's end, if not the last reading
-  snow_density: Density?,      // for readings that give none
-  ice_density: Density = 900,  // for all that's under the snow, apart from layers of firn
-  slack: Days = 3,             // how far a reading can be from the period's start or end
-  redrill_gap: Days = 3,       // the most days from a reading to the marked one after it
-  max_ice_rise: Depth = 0.5,   // leave out a stake whose ice rises more between two visits
-  max_ice_drop: Depth = 15,    // leave out a stake whose ice drops more between two visits
-  csv: Bool,                   // print the bands and the total, or the years, as CSV
+  bands: cli.File,               // bottom_m,top_m,area_km2
+  seasons: cli.File?,            // date,end_of; without --from or --to, print each year
+  from: time.Date?,              // the period's start, if not the first reading
+  to: time.Date?,                // the period's end, if not the last reading
+  snow_density: Density?,        // for readings that give none
+  ice_density: Density = 900,    // for all that's under the snow, apart from layers of firn
+  slack: Days = 3,               // how far a reading can be from the period's start or end
+  redrill_gap: Days = 3,         // the most days from a reading to the marked one after it
+  max_ice_rise: Depth = 0.5,     // leave out a stake whose ice rises more between two visits
+  max_ice_drop: Depth = 15,      // leave out a stake whose ice drops more between two visits
+  max_snow_change: Depth = 0.5,  // leave out a stake whose snow differs more across a redrill
+  csv: Bool,                     // print the bands and the total, or the years, as CSV
 }
 
 Options is cli.Cli {
@@ -42,7 +43,8 @@ Options is cli.Cli {
   slack as "--slack DAYS",
   redrill_gap as "--redrill-gap DAYS",
   max_ice_rise as "--max-ice-rise METRES",
-  max_ice_drop as "--max-ice-drop METRES"
+  max_ice_drop as "--max-ice-drop METRES",
+  max_snow_change as "--max-snow-change METRES"
 }
 
 table Cause   | exit_code: u8 {
@@ -83,6 +85,8 @@ fn run(options: Options) {
       and method.redrill_gap == options.redrill_gap
       and method.max_ice_rise == options.max_ice_rise
       and method.max_ice_drop == options.max_ice_drop
+      and method.max_snow_change == options.max_snow_change
+      and method.has_seasons == (options.seasons is not none)
       and glacier.extent_of returned method.extent
   }
 
@@ -117,6 +121,8 @@ fn run(options: Options) {
     redrill_gap: options.redrill_gap,
     max_ice_rise: options.max_ice_rise,
     max_ice_drop: options.max_ice_drop,
+    max_snow_change: options.max_snow_change,
+    has_seasons: options.seasons is not none,
     extent: glacier.extent_of(bands),
   }
 

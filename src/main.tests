@@ -234,17 +234,27 @@ test "--help names the readings' optional column" with scenarios {
   })
 }
 
+test "--help names the limit on snow across a redrill" with scenarios {
+  with_example(() => {
+    expect run_command("--help").stdout.contains("--max-snow-change METRES")
+  })
+}
+
 test "a limit outside its range is refused" with scenarios {
   with_example(() => {
     expect run_with("--redrill-gap 0").exit_code == 0
     expect run_with("--max-ice-drop 0").exit_code == 0
     expect run_with("--max-ice-drop 100").exit_code == 0
+    expect run_with("--max-snow-change 0").exit_code == 0
+    expect run_with("--max-snow-change 100").exit_code == 0
 
     option = each(
       "--redrill-gap -1",
       "--redrill-gap 1.5",
       "--max-ice-drop -0.001",
       "--max-ice-drop 100.001",
+      "--max-snow-change -0.001",
+      "--max-snow-change 100.001",
     )
     expect run_with(option).exit_code == 2
   })

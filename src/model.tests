@@ -38,7 +38,9 @@ type Mishap =
   | slow_redrill(Days)
   | second_visit(Days)  // a little more has melted by then
   | no_density
-  | one_density(is_before: Bool, wait: Days)  // only one row of a redrill has it
+  | one_density(is_before: Bool, wait: Days)         // only one row of a redrill has it
+  | other_snow(is_deeper: Bool, past_limit: Offset)  // at the stake's new place
+  | new_surface                                      // a redrill's marked row has no snow
   | rejected_visit(Scrawl)
   | measured_twice(Scrawl)  // each of the visit's rows has a rejected twin
   | rejected_redrill(Centimetres, Scrawl, Sequel)
@@ -73,6 +75,7 @@ data Options {
   ice_density: IceDensity?,
   max_ice_rise: Centimetres?,
   max_ice_drop: DropLimit?,
+  max_snow_change: Centimetres?,
   snow_density: SnowDensity?,
 }
 
@@ -119,6 +122,7 @@ fn Options.flags(self) -> Text {
   if @ice_density is some(density) { flags.add(" --ice-density {density}") }
   if @max_ice_rise is some(rise) { flags.add(" --max-ice-rise {metres(rise)}") }
   if @max_ice_drop is some(drop) { flags.add(" --max-ice-drop {metres(drop)}") }
+  if @max_snow_change is some(change) { flags.add(" --max-snow-change {metres(change)}") }
   if @snow_density is some(density) { flags.add(" --snow-density {density}") }
   flags
 }
@@ -186,8 +190,17 @@ fn visit_site(name: Int, site: Site, options: Options, edit book: List<Text>) ->
         row_without_density = if is_before { 1 } else { 0 }
       }
 
-      stake_top = ice + snow + exposed
-      after = Entry { day, ice, snow, density, stake_top, is_marked: true }
+      new_snow = match mishap {
+        some(:other_snow(is_deeper, past_limit)) => {
+          change = (options.max_snow_change else 50) + past_limit
+          max(if is_deeper { snow + change } else { snow - change }, 0)
+        }
+        some(:new_surface) => 0
+        else => snow
+      }
+
+      stake_top = ice + new_snow + exposed
+      after = Entry { day, ice, snow: new_snow, density, stake_top, is_marked: true }
       if mishap is some(:rejected_redrill(_, scrawl, sequel)) {
         book.push(scrawl.row(name, day, is_marked: true))
         match sequel {
@@ -208,8 +221,8 @@ fn visit_site(name: Int, site: Site, options: Options, edit book: List<Text>) ->
       cells: List<Text> = [
         "{name}",
         "{date(entry.day)}",
-        metres(entry.stake_top - entry.ice - snow),
-        metres(snow),
+        metres(entry.stake_top - entry.ice - entry.snow),
+        metres(entry.snow),
         if assumed is none and row_without_density != row { "{density}" } else { "" },
         if entry.is_marked and not entry.follows_rejected { "yes" } else { no },
         if at % 2 == 0 { "no" } else { "" },
@@ -247,11 +260,22 @@ fn truth_at(
   first = entry_near(entries, start, slack)
   last = entry_near(entries, end, slack)
 
-  var is_measured = false
+  var is_measured = false, never_fell = 0
   for at in first..last {
     (before, after) = (entries[at], entries[at + 1])
     if after.is_marked {
-      if after.day - before.day <= (options.redrill_gap else 3) { continue }
+      if after.day - before.day <= (options.redrill_gap else 3) {
+        if after.snow > 0 and (after.snow - before.snow).abs() > (options.max_snow_change else 50) {
+          fail Unusable {
+            reason: "its snow changed from {metres(before.snow)}0 m to {metres(after.snow)}0 m "
+              + "at its redrill on {date(after.day)}",
+          }
+        }
+
+        never_fell += after.snow * after.density - before.snow * before.density
+        continue
+      }
+
       if after.follows_rejected {
         fail Unusable {
           reason: "it was redrilled between {date(before.day)} and {date(after.day)}, "
@@ -284,7 +308,7 @@ fn truth_at(
   }
 
   (before, after) = (entries[first], entries[last])
-  snow = F64(after.snow * after.density - before.snow * before.density) / 100_000.0
+  snow = F64(after.snow * after.density - before.snow * before.density - never_fell) / 100_000.0
   ice = F64((after.ice - before.ice) * (options.ice_density else 900)) / 100_000.0
   Truth { name, slice, used: entries[first..last + 1], snow, ice }
 }

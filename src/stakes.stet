@@ -27,11 +27,14 @@ pub type Days = Int where it >= 0
 
 pub data Method {
   ice_density: Density,
-  slack: Days,          // how far a reading can be from the period's date that it stands for
-  redrill_gap: Days,    // how long a marked reading can follow the one that it's joined to
-  max_ice_rise: Depth,  // a greater rise between two visits is taken for an unmarked redrill
-  max_ice_drop: Depth,  // a greater drop is taken for a mistyped length
-  extent: Extent,       // of the bands, which a stake has to be in or near
+  slack: Days,             // how far a reading can be from the period's date that it stands for
+  redrill_gap: Days,       // how long a marked reading can follow the one that it's joined to
+  max_ice_rise: Depth,     // a greater rise between two visits is taken for an unmarked redrill
+  max_ice_drop: Depth,     // a greater drop is taken for a mistyped length
+  max_snow_change: Depth,  // across a redrill, since the difference would count when it melted
+  // without them, a marked reading with no snow starts from a new summer surface
+  has_seasons: Bool,
+  extent: Extent,  // of the bands, which a stake has to be in or near
 }
 
 // The dates are those of the readings that were used, which may be off the period's by the slack.
@@ -122,6 +125,17 @@ pub fn Stake.balance(self, period: Period, method: Method) -> Balance {
     every at in 1..@readings.size {
       if not @readings[at].is_redrilled and result.start <= @readings[at - 1].date < result.end {
         -millimetres_risen(@readings[at - 1], @readings[at]) <= method.max_ice_drop.units
+      }
+    }
+  }
+
+  // No balance goes on from snow that's much deeper or shallower than the snow that it had counted.
+  claim if succeeds {
+    every at in 1..@readings.size {
+      if @readings[at].is_redrilled and result.start <= @readings[at - 1].date < result.end {
+        (millimetres_of_snow(@readings[at]) - millimetres_of_snow(@readings[at - 1])).abs()
+            <= method.max_snow_change.units
+          or not method.has_seasons and millimetres_of_snow(@readings[at]) == 0
       }
     }
   }
@@ -361,6 +375,10 @@ spec fn is_believable(before: Reading, after: Reading, method: Method) -> Bool {
   } else {
     -method.max_ice_drop.units <= millimetres_risen(before, after) <= method.max_ice_rise.units
   }
+}
+
+spec fn millimetres_of_snow(reading: Reading) -> Int {
+  if reading.snow is some(snow) { snow.depth.units } else { 0 }
 }
 
 spec fn distance(a: time.Date, b: time.Date) -> Int { (a.day_number() - b.day_number()).abs() }

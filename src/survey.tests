@@ -8,6 +8,8 @@ const usual = Method {
   redrill_gap: 3,
   max_ice_rise: 0.5,
   max_ice_drop: 15,
+  max_snow_change: 0.5,
+  has_seasons: false,
   extent: Extent { bottom: 2000, top: 3000 },
 }
 
