@@ -26,6 +26,8 @@ None.
 15. With no row rejected, the `rejected` column changes no answer, as long as no other heading
     contains `reject`.
 16. However ditto marks fall in a file, no row is lost: each is read, or the file is refused.
+17. No stake is used across a redrill whose snow differs by more than `--max-snow-change`, unless the
+    marked reading has no snow and there's no `--seasons`.
 
 ## Other rules
 - A file's lengths are rounded to a millimetre, densities to 1 kg/m³ and areas to 1 m². The options
@@ -60,7 +62,8 @@ None.
 - A stake that's left out still counts toward the default period, even if it's far outside the bands.
 - A stake in a gap between two bands is used, however wide the gap.
 - A rise in the ice within `--max-ice-rise` is a gain, at the density of ice.
-- Snow that differs across a redrill doesn't count, so a replacement in deeper snow isn't snowfall.
+- The limit on snow across a redrill applies to each joined pair of readings, and also to a reading
+  that's marked by a rejected row. A redrill that's past the gap gives that as its reason.
 - A band that holds the lowest or the highest stake is flagged "partly", and the same share of its
   area as of its height counts as extrapolated.
 - Stakes at the same elevation are averaged. With only one elevation, all the area is extrapolated.

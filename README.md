@@ -40,6 +40,7 @@ Extrapolated: 0.600 km² (12.0%) is outside the range of usable stakes, 2450 to 
 | `--redrill-gap DAYS` | 3 | The most days between a marked reading and the one before it. |
 | `--max-ice-rise METRES` | 0.5 | A stake whose ice rises more between two visits is left out. |
 | `--max-ice-drop METRES` | 15 | A stake whose ice drops more between two visits is left out. At most 100. |
+| `--max-snow-change METRES` | 0.5 | A stake whose snow's depth differs more across a redrill is left out. From 0 to 100. |
 | `--csv` | | Print the bands and the total, or the record, as CSV. Stakes left out go to standard error. |
 
 It exits with 1 if the data has a mistake or gives no usable stake or period, 2 for a wrong option
@@ -108,8 +109,8 @@ Without `--seasons`, all that's under the snow is converted as ice, firn include
 lies on firn, measure down to the same old surface at every visit. To start from a new summer
 surface, add a marked row with the same exposed length and a snow depth of 0. If that older snow
 melts later, it's then converted at the density of ice, which overstates the loss. With `--seasons`,
-take such rows out, or they'll leave no snow to become firn. To keep one in the file, reject it and
-clear its `redrilled`.
+take such rows out. They leave no snow to become firn, and past `--max-snow-change` they leave the
+stake out of a period that spans them. To keep one in the file, reject it and clear its `redrilled`.
 
 ### Rejected rows
 A rejected row's exposed length, snow depth and density aren't read, so they can hold anything. Its
@@ -133,6 +134,12 @@ the redrill gap of the reading before it, the stake is left out of a period that
 - **Redrills.** Nothing is gained or lost between a marked reading and the one before it. If they're
   further apart than the redrill gap, as when a stake was lost, it's left out of a period that spans
   them. A wider `--redrill-gap` keeps more stakes, but drops any melt between those two readings.
+- **Snow across a redrill.** If the snow's depth differs by more than `--max-snow-change`, either way,
+  between a marked reading and the one that it's joined to, the stake is left out of a period that
+  spans them. Without `--seasons`, a marked reading with no snow is exempt, since it starts from a new
+  summer surface. A smaller difference in depth, or any in density, isn't a gain or a loss at the
+  redrill, but still counts when the snow melts. So 0.5 m more snow at 400 kg/m³ takes 0.200 off the
+  year.
 - **Missed visits.** One inside the period costs nothing, unless the longer step takes the ice past
   its limit for a rise or a drop. At each end of the period the nearest reading is used, and a stake
   with none within the slack is left out. Nothing is interpolated in time, because melt and snowfall
@@ -172,6 +179,8 @@ What this misses:
   the two readings is wrong. So 85 typed for a snow depth of 0.85 leaves the stake out of that year,
   but later years convert melt at that snow's density, with no warning. Correct or reject the
   reading.
+- Likewise, a marked reading makes the layer even if its snow is past `--max-snow-change`. The stake
+  is left out of the year that spans that redrill, but later years use the layer, with no warning.
 - A stake that wasn't read at an end of summer gets no layer. If its snow is then probed to that
   summer's surface, the ice seems to rise.
 
@@ -187,10 +196,10 @@ Proved, for every calculation that finishes:
   row is refused unless it says `no`, or the day has another marked reading, is only tested.
 - **Firn.** Snow becomes a layer at just the readings that [Firn](#firn) names, and nothing that was
   measured changes. Each reading's firn is what the earlier ends of summer left below its surface.
-  Snow that turns to firn is neither gained again nor lost, and a layer that melts away takes exactly
-  the water that it held. Apart from new layers, firn changes only as the surface moves, in the same
-  direction and by no more, and never at a redrill or a step past a limit. Without `--seasons`, no
-  snow becomes firn.
+  Between redrills, snow that turns to firn is neither gained again nor lost, and a layer that melts
+  away takes exactly the water that it held. Apart from new layers, firn changes only as the surface
+  moves, in the same direction and by no more, and never at a redrill or a step past a limit. Without
+  `--seasons`, no snow becomes firn.
 - **A measured density** passes only to a reading that gave none, and only through redrills that are
   each within the gap. Nothing else in that reading changes.
 - **A stake's balance** is the change over its readings, in order of time, from the one nearest the
@@ -199,7 +208,8 @@ Proved, for every calculation that finishes:
 - **A stake is used exactly when** all of these hold:
   - It's at most 500 m below the lowest band or above the highest.
   - Its nearest readings to the period's start and end are each within the slack.
-  - Between those, each marked reading is within the redrill gap of the one before it.
+  - Between those, each marked reading is within the redrill gap of the one before it. Its snow's
+    depth is within `--max-snow-change` of that one's, or it has none and there's no `--seasons`.
   - At least one step between them isn't a redrill, and at no such step does the ice or firn rise or
     drop past its limit, whether it's bare or under snow.
 - **Any other stake is left out,** and a reason that names a date is true of its readings. Its
@@ -242,9 +252,10 @@ stop before anything is written as text. So these are only tested:
 
 One test makes up glaciers whose true balance is known, and expects the command to recover it from
 their field books, both as text and as CSV. They have early, late and missed visits, readings
-outside the period, lost stakes, slow and unmarked redrills, missing densities, refrozen ice,
-mistyped lengths, rejected rows, stakes far outside the bands and varied options. Others compare the
-firn with a pile of thin slices, and the record with what `--from` and `--to` print.
+outside the period, lost stakes, slow and unmarked redrills, redrills in other snow, missing
+densities, refrozen ice, mistyped lengths, rejected rows, stakes far outside the bands and varied
+options. Others compare the firn with a pile of thin slices, and the record with what `--from` and
+`--to` print.
 
 A million readings take under a second and about 230 MB. As a record of 50 years they take a few
 seconds.

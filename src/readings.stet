@@ -23,7 +23,7 @@ pub data Change { snow: Water, firn: Water = 0, ice: Water }
 
 pub fn Change.total(self) -> Water { @snow + @firn + @ice }
 
-fn Reading.snow_depth(self) -> Depth { @snow?.depth else 0 }
+pub fn Reading.snow_depth(self) -> Depth { @snow?.depth else 0 }
 
 fn Reading.snow_water(self) -> Water {
   snow = @snow else return 0

@@ -47,6 +47,7 @@ pub type Unusable =
   | nothing_measured
   | not_read_before_redrill(time.Date)
   | redrill_rejected(from: time.Date, to: time.Date)
+  | snow_changed(before: Depth, after: Depth, redrill: time.Date)
   | ice_rose(rise: Metres, from: time.Date, to: time.Date)
   | ice_dropped(drop: Metres, from: time.Date, to: time.Date)
 
@@ -60,6 +61,8 @@ pub Unusable is Shown {
       :not_read_before_redrill(date) => "it wasn't read just before its redrill on {date}"
       :redrill_rejected(from, to) =>
         "it was redrilled between {from} and {to}, and the marked row is rejected"
+      :snow_changed(before, after, date) =>
+        "its snow changed from {before} m to {after} m at its redrill on {date}"
       :ice_rose(rise, from, to) =>
         "its ice rose {rise} m from {from} to {to}, which suggests an unmarked redrill"
       :ice_dropped(drop, from, to) =>
@@ -167,6 +170,17 @@ pub fn Stake.balance(self, period: Period, method: Method) -> Balance {
     }
   }
 
+  claim if fails Unusable.snow_changed(before, after, date) {
+    (after.units - before.units).abs() > method.max_snow_change.units
+      and (method.has_seasons or after > 0)
+      and any at in 1..@readings.size {
+        @readings[at].date == date
+          and is_joined_on(@readings, at, method)
+          and before.units == millimetres_of_snow(@readings[at - 1])
+          and after.units == millimetres_of_snow(@readings[at])
+      }
+  }
+
   claim if fails Unusable.ice_rose(rise, from, to) {
     rise > method.max_ice_rise and any at in 1..@readings.size {
       @readings[at - 1].date == from
@@ -255,6 +269,12 @@ fn check_step(before: Reading, after: Reading, method: Method) {
     if not is_joined(before, after, method.redrill_gap) {
       if after.is_mark_inherited { fail Unusable.redrill_rejected(before.date, after.date) }
       fail Unusable.not_read_before_redrill(after.date)
+    }
+
+    (from, to) = (before.snow_depth(), after.snow_depth())
+    is_new_surface = to == 0 and not method.has_seasons
+    if (to - from).abs() > method.max_snow_change and not is_new_surface {
+      fail Unusable.snow_changed(from, to, after.date)
     }
   } else {
     rise = surface_rise(before, after)
@@ -351,7 +371,7 @@ spec fn is_first_bad_step(readings: [Reading], at: Int, period: Period, method: 
 
 spec fn is_about_step_to(reason: Unusable, reading: Reading) -> Bool {
   match reason {
-    :not_read_before_redrill(to) | :redrill_rejected(_, to) =>
+    :not_read_before_redrill(to) | :redrill_rejected(_, to) | :snow_changed(_, _, to) =>
       reading.is_redrilled and to == reading.date
     :ice_rose(_, _, to) | :ice_dropped(_, _, to) => not reading.is_redrilled and to == reading.date
     else => false
@@ -367,11 +387,15 @@ spec fn stands_for(readings: [Reading], at: Int, date: time.Date, slack: Int) ->
     and (every later in at..readings.size { distance(readings[later].date, date) >= days })
 }
 
-// A redrill has to follow a reading within the gap. At any other step the ice or firn can't rise or
-// drop by more than its limit, whether it's bare or under snow.
+// A redrill has to follow a reading within the gap, and have about as much snow, unless it starts
+// from a new summer surface. At any other step the ice or firn can't rise or drop by more than its
+// limit, whether it's bare or under snow.
 spec fn is_believable(before: Reading, after: Reading, method: Method) -> Bool {
   if after.is_redrilled {
+    change = millimetres_of_snow(after) - millimetres_of_snow(before)
     distance(before.date, after.date) <= method.redrill_gap
+      and (change.abs() <= method.max_snow_change.units
+        or not method.has_seasons and millimetres_of_snow(after) == 0)
   } else {
     -method.max_ice_drop.units <= millimetres_risen(before, after) <= method.max_ice_rise.units
   }

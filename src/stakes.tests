@@ -145,6 +145,46 @@ test "of several steps that can't be believed, the earliest gives the reason" {
   expect balance(log, 10, 30) fails Unusable.not_read_before_redrill(july(20))
 }
 
+// A year on bare ice, with a redrill on the 12th between these two depths of snow.
+fn replanted(before: Depth, after: Depth) -> List<Reading> {
+  marked = if after == 0 { redrill(12, 3) } else { under_snow(redrill(12, 3 - after), after) }
+  [visit(1, 3), under_snow(visit(10, 3 - before), before), marked, visit(30, 3)]
+}
+
+test "snow can differ across a redrill by the limit, either way, and no further" {
+  expect balance(replanted(2, 2.5), 1, 30).change.snow == -0.2
+  expect balance(replanted(2, 1.5), 1, 30).change.snow == 0.2
+
+  after: Depth = each(2.501, 1.499, 0.001)
+  expect balance(replanted(2, after), 1, 30) fails Unusable.snow_changed(2, after, july(12))
+}
+
+test "snow that differs across a redrill costs only a period that spans it" {
+  expect balance(replanted(2, 3), 1, 10).change.snow == 0.8
+  expect balance(replanted(2, 3), 12, 30).change.snow == -1.2
+
+  same_day = [visit(1, 3), visit(10, 3), under_snow(redrill(10, 1), 1), visit(30, 2)]
+  expect balance(same_day, 1, 10).change.snow == 0
+  expect balance(same_day, 10, 30) fails Unusable.snow_changed(0, 1, july(10))
+}
+
+test "a marked reading with no snow starts from a new surface, but only without seasons" {
+  expect balance(replanted(2, 0), 1, 30).change.snow == 0.8
+  expect balance(replanted(2, 0), 1, 30, Method {
+    ..usual,
+    has_seasons: true,
+  }) fails Unusable.snow_changed(2, 0, july(12))
+}
+
+test "a redrill's gap comes before its snow, and its snow before a later step" {
+  log = replanted(2, 3) + [visit(31, 85)]
+  expect balance(log, 1, 31) fails Unusable.snow_changed(2, 3, july(12))
+  expect balance(log, 1, 31, Method {
+    ..usual,
+    redrill_gap: 1,
+  }) fails Unusable.not_read_before_redrill(july(12))
+}
+
 // The stake, if summers end on those days of July.
 fn layered(log: [Reading], summer_ends: [Int], method: Method = usual) -> Stake {
   Stake("A", 2500, log).with_firn(summer_ends.map(day => july(day)), method)
@@ -170,6 +210,11 @@ test "a summer ends at the reading that stands for it, or the last that's joined
   expect layered(log, [each(10, 12, 15)]).closing_days() == [15]
   expect layered(log, [19]).closing_days() == [19]
   expect layered(log, [10], Method { ..usual, redrill_gap: 1 }).closing_days() == [10]
+}
+
+test "a marked reading makes the layer, even if its snow differs past the limit" {
+  log = [under_snow(visit(1, 2), 1), under_snow(redrill(2, 2), 2), visit(10, 2), visit(20, 5)]
+  expect layered(log, [1]).change(10, 20) == Change { snow: 0, firn: -0.8, ice: -0.9 }
 }
 
 test "with no reading at an end of summer, nothing changes" {

@@ -60,7 +60,7 @@ awk -v header=$header 'BEGIN {
 }' > readings.csv
 
 "$PROGRAM" --stakes stakes.csv --readings readings.csv --bands bands.csv \
-  --ice-density 1000 --max-ice-drop 100 > out
+  --ice-density 1000 --max-ice-drop 100 --max-snow-change 100 > out
 grep -qF 'Glacier: -1999800.000 m w.e.' out
 grep -qF '39,996,000,000,000,000,000 m³ of water lost' out
 grep -qF 'Stake 1 is left out: its ice dropped 300.000 m from 0000-01-01 to 0001-01-01' out
