@@ -274,3 +274,35 @@ test "with --seasons, a marked row with no snow doesn't wipe out the firn unnoti
       """,
   )
 }
+
+const snow_since_2024 = Files {
+  header: columns,
+  readings: [
+    "A,2022-09-30,3,0,,",
+    "A,2023-09-30,3,0,,",
+    "A,2024-09-30,2.6,0.4,500,",
+    "A,2025-09-30,2.1,0.5,500,",
+  ],
+  summer_ends: ["2022-09-30", "2023-09-30"],
+}
+
+test "a period can't run on long after the seasons stop" with scenarios {
+  snow_since_2024.expect_refusal(
+    "--seasons y {each("--from 2024-09-30", "--to 2025-09-30", "--from 2024-09-30 --csv")}",
+    "the period ends on 2025-09-30, more than 400 days after the last end of summer in the seasons, "
+      + "2023-09-30; add the later ones",
+  )
+}
+
+test "once the seasons are up to date, last summer's snow is firn" with scenarios {
+  files = Files { ..snow_since_2024, summer_ends: snow_since_2024.summer_ends + ["2024-09-30"] }
+  files.expect_total("--seasons y --from 2024-09-30", "+0.250")
+}
+
+test "the record stops with the seasons, however long the readings go on" with scenarios {
+  snow_since_2024.run("--seasons y --csv", outcome => {
+    expect outcome.exit_code == 0 and outcome.stderr == ""
+    expect outcome.stdout.lines()[1..]
+      == ["2022-09-30,2023-09-30,,,0.000000,0.000000,2500,100.0,1.000000"]
+  })
+}
