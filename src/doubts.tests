@@ -1,4 +1,5 @@
 // Field books that leave room for doubt, so that they're refused or a stake is left out.
+import time
 import server/scenarios { CommandResult, run_command }
 import ./main
 
@@ -292,6 +293,35 @@ test "a period can't run on long after the seasons stop" with scenarios {
     "the period ends on 2025-09-30, more than 400 days after the last end of summer in the seasons, "
       + "2023-09-30; add the later ones",
   )
+}
+
+type DaysAfter = Int where -300 <= it <= 1000
+type Near = Int where -2 <= it <= 2
+
+test "a period is refused just when it ends over 400 days after the last end of summer" (
+  days: DaysAfter?,
+  near: Near,
+  is_end_given: Bool,
+) with scenarios {
+  days_after = days else (400 + near)
+  end = time.Date { year: 2023, month: 9, day: 30 }.plus_days(days_after)
+    else panic("that's by 2026")
+  files = Files {
+    header: columns,
+    readings: ["A,2022-09-30,1,0,,", "A,{end},2,0,,"],
+    summer_ends: ["2023-09-30", "2021-09-30", "2022-09-30"],
+  }
+
+  options = "--seasons y " + if is_end_given { "--to {end}" } else { "--from 2022-09-30" }
+  if days_after > 400 {
+    files.expect_refusal(
+      options,
+      "the period ends on {end}, more than 400 days after the last end of summer in the seasons, "
+        + "2023-09-30; add the later ones",
+    )
+  } else {
+    files.expect_total(options, "-0.900")
+  }
 }
 
 test "once the seasons are up to date, last summer's snow is firn" with scenarios {

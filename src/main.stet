@@ -103,6 +103,13 @@ fn run(options: Options) {
     seasons.with_firn(_, years, method) returned all and input.parse_bands returned bands
   }
 
+  // No period is worked out if it ends over 400 days after the last end of summer that's listed.
+  claim before Survey.new(_, period, _) {
+    every input.parse_seasons(_) returned years {
+      years.any(year => period.end.day_number() - year.whole.end.day_number() <= 400)
+    }
+  }
+
   elevations = load(options.stakes, text => input.parse_stakes(text))
   as_read = load(options.readings, text => {
     input.parse_readings(text, elevations, options.snow_density, options.redrill_gap)
