@@ -28,6 +28,7 @@ None.
 16. However ditto marks fall in a file, no row is lost: each is read, or the file is refused.
 17. No stake is used across a redrill whose snow differs by more than `--max-snow-change`, unless the
     marked reading has no snow and there's no `--seasons`.
+18. No period is worked out if it ends more than 400 days after the last end of summer in the seasons.
 
 ## Other rules
 - A file's lengths are rounded to a millimetre, densities to 1 kg/m³ and areas to 1 m². The options
@@ -76,6 +77,8 @@ None.
 - The glacier's volume is the sum of the bands'.
 - `end_of` ignores case. A date can't be repeated even on an end of winter that's outside the years.
 - With `--seasons` and only one of `--from` and `--to`, the other is still the first or last reading.
+- The 400 days run to the period's own end, whichever reading stands for it. An end of winter doesn't
+  extend them.
 - A reading that stands for two ends of summer makes one layer of firn.
 - A rise that stayed as ice between two layers of firn counts under Ice when it melts.
 - An ELA that's halfway between two metres goes to the even one. After `<` or `>`, the stake's

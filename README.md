@@ -76,7 +76,9 @@ A figure that lacks a date or a usable stake is `-`, or empty in CSV, and so is 
 first missing Annual on. If no year has an Annual, it exits with 1. Stakes that are left out are
 listed below, each after its period's dates.
 
-Add `--from` or `--to` for one period's report, which then has a Firn column, or for its CSV.
+Add `--from` or `--to` for one period's report, which then has a Firn column, or for its CSV. A period
+that ends more than 400 days after the last end of summer in the seasons is refused, so add the later
+ones. The record just stops at that last one.
 
 ## The files
 They're comma-separated UTF-8, with a header. Every column below has to be there, apart from
@@ -181,6 +183,8 @@ What this misses:
   reading.
 - Likewise, a marked reading makes the layer even if its snow is past `--max-snow-change`. The stake
   is left out of the year that spans that redrill, but later years use the layer, with no warning.
+- A summer that isn't listed makes no firn, so its snow can be taken for ice. There's no warning if
+  the seasons skip it or start after it, or if the period ends within 400 days of the last one.
 - A stake that wasn't read at an end of summer gets no layer. If its snow is then probed to that
   summer's surface, the ice seems to rise.
 
@@ -229,6 +233,8 @@ Proved, for every calculation that finishes:
 - **The record.** A year's Winter and Annual are the totals that the same stakes and firn give for
   those periods, and are missing exactly when there's no date or no usable stake. Winter and Summer
   add up to Annual. Cumulative is the sum of the Annuals, and stops at the first that's missing.
+- **Out-of-date seasons.** No period is worked out if it ends more than 400 days after the last end of
+  summer. That an earlier one is answered is only tested.
 - **The ELA** is within half a metre of where the line through the stakes first reaches 0, and is `<`
   or `>` exactly when that line starts above 0 or stays below it.
 - **Order.** Stakes and bands are kept from the lowest up, and no two bands overlap. Each year

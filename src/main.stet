@@ -93,8 +93,8 @@ fn run(options: Options) {
   claim before glacier.extent_of(bands) { input.parse_bands returned bands }
 
   // One period and the record of all the years are worked out from the same things.
-  claim before period_output(all, method, bands, given) {
-    seasons.with_firn(_, _, method) returned all
+  claim before period_output(all, years, method, bands, given) {
+    seasons.with_firn(_, years, method) returned all
       and input.parse_bands returned bands
       and given == options
   }
@@ -137,7 +137,7 @@ fn run(options: Options) {
   output = if options.seasons is not none and options.from is none and options.to is none {
     record_output(all, years, method, bands, options.csv)
   } else {
-    period_output(all, method, bands, options)
+    period_output(all, years, method, bands, options)
   }
 
   io.write_stdout(output) catch e {
@@ -145,7 +145,13 @@ fn run(options: Options) {
   }
 }
 
-fn period_output(all: [Stake], method: Method, bands: [Band], options: Options) -> Text {
+fn period_output(
+  all: [Stake],
+  years: [Year],
+  method: Method,
+  bands: [Band],
+  options: Options,
+) -> Text {
   // These are the calls that survey.estimate_rests_on_usable_stakes is about.
   claim before Survey.new(surveyed, period, used) {
     surveyed == all
@@ -165,6 +171,10 @@ fn period_output(all: [Stake], method: Method, bands: [Band], options: Options) 
     }
 
     fail Failure { cause: :bad_data, message }
+  }
+
+  seasons.check_up_to_date(years, period) catch e {
+    fail Failure { cause: :bad_data, message: "{e}" }
   }
 
   measured = Survey(all, period, method)

@@ -3,11 +3,31 @@
 import time
 import ./stakes { Method, Period, Stake }
 
+// A period that ends later than this after the last end of summer has passed one that isn't listed.
+const max_days_since_summer = 400
+
 // It runs from one end of summer to the next.
 pub data Year { whole: Period, winter_end: time.Date? }
   where winter_end is not some(end) or whole.start < end < whole.end
 
+pub data OutOfDate { last_summer: time.Date, period_end: time.Date }
+
+pub OutOfDate is Shown {
+  fn text(self) -> Text {
+    "the period ends on {@period_end}, more than {max_days_since_summer} days after the last end of "
+      + "summer in the seasons, {@last_summer}; add the later ones"
+  }
+}
+
 pub fn Year.winter(self) -> Period? { Period { start: @whole.start, end: try @winter_end } }
+
+// A summer that isn't listed makes no firn, so its snow would be taken for ice.
+pub fn check_up_to_date(years: [Year], period: Period) {
+  last_summer = years.last()?.whole.end else return
+  if time.days_between(last_summer, period.end) > max_days_since_summer {
+    fail OutOfDate { last_summer, period_end: period.end }
+  }
+}
 
 // Gives each stake the firn of these years. With no years, there's none.
 pub fn with_firn(take all: List<Stake>, years: [Year], method: Method) -> List<Stake> {
