@@ -327,7 +327,6 @@ pub proof fn seasons_add_up(
   prove is_usable(stake, year, method)
   prove is_balance_of(stake, winter, method, log[first..middle + 1])
   prove is_balance_of(stake, summer, method, log[middle..last + 1])
-  prove is_balance_of(stake, year, method, log[first..last + 1])
   runs_add_up(log, first, middle, last)
 }
 
