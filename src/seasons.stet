@@ -14,8 +14,8 @@ pub data OutOfDate { last_summer: time.Date, period_end: time.Date }
 
 pub OutOfDate is Shown {
   fn text(self) -> Text {
-    "the period ends on {@period_end}, more than {max_days_since_summer} days after the last end of "
-      + "summer in the seasons, {@last_summer}; add the later ones"
+    "the period ends on {@period_end}, more than {max_days_since_summer} days after the last end "
+      + "of summer in the seasons, {@last_summer}; add the later ones"
   }
 }
 

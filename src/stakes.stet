@@ -32,9 +32,8 @@ pub data Method {
   max_ice_rise: Depth,     // a greater rise between two visits is taken for an unmarked redrill
   max_ice_drop: Depth,     // a greater drop is taken for a mistyped length
   max_snow_change: Depth,  // across a redrill, since the difference would count when it melted
-  // without them, a marked reading with no snow starts from a new summer surface
-  has_seasons: Bool,
-  extent: Extent,  // of the bands, which a stake has to be in or near
+  has_seasons: Bool,       // if not, a marked reading with no snow starts from a new surface
+  extent: Extent,          // of the bands, which a stake has to be in or near
 }
 
 // The dates are those of the readings that were used, which may be off the period's by the slack.
