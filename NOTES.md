@@ -1,34 +1,27 @@
 # Notes
 
-## Open questions about the spec
-None.
-
 ## Rules that must always hold
-1. Redrilling a stake never looks like snowfall or melt, however deep it's reset. A redrill still
-   happened if its marked row is rejected.
+1. Redrilling a stake never looks like snowfall or melt, however deep it's reset, and even if its
+   marked row is rejected. So however wide the slack, no stake is used across a redrill whose two
+   readings are further apart than the redrill gap. Nor is it if their snow differs by more than
+   `--max-snow-change`, unless the marked reading has no snow and there's no `--seasons`.
 2. Snow and ice are each converted at their own density, even when both melt between visits.
 3. A stake's balance comes only from real readings. A missed visit is never filled with a guess, and
-   a stake that's left out is named, with the reason.
-4. No band gains or loses more than some usable stake did.
-5. The glacier's balance is the average of its bands, weighted by their areas.
-6. Every band that reaches above or below the usable stakes is flagged, and the total says how much
+   whatever length, depth or density a rejected row holds, the answer is the same.
+4. A stake that's left out is named, with the reason. It has no effect on any band's balance, any flag
+   or the total for that period.
+5. No band gains or loses more than some usable stake did.
+6. The glacier's balance is the average of its bands, weighted by their areas.
+7. Every band that reaches above or below the usable stakes is flagged, and the total says how much
    area that is.
-7. A mistake in a file is refused with its place, and never turned into a number.
-8. However wide the slack, a stake is never joined across more days than the redrill gap.
-9. A stake that's left out has no effect on any band's balance, any flag or the total for that period.
-10. A stake that's usable in two seasons is usable in their year, and its balances add up.
-11. Snow that turns to firn is neither gained again nor lost, and when a layer melts away it takes
-    exactly the water that it held.
-12. A year's Winter and Annual are the totals that `--from` and `--to` give for those dates, with the
+8. A mistake in a file is refused with its place, and never turned into a number. However ditto marks
+   fall, each row is read or the file is refused.
+9. A stake that's usable in two seasons is usable in their year, and its balances add up.
+10. Snow turns to firn only with `--seasons`. It's then neither gained again nor lost, and when a
+    layer melts away it takes exactly the water that it held.
+11. A year's Winter and Annual are the totals that `--from` and `--to` give for those dates, with the
     same seasons.
-13. Without `--seasons`, no snow becomes firn, and the report has no Firn column.
-14. Whatever length, depth or density a rejected row holds, the answer is the same.
-15. With no row rejected, the `rejected` column changes no answer, as long as no other heading
-    contains `reject`.
-16. However ditto marks fall in a file, no row is lost: each is read, or the file is refused.
-17. No stake is used across a redrill whose snow differs by more than `--max-snow-change`, unless the
-    marked reading has no snow and there's no `--seasons`.
-18. No period is worked out if it ends more than 400 days after the last end of summer in the seasons.
+12. No period is worked out if it ends more than 400 days after the last end of summer in the seasons.
 
 ## Other rules
 - A file's lengths are rounded to a millimetre, densities to 1 kg/m³ and areas to 1 m². The options
