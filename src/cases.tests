@@ -1,22 +1,6 @@
 // The whole report for small glaciers, each with something amiss in its field book.
-import server/scenarios { CommandResult, run_command }
-import ./main
-
-// The rows of each file, without its header.
-data Files { stakes: List<Text>, readings: List<Text>, bands: List<Text> }
-
-fn Files.expect_report(self, options: Str, report: Str) {
-  stakes = "stake,elevation_m\n{@stakes.join("\n")}\n"
-  readings =
-    "stake,date,exposed_m,snow_depth_m,snow_density_kg_m3,redrilled\n{@readings.join("\n")}\n"
-  bands = "bottom_m,top_m,area_km2\n{@bands.join("\n")}\n"
-
-  files: [(Str, [u8])] = [("s", stakes), ("r", readings), ("b", bands)]
-  scenarios.run(main.main, autostart: false, files: files, () => {
-    expect run_command("--stakes s --readings r --bands b {options}")
-      == CommandResult { stdout: report }
-  })
-}
+import server/scenarios
+import ./harness { Files }
 
 test "a wide slack doesn't join a stake that was lost for a month" with scenarios {
   files = Files {

@@ -1,47 +1,12 @@
 // Field books that leave room for doubt, so that they're refused or a stake is left out.
 import time
-import server/scenarios { CommandResult, run_command }
-import ./main
-
-const columns = "stake,date,exposed_m,snow_depth_m,snow_density_kg_m3,redrilled"
-
-data Files {
-  stakes: List<Text> = ["A,2500"],
-  header: Text = "{columns},rejected",
-  readings: List<Text>,
-  bands: List<Text> = ["bottom_m,top_m,area_km2", "2400,2600,1"],
-  summer_ends: List<Text> = [],
-}
-
-fn Files.run(self, options: Str, check: fn(CommandResult)) {
-  files: [(Str, [u8])] = [
-    ("s", "stake,elevation_m\n{@stakes.join("\n")}\n"),
-    ("r", "{@header}\n{@readings.join("\n")}\n"),
-    ("b", "{@bands.join("\n")}\n"),
-    ("y", "date,end_of\n{@summer_ends.map(date => "{date},summer\n").join("")}"),
-  ]
-  scenarios.run(main.main, autostart: false, files: files, () => {
-    check(run_command("--stakes s --readings r --bands b {options}"))
-  })
-}
-
-fn Files.expect_refusal(self, options: Str, message: Str) {
-  @run(options, outcome => {
-    expect outcome == CommandResult { exit_code: 1, stderr: "mass-balance: {message}\n" }
-  })
-}
-
-fn Files.expect_report(self, options: Str, report: Str) {
-  @run(options, outcome => { expect outcome == CommandResult { stdout: report } })
-}
-
-fn Files.expect_total(self, options: Str, total: Str) {
-  @run(options, outcome => { expect outcome.stdout.contains("Glacier: {total} m w.e.") })
-}
+import server/scenarios
+import ./harness { Files, band_header, header_with_rejected, reading_header }
 
 // The last row could be from before the reset or after it.
 fn beside_rejected_redrill(mark: Str) -> Files {
   Files {
+    reading_header: header_with_rejected,
     readings: ["A,2024-09-30,1,0,,,", "A,2025-09-30,85,0,,yes,yes", "A,2025-09-30,0.85,0,,{mark},"],
   }
 }
@@ -49,7 +14,7 @@ fn beside_rejected_redrill(mark: Str) -> Files {
 test "a reading on the day of a rejected redrill has to say which came first" with scenarios {
   beside_rejected_redrill("").expect_refusal(
     "",
-    "r: line 4: stake A's redrill on 2025-09-30 is on a rejected row, so redrilled can't be empty "
+    "readings.csv: line 4: stake A's redrill on 2025-09-30 is on a rejected row, so redrilled can't be empty "
       + "here; put no if this was read before the reset, or yes if after",
   )
 }
@@ -59,29 +24,32 @@ test "a reading that says it came before a rejected redrill is measured" with sc
 }
 
 test "a reading that says it came after a rejected redrill isn't a gain" with scenarios {
-  beside_rejected_redrill("yes").run("", outcome => {
-    expect outcome.exit_code == 1
-      and outcome.stderr.starts_with(
-        "Stake A is left out: it wasn't read just before its redrill on 2025-09-30.\n"
-      )
-  })
+  outcome = beside_rejected_redrill("yes").run("")
+  expect outcome.exit_code == 1
+    and outcome.stderr.starts_with(
+      "Stake A is left out: it wasn't read just before its redrill on 2025-09-30.\n"
+    )
 }
 
 const rejected_last: List<Text> = [
   "A,2024-09-30,1,0,,,", "A,2025-09-29,2,0,,,", "A,2025-09-30,8.5,0,,,yes",
 ]
 
-const near_miss = "r: line 1: a heading contains reject, but it must be exactly rejected; "
-  + "it may hold an invisible character"
+const near_miss =
+  "readings.csv: line 1: a heading contains reject, but it must be exactly rejected; "
+    + "it may hold an invisible character"
 
 test "a heading that's nearly rejected doesn't bring the rejected rows back" with scenarios {
   heading = each("reject", "rejected\u{a0}", "\u{200b}rejected", "Is REJECTED?")
-  Files { header: "{columns},{heading}", readings: rejected_last }.expect_refusal("", near_miss)
+  Files { reading_header: "{reading_header},{heading}", readings: rejected_last }.expect_refusal(
+    "",
+    near_miss,
+  )
 }
 
 test "a second byte-order mark doesn't bring the rejected rows back" with scenarios {
   files = Files {
-    header: "\u{feff}\u{feff}rejected,{columns}",
+    reading_header: "\u{feff}\u{feff}rejected,{reading_header}",
     readings: [",A,2024-09-30,1,0,,", ",A,2025-09-29,2,0,,", "yes,A,2025-09-30,8.5,0,,"],
   }
 
@@ -91,9 +59,10 @@ test "a second byte-order mark doesn't bring the rejected rows back" with scenar
 test "other headings can contain reject, beside a rejected column or in another file"
     with scenarios {
   files = Files {
-    header: "why_rejected,{columns}, Rejected",
+    reading_header: "why_rejected,{reading_header}, Rejected",
     readings: rejected_last.map(row => ",{row}"),
-    bands: ["bottom_m,top_m,area_km2,reject", "2400,2600,1,yes"],
+    band_header: "{band_header},reject",
+    bands: ["2400,2600,1,yes"],
   }
 
   files.expect_total("", "-0.900")
@@ -104,7 +73,7 @@ const stray_quote = "a quote here takes in the next row; remove it, or keep its 
 // A year with a redrill in July, whose two rows end with these three cells each.
 fn with_remarks(before: Str, after: Str) -> Files {
   Files {
-    header: "{columns},observer,weather,note",
+    reading_header: "{reading_header},observer,weather,note",
     readings: [
       "A,2024-09-30,1.0,0,,,JB,sun,ok",
       "A,2025-07-01,3.0,0,,,{before}",
@@ -122,7 +91,7 @@ test "several ditto marks on a row don't hide a redrill" with scenarios {
     (`",","`, `JB,slush 6",ok`),
     (`"`, `",fog,ok`),  // The first row is cut short too.
   )
-  with_remarks(before, after).expect_refusal("", "r: line 3: {stray_quote}")
+  with_remarks(before, after).expect_refusal("", "readings.csv: line 3: {stray_quote}")
 }
 
 test "ditto marks on rejected rows don't hide a redrill" with scenarios {
@@ -132,33 +101,30 @@ test "ditto marks on rejected rows don't hide a redrill" with scenarios {
   )
   files = Files {
     stakes: ["A,2500", "B,2550"],
+    reading_header: header_with_rejected,
     readings: ["A,2024-09-30,1,0,,,", first, second, "A,2025-09-30,3,0,,,"],
   }
 
-  files.expect_refusal("", "r: line 3: {stray_quote}")
+  files.expect_refusal("", "readings.csv: line 3: {stray_quote}")
 }
 
 test "ditto marks don't hide a band" with scenarios {
   files = Files {
     ..with_remarks(",,", ",,"),
-    bands: [
-      "bottom_m,top_m,area_km2,source,year,by",
-      "2400,2600,1,map,2020,JB",
-      `2600,2800,1,",","`,
-      `2800,3000,3,",","`,
-    ],
+    band_header: "{band_header},source,year,by",
+    bands: ["2400,2600,1,map,2020,JB", `2600,2800,1,",","`, `2800,3000,3,",","`],
   }
 
-  files.expect_refusal("", "b: line 3: {stray_quote}")
+  files.expect_refusal("", "bands.csv: line 3: {stray_quote}")
 }
 
 test "a ditto mark in the header doesn't hide the first row" with scenarios {
   files = Files {
-    header: "{columns},\"",
+    reading_header: "{reading_header},\"",
     readings: [`A,2023-09-30,0,0,,,"`, "A,2024-09-30,1,0,,,", "A,2025-09-30,3,0,,,"],
   }
 
-  files.expect_refusal("", "r: line 1: {stray_quote}")
+  files.expect_refusal("", "readings.csv: line 1: {stray_quote}")
 }
 
 test "real notes of several lines are read, however many commas a row's notes have" with scenarios {
@@ -175,7 +141,6 @@ test "real notes of several lines are read, however many commas a row's notes ha
 fn redrilled_in_snow(depth: Str) -> Files {
   Files {
     stakes: ["A,2500", "B,2600", "C,2700", "D,3000"],
-    header: columns,
     readings: [
       "A,2024-09-30,3,0,,",
       "A,2025-04-30,1,2,400,",
@@ -193,7 +158,7 @@ fn redrilled_in_snow(depth: Str) -> Files {
       "D,2025-09-29,1.8,1.2,500,",
       "D,2025-09-30,1.8,0,,yes",
     ],
-    bands: ["bottom_m,top_m,area_km2", "2500,3000,2"],
+    bands: ["2500,3000,2"],
   }
 }
 
@@ -247,7 +212,6 @@ test "with --seasons, a marked row with no snow doesn't wipe out the firn unnoti
     with scenarios {
   files = Files {
     stakes: ["A,2900", "B,2500"],
-    header: columns,
     readings: [
       "A,2022-09-30,3,0,,",
       "A,2023-09-30,1,2,500,",
@@ -257,12 +221,12 @@ test "with --seasons, a marked row with no snow doesn't wipe out the firn unnoti
       "B,2023-09-30,3,0,,",
       "B,2024-09-30,6,0,,",
     ],
-    bands: ["bottom_m,top_m,area_km2", "2500,2900,1"],
-    summer_ends: ["2022-09-30", "2023-09-30", "2024-09-30"],
+    bands: ["2500,2900,1"],
+    seasons: ["2022-09-30,summer", "2023-09-30,summer", "2024-09-30,summer"],
   }
 
   files.expect_report(
-    "--seasons y",
+    "",
     """
       Mass balance from 2022-09-30 to 2024-09-30
       Balances are in metres of water equivalent (m w.e.), and a gain is positive.
@@ -277,19 +241,18 @@ test "with --seasons, a marked row with no snow doesn't wipe out the firn unnoti
 }
 
 const snow_since_2024 = Files {
-  header: columns,
   readings: [
     "A,2022-09-30,3,0,,",
     "A,2023-09-30,3,0,,",
     "A,2024-09-30,2.6,0.4,500,",
     "A,2025-09-30,2.1,0.5,500,",
   ],
-  summer_ends: ["2022-09-30", "2023-09-30"],
+  seasons: ["2022-09-30,summer", "2023-09-30,summer"],
 }
 
 test "a period can't run on long after the seasons stop" with scenarios {
   snow_since_2024.expect_refusal(
-    "--seasons y {each("--from 2024-09-30", "--to 2025-09-30", "--from 2024-09-30 --csv")}",
+    "{each("--from 2024-09-30", "--to 2025-09-30", "--from 2024-09-30 --csv")}",
     "the period ends on 2025-09-30, more than 400 days after the last end of summer in the seasons, "
       + "2023-09-30; add the later ones",
   )
@@ -307,12 +270,11 @@ test "a period is refused just when it ends over 400 days after the last end of 
   end = time.Date { year: 2023, month: 9, day: 30 }.plus_days(days_after)
     else panic("that's by 2026")
   files = Files {
-    header: columns,
     readings: ["A,2022-09-30,1,0,,", "A,{end},2,0,,"],
-    summer_ends: ["2023-09-30", "2021-09-30", "2022-09-30"],
+    seasons: ["2023-09-30,summer", "2021-09-30,summer", "2022-09-30,summer"],
   }
 
-  options = "--seasons y " + if is_end_given { "--to {end}" } else { "--from 2022-09-30" }
+  options = if is_end_given { "--to {end}" } else { "--from 2022-09-30" }
   if days_after > 400 {
     files.expect_refusal(
       options,
@@ -325,14 +287,13 @@ test "a period is refused just when it ends over 400 days after the last end of 
 }
 
 test "once the seasons are up to date, last summer's snow is firn" with scenarios {
-  files = Files { ..snow_since_2024, summer_ends: snow_since_2024.summer_ends + ["2024-09-30"] }
-  files.expect_total("--seasons y --from 2024-09-30", "+0.250")
+  files = Files { ..snow_since_2024, seasons: snow_since_2024.seasons + ["2024-09-30,summer"] }
+  files.expect_total("--from 2024-09-30", "+0.250")
 }
 
 test "the record stops with the seasons, however long the readings go on" with scenarios {
-  snow_since_2024.run("--seasons y --csv", outcome => {
-    expect outcome.exit_code == 0 and outcome.stderr == ""
-    expect outcome.stdout.lines()[1..]
-      == ["2022-09-30,2023-09-30,,,0.000000,0.000000,2500,100.0,1.000000"]
-  })
+  outcome = snow_since_2024.run("--csv")
+  expect outcome.exit_code == 0 and outcome.stderr == ""
+  expect outcome.stdout.lines()[1..]
+    == ["2022-09-30,2023-09-30,,,0.000000,0.000000,2500,100.0,1.000000"]
 }

@@ -1,37 +1,20 @@
 // The whole output for field books that have rejected rows.
-import server/scenarios { CommandResult, run_command }
-import ./main
+import server/scenarios
+import ./harness { Files, header_with_rejected, reading_header }
 
-const header = "stake,date,exposed_m,snow_depth_m,snow_density_kg_m3,redrilled,rejected"
-
-data Files {
-  stakes: List<Text> = ["A,2500", "B,2900"],
-  header: Text = header,
-  readings: List<Text>,
+// Each test gives it readings.
+const two_stakes = Files {
+  stakes: ["A,2500", "B,2900"],
+  reading_header: header_with_rejected,
+  readings: [],
+  bands: ["2400,2700,1", "2700,3000,2"],
 }
 
-fn Files.expect_result(self, options: Str, expected: CommandResult) {
-  files: [(Str, [u8])] = [
-    ("s", "stake,elevation_m\n{@stakes.join("\n")}\n"),
-    ("r", "{@header}\n{@readings.join("\n")}\n"),
-    ("b", "bottom_m,top_m,area_km2\n2400,2700,1\n2700,3000,2\n"),
-    ("y", "date,end_of\n2023-09-30,summer\n2024-09-30,summer\n2025-09-30,summer\n"),
-  ]
-  scenarios.run(main.main, autostart: false, files: files, () => {
-    expect run_command("--stakes s --readings r --bands b {options}") == expected
-  })
-}
-
-fn Files.expect_report(self, options: Str, report: Str) {
-  @expect_result(options, CommandResult { stdout: report })
-}
-
-fn Files.expect_refusal(self, message: Str) {
-  @expect_result("", CommandResult { exit_code: 1, stderr: "mass-balance: r: {message}\n" })
-}
+const two_years: List<Text> = ["2023-09-30,summer", "2024-09-30,summer", "2025-09-30,summer"]
 
 test "a rejected length doesn't cost the stake its year" with scenarios {
   files = Files {
+    ..two_stakes,
     readings: [
       "A,2024-09-30,0.4,0,,,",
       "A,2025-06-15,85,0,,,yes",
@@ -64,6 +47,7 @@ test "a rejected length doesn't cost the stake its year" with scenarios {
 
 test "a rejected row doesn't stand for the period's end" with scenarios {
   files = Files {
+    ..two_stakes,
     stakes: ["A,2500", "B,2900", "C,2700"],
     readings: [
       "A,2024-09-30,0.4,0,,,",
@@ -100,6 +84,7 @@ test "a rejected row doesn't stand for the period's end" with scenarios {
 
 test "rejected rows can hold anything, and share a day with a reading" with scenarios {
   files = Files {
+    ..two_stakes,
     readings: [
       "A,2024-09-30,0.4,0,,,",
       "A,2025-04-30,leaning,?,4000,,yes",
@@ -134,7 +119,8 @@ test "rejected rows can hold anything, and share a day with a reading" with scen
 
 test "rejected rows don't count toward the default period" with scenarios {
   files = Files {
-    header: "rejected,stake,date,exposed_m,snow_depth_m,snow_density_kg_m3,redrilled",
+    ..two_stakes,
+    reading_header: "rejected,{reading_header}",
     readings: [
       "yes,A,2024-09-12,0.1,0,,",
       ",A,2024-09-30,0.4,0,,",
@@ -168,6 +154,7 @@ test "rejected rows don't count toward the default period" with scenarios {
 
 test "a rejected row doesn't stand for an end of summer" with scenarios {
   files = Files {
+    ..two_stakes,
     readings: [
       "A,2023-09-30,0.4,0,,,",
       "A,2024-09-30,2.4,0,,,",
@@ -178,10 +165,11 @@ test "a rejected row doesn't stand for an end of summer" with scenarios {
       "B,2024-10-01,2.2,0.8,500,,",
       "B,2025-09-30,3.6,0,,,",
     ],
+    seasons: two_years,
   }
 
   files.expect_report(
-    "--seasons y",
+    "",
     """
       Mass balance from 2023-09-30 to 2025-09-30
       Balances are in metres of water equivalent (m w.e.), and a gain is positive.
@@ -196,6 +184,7 @@ test "a rejected row doesn't stand for an end of summer" with scenarios {
 
 test "a value that's neither yes nor no is refused at its line" with scenarios {
   files = Files {
+    ..two_stakes,
     readings: [
       "A,2024-09-30,0.4,0,,,",
       "A,2025-09-30,3.2,0,,,",
@@ -205,11 +194,15 @@ test "a value that's neither yes nor no is refused at its line" with scenarios {
     ],
   }
 
-  files.expect_refusal("line 6: rejected is \"maybe\", but must be yes, no or empty")
+  files.expect_refusal(
+    "",
+    "readings.csv: line 6: rejected is \"maybe\", but must be yes, no or empty",
+  )
 }
 
 test "a rejected row's stake has to be listed" with scenarios {
   files = Files {
+    ..two_stakes,
     readings: [
       "A,2024-09-30,0.4,0,,,",
       "A,2025-09-30,3.2,0,,,",
@@ -220,22 +213,31 @@ test "a rejected row's stake has to be listed" with scenarios {
     ],
   }
 
-  files.expect_refusal("line 7: stake is \"Z\", but must be a name from the stakes file")
+  files.expect_refusal(
+    "",
+    "readings.csv: line 7: stake is \"Z\", but must be a name from the stakes file",
+  )
 }
 
 test "a second rejected column is refused at its line" with scenarios {
-  files = Files { header: "Rejected,{header}", readings: [",A,2024-09-30,0.4,0,,,"] }
-  files.expect_refusal("line 1: more than one column is headed rejected")
+  files = Files {
+    ..two_stakes,
+    reading_header: "Rejected,{header_with_rejected}",
+    readings: [",A,2024-09-30,0.4,0,,,"],
+  }
+
+  files.expect_refusal("", "readings.csv: line 1: more than one column is headed rejected")
 }
 
 test "a file with only rejected rows has no readings" with scenarios {
-  files = Files { readings: ["A,2024-09-30,0.4,0,,,yes", "A,2025-09-30,3.2,0,,,yes"] }
-  files.expect_refusal("there are no readings")
+  files = Files { ..two_stakes, readings: ["A,2024-09-30,0.4,0,,,yes", "A,2025-09-30,3.2,0,,,yes"] }
+  files.expect_refusal("", "readings.csv: there are no readings")
 }
 
 // Stake A loses 2 m of ice by July, and is reset by less than the 2 m that then melt. So if the
 // rejected row were only skipped, no limit would notice.
 const rejected_redrill = Files {
+  ..two_stakes,
   readings: [
     "A,2024-09-30,0.4,0,,,",
     "A,2025-07-01,2.4,0,,no,",
@@ -271,7 +273,7 @@ test "a redrill whose reading is rejected doesn't hide melt" with scenarios {
 test "a rejected redrill is joined to a reading within the gap, whether it's marked or not"
     with scenarios {
   again = each("A,2025-07-01,1.0,0,,yes,", "A,2025-07-04,1.0,0,,yes,", "A,2025-07-04,1.0,0,,,")
-  files = Files { readings: rejected_redrill.readings + [again] }
+  files = Files { ..two_stakes, readings: rejected_redrill.readings + [again] }
   files.expect_report(
     "",
     """
@@ -294,9 +296,14 @@ test "a rejected redrill is joined to a reading within the gap, whether it's mar
 }
 
 test "a rejected redrill costs a stake only the year that spans it" with scenarios {
-  files = Files { readings: rejected_redrill.readings + ["A,2023-09-30,-0.6,0,,,"] }
+  files = Files {
+    ..two_stakes,
+    readings: rejected_redrill.readings + ["A,2023-09-30,-0.6,0,,,"],
+    seasons: two_years,
+  }
+
   files.expect_report(
-    "--seasons y",
+    "",
     """
       Mass balance from 2023-09-30 to 2025-09-30
       Balances are in metres of water equivalent (m w.e.), and a gain is positive.

@@ -1,26 +1,6 @@
 // The whole output for small glaciers that were read for several years.
-import server/scenarios { CommandResult, run_command }
-import ./main
-
-// The rows of each file, without its header.
-data Files { stakes: List<Text>, readings: List<Text>, bands: List<Text>, seasons: List<Text> }
-
-fn Files.expect_result(self, options: Str, expected: CommandResult) {
-  stakes = "stake,elevation_m\n{@stakes.join("\n")}\n"
-  readings =
-    "stake,date,exposed_m,snow_depth_m,snow_density_kg_m3,redrilled\n{@readings.join("\n")}\n"
-  bands = "bottom_m,top_m,area_km2\n{@bands.join("\n")}\n"
-  seasons = "date,end_of\n{@seasons.join("\n")}\n"
-
-  files: [(Str, [u8])] = [("s", stakes), ("r", readings), ("b", bands), ("y", seasons)]
-  scenarios.run(main.main, autostart: false, files: files, () => {
-    expect run_command("--stakes s --readings r --bands b --seasons y {options}") == expected
-  })
-}
-
-fn Files.expect_report(self, options: Str, report: Str) {
-  @expect_result(options, CommandResult { stdout: report })
-}
+import server/scenarios { CommandResult }
+import ./harness { Files }
 
 // Stake C keeps snow for two summers, and then loses it all.
 const three_years = Files {
@@ -174,11 +154,11 @@ test "a year's second end of winter is refused at its line" with scenarios {
     seasons: ["2022-09-30,summer", "2023-04-30,winter", "2023-09-30,summer", "2023-05-20,winter"],
   }
 
-  files.expect_result(each("", "--to 2023-09-30"), CommandResult {
+  expect files.run(each("", "--to 2023-09-30")) == CommandResult {
     exit_code: 1,
-    stderr: "mass-balance: y: line 5: the year from 2022-09-30 to 2023-09-30 already has an end of "
-      + "winter, at line 3\n",
-  })
+    stderr: "mass-balance: seasons.csv: line 5: the year from 2022-09-30 to 2023-09-30 already has "
+      + "an end of winter, at line 3\n",
+  }
 }
 
 test "the record has a row for each year" with scenarios {
@@ -249,7 +229,7 @@ test "a figure that lacks a date or a usable stake is a dash" with scenarios {
 
 test "--csv prints the record's rows, and names the stakes left out on standard error"
     with scenarios {
-  patchy.expect_result("--csv", CommandResult {
+  expect patchy.run("--csv") == CommandResult {
     stdout: """
       from,to,winter_m_we,summer_m_we,annual_m_we,cumulative_m_we,ela_m,aar_percent,extrapolated_km2
       2020-09-30,2021-09-30,0.800000,-0.100000,0.700000,0.700000,<2500,100.0,4.000000
@@ -267,7 +247,7 @@ test "--csv prints the record's rows, and names the stakes left out on standard 
       2023-09-30 to 2024-09-30: Stake B is left out: it wasn't read on or near 2023-09-30.
 
       """,
-  })
+  }
 }
 
 test "with no year's Annual there's no record, even if there's a Winter" with scenarios {
@@ -276,7 +256,7 @@ test "with no year's Annual there's no record, even if there's a Winter" with sc
     seasons: ["2022-09-30,summer", "2023-04-30,winter", "2023-08-31,summer"],
   }
 
-  files.expect_result(each("", "--csv"), CommandResult {
+  expect files.run(each("", "--csv")) == CommandResult {
     exit_code: 1,
     stderr: """
       2022-09-30 to 2023-08-31: Stake A is left out: it wasn't read on or near 2023-08-31.
@@ -285,5 +265,5 @@ test "with no year's Annual there's no record, even if there's a Winter" with sc
       mass-balance: no stake is usable for a whole year from 2022-09-30 to 2023-08-31; see --seasons and --slack
 
       """,
-  })
+  }
 }
