@@ -1,8 +1,9 @@
-// Makes up three years of a field book, and works out its firn from the rules in README.md, as a
-// pile of slices that are each a centimetre thick. It calls none of the program's code but main.
+// Makes up three years of a field book, for two tests. One works out the firn from the rules in
+// README.md, as a pile of slices that are each a centimetre thick. The other compares each year of
+// the record with what --from and --to print. They call none of the program's code but main.
 import time
-import server/scenarios { run_command }
-import ./main
+import server/scenarios
+import ./harness { Files, header_with_rejected }
 
 type Snow = Int where 0 <= it <= 80  // Lengths are in centimetres.
 type Rise = Int where -90 <= it <= 30
@@ -166,29 +167,26 @@ fn gain_between(entries: [Entry], start: Int, end: Int, slack: Int) -> Gain? {
 }
 
 // Stake n stands at 2000 + 100 n metres.
-fn with_field_book(sites: [Site], winter_ends: [Int], scene: fn()) {
-  var stakes = "stake,elevation_m\n"
-  var readings = "stake,date,exposed_m,snow_depth_m,snow_density_kg_m3,redrilled,rejected\n"
+fn files_for(sites: [Site], winter_ends: [Int]) -> Files {
+  var stakes = List<Text>(), readings = List<Text>()
   for name, site in sites {
-    stakes.add("{name},{2000 + 100 * name}\n")
+    stakes.push("{name},{2000 + 100 * name}")
     for at, entry in site.rows() {
-      readings.add("{name},{date(entry.day)},{metres(entry.exposed)},{metres(entry.snow)},")
-      readings.add("{entry.density},{entry.is_marked},{at == site.rejected}\n")
+      readings.push(
+        "{name},{date(entry.day)},{metres(entry.exposed)},{metres(entry.snow)},"
+          + "{entry.density},{entry.is_marked},{at == site.rejected}"
+      )
     }
   }
 
-  var seasons = "date,end_of\n"
-  for day in winter_ends { seasons.add("{date(day)},winter\n") }
-  for day in reverse summer_ends { seasons.add("{date(day)},summer\n") }
+  var seasons = winter_ends.map(day => "{date(day)},winter")
+  for day in reverse summer_ends { seasons.push("{date(day)},summer") }
 
-  bands = "bottom_m,top_m,area_km2\n1950,2120,1\n2120,2250,3\n"
-  files: [(Str, [u8])] = [("s", stakes), ("r", readings), ("b", bands), ("y", seasons)]
-  scenarios.run(main.main, autostart: false, files: files, scene)
+  bands: List<Text> = ["1950,2120,1", "2120,2250,3"]
+  Files { stakes, reading_header: header_with_rejected, readings, bands, seasons }
 }
 
-fn command(slack: Int) -> Text {
-  "--stakes s --readings r --bands b --seasons y --max-ice-rise {metres(max_rise)} --slack {slack}"
-}
+fn options(slack: Int) -> Text { "--max-ice-rise {metres(max_rise)} --slack {slack}" }
 
 // The report shows three places.
 fn shows(word: Str, grams: Int) -> Bool {
@@ -205,21 +203,19 @@ test "a period's snow, firn and ice agree with a pile of slices" (
   end = 100 * max(one, other)
   if start == end { return }
 
-  with_field_book(sites, [], () => {
-    outcome = run_command("{command(slack)} --from {date(start)} --to {date(end)}")
-    lines =
-      (outcome.stdout + outcome.stderr).lines().map(line => line.words().map(word => "{word}"))
-    for name, site in sites {
-      gain = gain_between(site.entries(), start, end, slack) else {
-        expect lines.any(words => words.first_items(4).join(" ") == "Stake {name} is left")
-        continue
-      }
-
-      words = lines.first_where(each => each.first() == "{name}") else panic("the stake is usable")
-      expect shows(words[5], gain.snow) and shows(words[6], gain.firn) and shows(words[7], gain.ice)
-      expect shows(words[8], gain.snow + gain.firn + gain.ice)
+  files = files_for(sites, [])
+  outcome = files.run("{options(slack)} --from {date(start)} --to {date(end)}")
+  lines = (outcome.stdout + outcome.stderr).lines().map(line => line.words().map(word => "{word}"))
+  for name, site in sites {
+    gain = gain_between(site.entries(), start, end, slack) else {
+      expect lines.any(words => words.first_items(4).join(" ") == "Stake {name} is left")
+      continue
     }
-  })
+
+    words = lines.first_where(each => each.first() == "{name}") else panic("the stake is usable")
+    expect shows(words[5], gain.snow) and shows(words[6], gain.firn) and shows(words[7], gain.ice)
+    expect shows(words[8], gain.snow + gain.firn + gain.ice)
+  }
 }
 
 type Exact = Decimal(6)
@@ -227,8 +223,8 @@ type Exact = Decimal(6)
 // What --from and --to give.
 data Total { balance: Exact?, extrapolated: Exact?, left_out: Text }
 
-fn total_between(start: Int, end: Int, slack: Int) -> Total {
-  outcome = run_command("{command(slack)} --csv --from {date(start)} --to {date(end)}")
+fn total_between(files: Files, start: Int, end: Int, slack: Int) -> Total {
+  outcome = files.run("{options(slack)} --csv --from {date(start)} --to {date(end)}")
   reasons = outcome.stderr.lines().filter(line => line.starts_with("Stake"))
   left_out = reasons.map(line => "{date(start)} to {date(end)}: {line}\n").join("")
 
@@ -248,47 +244,46 @@ test "a year's figures are those that --from and --to give" (
   slack: Slack,
 ) with scenarios {
   winter_ends = [0, 1, 2].filter(year => not lacks_winter[year]).map(year => 300 * year + 100)
-  with_field_book(sites, winter_ends, () => {
-    outcome = run_command("{command(slack)} --csv")
-    rows = outcome.stdout.lines()
+  files = files_for(sites, winter_ends)
+  outcome = files.run("{options(slack)} --csv")
+  rows = outcome.stdout.lines()
 
-    var left_out = "", cumulative: Exact? = 0, expected = List<List<Text>>(), has_annual = false
-    for year in 0..3 {
-      start = 300 * year
-      winter = if lacks_winter[year] {
-        Total { balance: none, extrapolated: none, left_out: "" }
-      } else {
-        total_between(start, start + 100, slack)
-      }
-
-      annual = total_between(start, start + 300, slack)
-      left_out.add(winter.left_out + annual.left_out)
-      has_annual = has_annual or annual.balance is not none
-      cumulative = plus(cumulative, annual.balance)
-      summer = plus(annual.balance, winter.balance.map(early => -early))
-      extrapolated = [winter.extrapolated, annual.extrapolated].filter_map(area => area).max()
-      expected.push([
-        "{date(start)}",
-        "{date(start + 300)}",
-        cell(winter.balance),
-        cell(summer),
-        cell(annual.balance),
-        cell(cumulative),
-        cell(extrapolated),
-      ])
+  var left_out = "", cumulative: Exact? = 0, expected = List<List<Text>>(), has_annual = false
+  for year in 0..3 {
+    start = 300 * year
+    winter = if lacks_winter[year] {
+      Total { balance: none, extrapolated: none, left_out: "" }
+    } else {
+      total_between(files, start, start + 100, slack)
     }
 
-    if not has_annual {
-      expect outcome.exit_code == 1 and outcome.stdout == ""
-      expect outcome.stderr.starts_with(left_out + "mass-balance: no stake is usable")
-      return
-    }
+    annual = total_between(files, start, start + 300, slack)
+    left_out.add(winter.left_out + annual.left_out)
+    has_annual = has_annual or annual.balance is not none
+    cumulative = plus(cumulative, annual.balance)
+    summer = plus(annual.balance, winter.balance.map(early => -early))
+    extrapolated = [winter.extrapolated, annual.extrapolated].filter_map(area => area).max()
+    expected.push([
+      "{date(start)}",
+      "{date(start + 300)}",
+      cell(winter.balance),
+      cell(summer),
+      cell(annual.balance),
+      cell(cumulative),
+      cell(extrapolated),
+    ])
+  }
 
-    expect outcome.exit_code == 0 and outcome.stderr == left_out and rows.size == 4
-    for year, cells in expected {
-      printed = rows[year + 1].split(',').map(each => "{each}")
-      expect printed[..6] == cells[..6] and printed[8] == cells[6]
-      expect printed[6..8].all(figure => figure.is_empty() == cells[4].is_empty())
-    }
-  })
+  if not has_annual {
+    expect outcome.exit_code == 1 and outcome.stdout == ""
+    expect outcome.stderr.starts_with(left_out + "mass-balance: no stake is usable")
+    return
+  }
+
+  expect outcome.exit_code == 0 and outcome.stderr == left_out and rows.size == 4
+  for year, cells in expected {
+    printed = rows[year + 1].split(',').map(each => "{each}")
+    expect printed[..6] == cells[..6] and printed[8] == cells[6]
+    expect printed[6..8].all(figure => figure.is_empty() == cells[4].is_empty())
+  }
 }

@@ -52,4 +52,4 @@ pub fn refusal(exit_code: u8, message: Str) -> CommandResult {
   CommandResult { exit_code, stderr: "mass-balance: {message}\n" }
 }
 
-fn file_text(header: Str, rows: [Text]) -> Text { "{header}\n{rows.join("\n")}\n" }
+pub fn file_text(header: Str, rows: [Text]) -> Text { "{header}\n{rows.join("\n")}\n" }

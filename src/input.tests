@@ -1,15 +1,14 @@
+import ./harness { band_header, header_with_rejected, reading_header, season_header, stake_header }
 import ./units { Exposed }
 
-fn stakes_in(rows: Str) -> Map<Text, Elevation> { parse_stakes("stake,elevation_m\n{rows}") }
+fn stakes_in(rows: Str) -> Map<Text, Elevation> { parse_stakes("{stake_header}\n{rows}") }
 
-fn bands_in(rows: Str) -> List<Band> { parse_bands("bottom_m,top_m,area_km2\n{rows}") }
-
-const reading_header = "stake,date,exposed_m,snow_depth_m,snow_density_kg_m3,redrilled\n"
+fn bands_in(rows: Str) -> List<Band> { parse_bands("{band_header}\n{rows}") }
 
 // The readings of the only stake, which is A.
 fn readings_in(rows: Str, snow_density: Density? = none) -> List<Reading> {
   parse_readings(
-    reading_header + rows,
+    "{reading_header}\n{rows}",
     stakes_in("A,2500"),
     snow_density,
     redrill_gap: 3,
@@ -38,7 +37,7 @@ test "an elevation is from -1,000 to 10,000 m" {
 
 test "stakes are listed from the lowest up, and then by name, each with its own readings" {
   found = parse_readings(
-    reading_header + "A,2025-05-01,1,0,,\nD,2025-05-01,4,0,,\nB,2025-05-01,2,0,,",
+    "{reading_header}\nA,2025-05-01,1,0,,\nD,2025-05-01,4,0,,\nB,2025-05-01,2,0,,",
     stakes_in("D,2500\nA,3000\nC,900\nB,2500"),
     none,
     redrill_gap: 3,
@@ -99,7 +98,7 @@ test "a measured density reaches the readings that it's joined to, and no others
     rows.push("A,2025-05-{day.zero_pad(2)},1,2,{density},{mark}")
   }
 
-  text = reading_header + rows.join("\n")
+  text = "{reading_header}\n{rows.join("\n")}"
   found = parse_readings(text, stakes_in("A,2500"), 500, redrill_gap)[0].readings
   for at in 0..pits.size {
     sources = List
@@ -159,9 +158,9 @@ test "a reading that would have to be guessed at is refused" {
   expect readings_in("A,2025-05-01,1,0,,\n{row}") fails Mistake { line: 3, .. }
 }
 
-// Likewise, for rows that end with a cell for `rejected`.
+// The readings that stake A keeps, from rows that end with a cell for `rejected`.
 fn readings_kept(rows: [Text], snow_density: Density? = none) -> List<Reading> {
-  text = "{reading_header.trim()},rejected\n{rows.join("\n")}"
+  text = "{header_with_rejected}\n{rows.join("\n")}"
   parse_readings(text, stakes_in("A,2500"), snow_density, redrill_gap: 3)[0].readings
 }
 
@@ -195,7 +194,7 @@ test "however its heading is dressed up, a file is refused or its rejected row i
 
   heading.add(suffixes.map(affix => affix.text).join(""))
 
-  var headings = reading_header.trim().split(',').map(name => "{name}")
+  var headings = reading_header.split(',').map(name => "{name}")
   var cells: List<Text> = ["A", "2025-05-01", "8.5", "0", "", ""]
   headings.insert(column, heading)
   cells.insert(column, "yes")
@@ -317,7 +316,7 @@ test "wherever redrilled is left empty, a file is refused or no step is measured
   }
 
   rows = rows[rotation % rows.size..] + rows[..rotation % rows.size]
-  text = "{reading_header.trim()},rejected\n{rows.join("\n")}"
+  text = "{header_with_rejected}\n{rows.join("\n")}"
   found = parse_readings(text, stakes_in("A,2500\nB,2600"), none, redrill_gap: 3) catch mistake {
     expect mistake.line is some(line) and rows.find_where(row => in_doubt.has(row)) == line - 2
     return
@@ -366,7 +365,7 @@ test "whatever its notes hold, a file is refused or gives every reading" (
   visits: [Visit; 4],
   note_column: Column,
 ) {
-  var headings = reading_header.trim().split(',').map(name => "{name}")
+  var headings = reading_header.split(',').map(name => "{name}")
   headings.insert(note_column, "note")
 
   var text = headings.join(","), written = List<(Int, Exposed)>()
@@ -392,7 +391,7 @@ test "whatever its notes hold, a file is refused or gives every reading" (
 
 // Each year as its start, its end of winter and its end.
 fn years_in(rows: [Str]) -> List<Text> {
-  parse_seasons("date,end_of\n{rows.join("\n")}").map(year => {
+  parse_seasons("{season_header}\n{rows.join("\n")}").map(year => {
     winter_end = year.winter().map(winter => "{winter.end}") else "-"
     "{year.whole.start} {winter_end} {year.whole.end}"
   })

@@ -1,13 +1,12 @@
 // These tests run the real main on a simulated machine, which starts with the example's files.
 import server/scenarios { CommandResult, read_file, run_command, write_file }
+import ./harness { band_header, file_text, reading_header, refusal, stake_header }
 
 const example_stakes: [u8] = embed "../example/stakes.csv"
 const example_readings: [u8] = embed "../example/readings.csv"
 const example_bands: [u8] = embed "../example/bands.csv"
 const example_report: [u8] = embed "../example/report.txt"
 const example_record: [(Str, [u8])] = embed "../example/record/"
-
-const reading_header = "stake,date,exposed_m,snow_depth_m,snow_density_kg_m3,redrilled\n"
 
 fn with_example(scene: fn()) {
   files: [(Str, [u8])] = [
@@ -22,9 +21,7 @@ fn run_with(options: Str) -> CommandResult {
   run_command("--stakes stakes.csv --readings readings.csv --bands bands.csv {options}")
 }
 
-fn refusal(exit_code: u8, message: Str) -> CommandResult {
-  CommandResult { exit_code, stderr: "mass-balance: {message}\n" }
-}
+fn write_readings(rows: [Text]) { write_file("readings.csv", file_text(reading_header, rows)) }
 
 test "the example's year" with scenarios {
   with_example(() => {
@@ -72,9 +69,8 @@ test "a stake that's left out doesn't count toward the range of the stakes" with
 
 test "a stake that's far outside the bands still counts toward the default period" with scenarios {
   with_example(() => {
-    write_file("stakes.csv", "stake,elevation_m\nS1,245\nS2,2700\n")
-    rows = ["S1,2025-05-01,1,0,,", "S2,2025-05-03,1,0,,", "S2,2025-09-01,2,0,,"]
-    write_file("readings.csv", reading_header + rows.join("\n"))
+    write_file("stakes.csv", "{stake_header}\nS1,245\nS2,2700\n")
+    write_readings(["S1,2025-05-01,1,0,,", "S2,2025-05-03,1,0,,", "S2,2025-09-01,2,0,,"])
 
     outcome = run_with("--csv")
     expect outcome.stdout.contains("glacier,2025-05-01,2025-09-01,,,5.000000,-0.900000,")
@@ -85,7 +81,7 @@ test "a stake that's far outside the bands still counts toward the default perio
 
 test "a stake in a wide gap between the bands is used" with scenarios {
   with_example(() => {
-    write_file("bands.csv", "bottom_m,top_m,area_km2\n5000,5100,1\n1000,1100,1\n")
+    write_file("bands.csv", "{band_header}\n5000,5100,1\n1000,1100,1\n")
     expect run_with("--csv").stderr
       == "Stake S3 is left out: it wasn't read just before its redrill on 2025-09-27.\n"
   })
@@ -93,10 +89,10 @@ test "a stake in a wide gap between the bands is used" with scenarios {
 
 test "the options' densities and limit are used" with scenarios {
   with_example(() => {
-    write_file("readings.csv", reading_header + "S1,2025-05-01,1,1,,\nS1,2025-09-01,3,0,,\n")
+    write_readings(["S1,2025-05-01,1,1,,", "S1,2025-09-01,3,0,,"])
     expect run_with("--snow-density 500 --ice-density 917").stdout.contains("-0.500  -0.917")
 
-    write_file("readings.csv", reading_header + "S1,2025-05-01,2,0,,\nS1,2025-09-01,1,0,,\n")
+    write_readings(["S1,2025-05-01,2,0,,", "S1,2025-09-01,1,0,,"])
     expect run_with("").stderr.contains("S1 is left out: its ice rose 1.000 m")
     expect run_with("--max-ice-rise 1").stdout.contains("Glacier: +0.900 m w.e.")
   })
@@ -104,10 +100,10 @@ test "the options' densities and limit are used" with scenarios {
 
 test "ice can drop by 15 m between two visits, unless the limit is raised" with scenarios {
   with_example(() => {
-    write_file("readings.csv", reading_header + "S1,2025-05-01,0,0,,\nS1,2025-09-01,15,0,,\n")
+    write_readings(["S1,2025-05-01,0,0,,", "S1,2025-09-01,15,0,,"])
     expect run_with("").stdout.contains("Glacier: -13.500 m w.e.")
 
-    write_file("readings.csv", reading_header + "S1,2025-05-01,0,0,,\nS1,2025-09-01,15.001,0,,\n")
+    write_readings(["S1,2025-05-01,0,0,,", "S1,2025-09-01,15.001,0,,"])
     expect run_with("").stderr.contains("S1 is left out: its ice dropped 15.001 m")
     expect run_with("--max-ice-drop 16").stdout.contains("Glacier: -13.501 m w.e.")
   })
@@ -116,11 +112,10 @@ test "ice can drop by 15 m between two visits, unless the limit is raised" with 
 test "a redrill isn't snowfall when only one of its rows gives the snow's density" with scenarios {
   with_example(() => {
     // The winter's snow all melts again, and no ice does.
-    rows = [
+    write_readings([
       "S1,2024-09-01,3,0,,", "S1,2025-05-01,1,2,450,", "S1,2025-05-01,2,2,,yes",
       "S1,2025-09-01,4,0,,",
-    ]
-    write_file("readings.csv", reading_header + rows.join("\n"))
+    ])
     expect run_with("--snow-density 350").stdout.contains("Glacier: 0.000 m w.e.")
   })
 }
@@ -146,8 +141,8 @@ test "the report gives the period that was asked for, and each stake its own dat
 
 test "--csv keeps every place of a band's heights and areas" with scenarios {
   with_example(() => {
-    write_file("readings.csv", reading_header + "S1,2025-05-01,1,0,,\nS1,2025-09-01,2,0,,\n")
-    write_file("bands.csv", "bottom_m,top_m,area_km2\n2400.5,2433.125,0.123456\n")
+    write_readings(["S1,2025-05-01,1,0,,", "S1,2025-09-01,2,0,,"])
+    write_file("bands.csv", "{band_header}\n2400.5,2433.125,0.123456\n")
     expect run_with("--csv").stdout.lines()[1]
       == "band,2025-05-01,2025-09-01,2400.5,2433.125,0.123456,-0.900000,-111110,0.123456,below"
   })
@@ -156,11 +151,8 @@ test "--csv keeps every place of a band's heights and areas" with scenarios {
 test "a stake with only a redrill is named, and its name can't forge a line" with scenarios {
   with_example(() => {
     name = "\"A\nGlacier\""
-    write_file("stakes.csv", "stake,elevation_m\n{name},2450\n")
-    write_file(
-      "readings.csv",
-      reading_header + "{name},2025-05-01,3,0,,\n{name},2025-05-02,1,0,,yes\n",
-    )
+    write_file("stakes.csv", "{stake_header}\n{name},2450\n")
+    write_readings(["{name},2025-05-01,3,0,,", "{name},2025-05-02,1,0,,yes"])
     expect run_with("").stderr.lines()[0]
       == "Stake A\u{fffd}Glacier is left out: it has no two visits to compare in this period."
   })
@@ -171,23 +163,23 @@ test "a period needs two dates, in order" with scenarios {
     expect run_with("--from 2025-09-27")
       == refusal(1, "the period from 2025-09-27 to 2025-09-27 has to end after it starts")
 
-    write_file("readings.csv", reading_header)
+    write_readings([])
     expect run_with("") == refusal(1, "readings.csv: there are no readings")
   })
 }
 
 test "a mistake in a file is refused with its place" with scenarios {
   with_example(() => {
-    write_file("bands.csv", "bottom_m,top_m,area_km2\n2000,2200,1\n2100,2300,1\n")
+    write_file("bands.csv", "{band_header}\n2000,2200,1\n2100,2300,1\n")
     expect run_with("") == refusal(1, "bands.csv: line 3: this band overlaps the one at line 2")
 
     write_file("readings.csv", reading_header.replace("redrilled", "redrill"))
     expect run_with("") == refusal(
       1,
-      "readings.csv: there's no column redrilled; the first line needs {reading_header.trim()}",
+      "readings.csv: there's no column redrilled; the first line needs {reading_header}",
     )
 
-    write_file("stakes.csv", "stake,elevation_m\nS1,2450\nS1,2700\n")
+    write_file("stakes.csv", "{stake_header}\nS1,2450\nS1,2700\n")
     expect run_with("") == refusal(1, "stakes.csv: line 3: stake S1 is listed twice")
   })
 }
@@ -197,7 +189,7 @@ test "ditto marks in a column of notes don't hide a redrill" with scenarios {
     write_file(
       "readings.csv",
       """
-        stake,date,exposed_m,snow_depth_m,snow_density_kg_m3,redrilled,note
+        {reading_header},note
         S1,2025-05-01,1,0,,,wet ice
         S1,2025-07-01,3,0,,,"
         S1,2025-07-01,1,0,,yes,"
@@ -230,7 +222,7 @@ test "a wrong command line or a missing file exits with 2" with scenarios {
 
 test "--help names the readings' optional column" with scenarios {
   with_example(() => {
-    expect run_command("--help").stdout.contains("{reading_header.trim()}[,rejected]")
+    expect run_command("--help").stdout.contains("{reading_header}[,rejected]")
   })
 }
 

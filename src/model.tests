@@ -3,8 +3,8 @@
 // itself, adds up the glacier in thin slices, and calls none of the program's code but main.
 import csv
 import time
-import server/scenarios { run_command }
-import ./main
+import server/scenarios
+import ./harness { Files, header_with_rejected }
 
 // Elevations are counted in slices of 10 m. With so few, stakes and bands' edges often coincide.
 type Level = Int where 0 <= it <= 12
@@ -432,10 +432,10 @@ test "the command recovers a made-up glacier's true balance" (
   options: Options,
   is_newest_first: Bool,
 ) with scenarios {
-  var band_file = "bottom_m,top_m,area_km2\n", edges: List<Int> = [0]
+  var bands = List<Text>(), edges: List<Int> = [0]
   for at, strip in strips {
     edges.push(edges[at] + strip.height)
-    band_file.add("{edges[at] * 10},{edges[at + 1] * 10},{F64(strip.area) / 100.0}\n")
+    bands.push("{edges[at] * 10},{edges[at + 1] * 10},{F64(strip.area) / 100.0}")
   }
 
   var slices = sites.map(site => Int(site.slice)), too_far: Name? = none
@@ -445,56 +445,50 @@ test "the command recovers a made-up glacier's true balance" (
     if moved.slices_further > 0 { too_far = moved.name }
   }
 
-  var stake_file = "stake,elevation_m\n", book = List<Text>(), logs = List<List<Entry>>()
+  var stakes = List<Text>(), book = List<Text>(), logs = List<List<Entry>>()
   for name, site in sites {
-    stake_file.add("{name},{slices[name] * 10}\n")
+    stakes.push("{name},{slices[name] * 10}")
     logs.push(visit_site(name, site, options, edit book))
   }
 
   if is_newest_first { book.reverse() }
-  reading_file =
-    "stake,date,exposed_m,snow_depth_m,snow_density_kg_m3,redrilled,rejected\n" + book.join("\n")
+  files = Files { stakes, reading_header: header_with_rejected, readings: book, bands }
+  outcome = files.run("{options.flags()} --csv")
 
-  files: [(Str, [u8])] = [("s", stake_file), ("r", reading_file), ("b", band_file)]
-  scenarios.run(main.main, autostart: false, files: files, () => {
-    command = "--stakes s --readings r --bands b{options.flags()}"
-    outcome = run_command("{command} --csv")
+  days = logs.flat_map(log => log.map(entry => entry.day))
+  start = options.from.day else days.min() else 0
+  end = options.to.day else days.max() else 0
+  if days.is_empty() or start >= end {
+    expect outcome.exit_code == 1 and outcome.stdout == ""
+    return
+  }
 
-    days = logs.flat_map(log => log.map(entry => entry.day))
-    start = options.from.day else days.min() else 0
-    end = options.to.day else days.max() else 0
-    if days.is_empty() or start >= end {
-      expect outcome.exit_code == 1 and outcome.stdout == ""
-      return
+  var truths = List<Truth>(), left_out = ""
+  for name in List.filled_by(sites.size, at => at).sorted_by(at => slices[at]) {
+    if too_far == name {
+      left_out.add("Stake {name} is left out: its elevation, {slices[name] * 10} m, ")
+      left_out.add("is more than 500 m outside the bands.\n")
+      continue
     }
 
-    var truths = List<Truth>(), left_out = ""
-    for name in List.filled_by(sites.size, at => at).sorted_by(at => slices[at]) {
-      if too_far == name {
-        left_out.add("Stake {name} is left out: its elevation, {slices[name] * 10} m, ")
-        left_out.add("is more than 500 m outside the bands.\n")
-        continue
-      }
+    truths.push(truth_at(name, slices[name], logs[name], start, end, options) catch e {
+      left_out.add("Stake {name} is left out: {e.reason}.\n")
+      continue
+    })
+  }
 
-      truths.push(truth_at(name, slices[name], logs[name], start, end, options) catch e {
-        left_out.add("Stake {name} is left out: {e.reason}.\n")
-        continue
-      })
-    }
+  if truths.is_empty() {
+    expect outcome.exit_code == 1 and outcome.stdout == ""
+    expect outcome.stderr.starts_with(left_out + "mass-balance: no stake is usable")
+    return
+  }
 
-    if truths.is_empty() {
-      expect outcome.exit_code == 1 and outcome.stdout == ""
-      expect outcome.stderr.starts_with(left_out + "mass-balance: no stake is usable")
-      return
-    }
+  expect outcome.exit_code == 0 and outcome.stderr == left_out
+  rows = csv.decode<Printed>(outcome.stdout, ',')
+  expect rows.all(row => row.from == date(start) and row.to == date(end))
+  check_rows(rows, truths, strips, edges)
 
-    expect outcome.exit_code == 0 and outcome.stderr == left_out
-    rows = csv.decode<Printed>(outcome.stdout, ',')
-    expect rows.all(row => row.from == date(start) and row.to == date(end))
-    check_rows(rows, truths, strips, edges)
-
-    report = run_command(command)
-    expect report.exit_code == 0 and report.stderr == ""
-    check_report(report.stdout, truths, left_out, rows)
-  })
+  report = files.run(options.flags())
+  expect report.exit_code == 0 and report.stderr == ""
+  check_report(report.stdout, truths, left_out, rows)
 }
