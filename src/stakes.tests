@@ -1,28 +1,4 @@
-import ./readings { Snow }
-import ./units { Exposed }
-
-const usual = Method {
-  ice_density: 900,
-  slack: 3,
-  redrill_gap: 3,
-  max_ice_rise: 0.5,
-  max_ice_drop: 15,
-  max_snow_change: 0.5,
-  has_seasons: false,
-  extent: Extent { bottom: 2000, top: 3000 },
-}
-
-fn july(day: Int) -> time.Date { time.Date.of(2025, 7, day) else panic("July has that day") }
-
-fn visit(day: Int, exposed: Exposed) -> Reading { Reading { date: july(day), exposed, snow: none } }
-
-fn redrill(day: Int, exposed: Exposed) -> Reading {
-  Reading { ..visit(day, exposed), is_redrilled: true }
-}
-
-fn under_snow(reading: Reading, depth: Depth) -> Reading {
-  Reading { ..reading, snow: Snow { depth, density: 400 } }
-}
+import ./samples { july, redrill, under_snow, usual, visit }
 
 fn balance(log: [Reading], start: Int, end: Int, method: Method = usual) -> Balance {
   Stake("A", 2500, log).balance(Period { start: july(start), end: july(end) }, method)

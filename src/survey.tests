@@ -1,28 +1,10 @@
-import ./glacier { Extent }
-import ./readings { Reading, Snow }
-import ./units { Exposed }
-
-const usual = Method {
-  ice_density: 900,
-  slack: 3,
-  redrill_gap: 3,
-  max_ice_rise: 0.5,
-  max_ice_drop: 15,
-  max_snow_change: 0.5,
-  has_seasons: false,
-  extent: Extent { bottom: 2000, top: 3000 },
-}
-
-fn july(day: Int) -> time.Date { time.Date.of(2025, 7, day) else panic("July has that day") }
-
-fn visit(day: Int, exposed: Exposed) -> Reading { Reading { date: july(day), exposed, snow: none } }
+import ./samples { july, under_snow, usual, visit }
 
 test "each usable stake keeps its own balance and elevation, around one that's left out" {
-  snowy = Reading { ..visit(30, 1), snow: Snow { depth: 1, density: 400 } }
   all = [
     Stake("low", 2000, [visit(1, 1), visit(30, 3)]),
     Stake("lost", 2500, [visit(1, 1)]),
-    Stake("high", 3000, [visit(1, 1), snowy]),
+    Stake("high", 3000, [visit(1, 1), under_snow(visit(30, 1), 1)]),
   ]
   measured = Survey(all, Period { start: july(1), end: july(30) }, usual)
   expect measured.left_out == [LeftOut { name: "lost", reason: :not_read_near(july(30)) }]
