@@ -137,109 +137,6 @@ test "real notes of several lines are read, however many commas a row's notes ha
   with_remarks(remarks, remarks).expect_total("", "-4.050")
 }
 
-// C's marked reading has this depth of snow, after 2 m. D starts from a new summer surface.
-fn redrilled_in_snow(depth: Str) -> Files {
-  Files {
-    stakes: ["A,2500", "B,2600", "C,2700", "D,3000"],
-    readings: [
-      "A,2024-09-30,3,0,,",
-      "A,2025-04-30,1,2,400,",
-      "A,2025-04-30,1,3,400,yes",
-      "A,2025-09-30,4,0,,",
-      "B,2024-09-30,3,0,,",
-      "B,2025-04-30,1,2,400,",
-      "B,2025-04-30,0.5,2.5,400,yes",
-      "B,2025-09-30,4,0,,",
-      "C,2024-09-30,3,0,,",
-      "C,2025-04-28,1,2,400,",
-      "C,2025-04-30,1,{depth},400,yes",
-      "C,2025-09-30,3,0,,",
-      "D,2024-09-30,3,0,,",
-      "D,2025-09-29,1.8,1.2,500,",
-      "D,2025-09-30,1.8,0,,yes",
-    ],
-    bands: ["2500,3000,2"],
-  }
-}
-
-test "snow that never fell doesn't melt" with scenarios {
-  redrilled_in_snow("1.499").expect_report(
-    "",
-    """
-      Mass balance from 2024-09-30 to 2025-09-30
-      Balances are in metres of water equivalent (m w.e.), and a gain is positive.
-
-      Stake  Elevation (m)  From        To          Redrills    Snow     Ice  Balance
-      B               2600  2024-09-30  2025-09-30         1  -0.200  -0.900   -1.100
-      D               3000  2024-09-30  2025-09-30         1  +0.600   0.000   +0.600
-      Stake A is left out: its snow changed from 2.000 m to 3.000 m at its redrill on 2025-04-30.
-      Stake C is left out: its snow changed from 2.000 m to 1.499 m at its redrill on 2025-04-30.
-
-      Band (m)      Area (km²)  Balance  Water (m³)  Extrapolated (km²)  Flag
-      2500 to 3000       2.000   -0.420    -840,000               0.400  partly below
-
-      Glacier: -0.420 m w.e. over 2.000 km², or 840,000 m³ of water lost.
-      Extrapolated: 0.400 km² (20.0%) is outside the range of usable stakes, 2600 to 3000 m.
-
-      """,
-  )
-}
-
-test "--max-snow-change sets how far the snow can differ across a redrill" with scenarios {
-  redrilled_in_snow("1.25").expect_report(
-    "--max-snow-change 0.75",
-    """
-      Mass balance from 2024-09-30 to 2025-09-30
-      Balances are in metres of water equivalent (m w.e.), and a gain is positive.
-
-      Stake  Elevation (m)  From        To          Redrills    Snow     Ice  Balance
-      B               2600  2024-09-30  2025-09-30         1  -0.200  -0.900   -1.100
-      C               2700  2024-09-30  2025-09-30         1  +0.300  -0.675   -0.375
-      D               3000  2024-09-30  2025-09-30         1  +0.600   0.000   +0.600
-      Stake A is left out: its snow changed from 2.000 m to 3.000 m at its redrill on 2025-04-30.
-
-      Band (m)      Area (km²)  Balance  Water (m³)  Extrapolated (km²)  Flag
-      2500 to 3000       2.000   -0.300    -600,000               0.400  partly below
-
-      Glacier: -0.300 m w.e. over 2.000 km², or 600,000 m³ of water lost.
-      Extrapolated: 0.400 km² (20.0%) is outside the range of usable stakes, 2600 to 3000 m.
-
-      """,
-  )
-}
-
-test "with --seasons, a marked row with no snow doesn't wipe out the firn unnoticed"
-    with scenarios {
-  files = Files {
-    stakes: ["A,2900", "B,2500"],
-    readings: [
-      "A,2022-09-30,3,0,,",
-      "A,2023-09-30,1,2,500,",
-      "A,2023-10-02,1,0,,yes",
-      "A,2024-09-30,2,0,,",
-      "B,2022-09-30,1,0,,",
-      "B,2023-09-30,3,0,,",
-      "B,2024-09-30,6,0,,",
-    ],
-    bands: ["2500,2900,1"],
-    seasons: ["2022-09-30,summer", "2023-09-30,summer", "2024-09-30,summer"],
-  }
-
-  files.expect_report(
-    "",
-    """
-      Mass balance from 2022-09-30 to 2024-09-30
-      Balances are in metres of water equivalent (m w.e.), and a gain is positive.
-
-      From        To          Winter  Summer  Annual  Cumulative  ELA (m)  AAR (%)  Extrapolated (km²)
-      2022-09-30  2023-09-30       -       -  -0.400      -0.400     2757     35.7               0.000
-      2023-09-30  2024-09-30       -       -  -2.700      -3.100    >2500      0.0               1.000
-      2023-09-30 to 2024-09-30: Stake A is left out: its snow changed from 2.000 m to 0.000 m at its redrill on 2023-10-02.
-
-      """,
-  )
-}
-
 const snow_since_2024 = Files {
   readings: [
     "A,2022-09-30,3,0,,",

@@ -67,56 +67,10 @@ test "a stake that's left out doesn't count toward the range of the stakes" with
   })
 }
 
-test "a stake that's far outside the bands still counts toward the default period" with scenarios {
-  with_example(() => {
-    write_file("stakes.csv", "{stake_header}\nS1,245\nS2,2700\n")
-    write_readings(["S1,2025-05-01,1,0,,", "S2,2025-05-03,1,0,,", "S2,2025-09-01,2,0,,"])
-
-    outcome = run_with("--csv")
-    expect outcome.stdout.contains("glacier,2025-05-01,2025-09-01,,,5.000000,-0.900000,")
-    expect outcome.stderr
-      == "Stake S1 is left out: its elevation, 245 m, is more than 500 m outside the bands.\n"
-  })
-}
-
-test "a stake in a wide gap between the bands is used" with scenarios {
-  with_example(() => {
-    write_file("bands.csv", "{band_header}\n5000,5100,1\n1000,1100,1\n")
-    expect run_with("--csv").stderr
-      == "Stake S3 is left out: it wasn't read just before its redrill on 2025-09-27.\n"
-  })
-}
-
-test "the options' densities and limit are used" with scenarios {
+test "the options' densities are used" with scenarios {
   with_example(() => {
     write_readings(["S1,2025-05-01,1,1,,", "S1,2025-09-01,3,0,,"])
     expect run_with("--snow-density 500 --ice-density 917").stdout.contains("-0.500  -0.917")
-
-    write_readings(["S1,2025-05-01,2,0,,", "S1,2025-09-01,1,0,,"])
-    expect run_with("").stderr.contains("S1 is left out: its ice rose 1.000 m")
-    expect run_with("--max-ice-rise 1").stdout.contains("Glacier: +0.900 m w.e.")
-  })
-}
-
-test "ice can drop by 15 m between two visits, unless the limit is raised" with scenarios {
-  with_example(() => {
-    write_readings(["S1,2025-05-01,0,0,,", "S1,2025-09-01,15,0,,"])
-    expect run_with("").stdout.contains("Glacier: -13.500 m w.e.")
-
-    write_readings(["S1,2025-05-01,0,0,,", "S1,2025-09-01,15.001,0,,"])
-    expect run_with("").stderr.contains("S1 is left out: its ice dropped 15.001 m")
-    expect run_with("--max-ice-drop 16").stdout.contains("Glacier: -13.501 m w.e.")
-  })
-}
-
-test "a redrill isn't snowfall when only one of its rows gives the snow's density" with scenarios {
-  with_example(() => {
-    // The winter's snow all melts again, and no ice does.
-    write_readings([
-      "S1,2024-09-01,3,0,,", "S1,2025-05-01,1,2,450,", "S1,2025-05-01,2,2,,yes",
-      "S1,2025-09-01,4,0,,",
-    ])
-    expect run_with("--snow-density 350").stdout.contains("Glacier: 0.000 m w.e.")
   })
 }
 

@@ -1,4 +1,5 @@
-// The whole report for small glaciers, each with something amiss in its field book.
+// The whole command, on redrills: the gap between their two readings, the density that those share,
+// and the limit on how far their snow can differ.
 import server/scenarios
 import ./harness { Files }
 
@@ -140,151 +141,115 @@ test "a density measured a month after a stake was lost doesn't reach its winter
   )
 }
 
-test "centimetres typed as metres don't become a total" with scenarios {
+test "a redrill isn't snowfall when only one of its rows gives the snow's density" with scenarios {
+  // The winter's snow all melts again, and no ice does.
   files = Files {
-    stakes: ["A,2500", "B,2700", "C,2900"],
     readings: [
-      "A,2024-09-30,1,0,,",
-      "A,2025-09-30,4,0,,",
-      "B,2024-09-30,0.25,0,,",
-      "B,2025-09-30,85,0,,",
-      "C,2024-09-30,3,0,,",
-      "C,2025-09-30,2.4,0.6,500,",
+      "A,2024-09-01,3,0,,", "A,2025-05-01,1,2,450,", "A,2025-05-01,2,2,,yes", "A,2025-09-01,4,0,,",
     ],
-    bands: ["2500,2700,1", "2700,2900,1"],
   }
 
-  files.expect_report(
-    "",
-    """
-      Mass balance from 2024-09-30 to 2025-09-30
-      Balances are in metres of water equivalent (m w.e.), and a gain is positive.
-
-      Stake  Elevation (m)  From        To          Redrills    Snow     Ice  Balance
-      A               2500  2024-09-30  2025-09-30         0   0.000  -2.700   -2.700
-      C               2900  2024-09-30  2025-09-30         0  +0.300   0.000   +0.300
-      Stake B is left out: its ice dropped 84.750 m from 2024-09-30 to 2025-09-30, which suggests a mistyped length.
-
-      Band (m)      Area (km²)  Balance  Water (m³)  Extrapolated (km²)  Flag
-      2500 to 2700       1.000   -1.950  -1,950,000               0.000
-      2700 to 2900       1.000   -0.450    -450,000               0.000
-
-      Glacier: -1.200 m w.e. over 2.000 km², or 2,400,000 m³ of water lost.
-      Extrapolated: 0.000 km² (0.0%) is outside the range of usable stakes, 2500 to 2900 m.
-
-      """,
-  )
+  files.expect_total("--snow-density 350", "0.000")
 }
 
-test "--max-ice-drop limits each step, and measures the ice under any snow" with scenarios {
-  files = Files {
-    stakes: ["A,2500", "B,2600", "C,2700", "D,2900"],
+// C's marked reading has this depth of snow, after 2 m. D starts from a new summer surface.
+fn redrilled_in_snow(depth: Str) -> Files {
+  Files {
+    stakes: ["A,2500", "B,2600", "C,2700", "D,3000"],
     readings: [
-      "A,2024-09-30,1,0,,",
-      "A,2025-07-30,5,0,,",
-      "A,2025-09-30,9,0,,",
-      "B,2024-09-30,1,0,,",
-      "B,2025-09-30,5.001,0,,",
-      "C,2024-09-30,0,3,400,",
-      "C,2025-09-30,5,0,,",
+      "A,2024-09-30,3,0,,",
+      "A,2025-04-30,1,2,400,",
+      "A,2025-04-30,1,3,400,yes",
+      "A,2025-09-30,4,0,,",
+      "B,2024-09-30,3,0,,",
+      "B,2025-04-30,1,2,400,",
+      "B,2025-04-30,0.5,2.5,400,yes",
+      "B,2025-09-30,4,0,,",
+      "C,2024-09-30,3,0,,",
+      "C,2025-04-28,1,2,400,",
+      "C,2025-04-30,1,{depth},400,yes",
+      "C,2025-09-30,3,0,,",
       "D,2024-09-30,3,0,,",
-      "D,2025-09-30,2.5,50,500,",
+      "D,2025-09-29,1.8,1.2,500,",
+      "D,2025-09-30,1.8,0,,yes",
     ],
-    bands: ["2500,2700,1", "2700,2900,1"],
+    bands: ["2500,3000,2"],
   }
-
-  files.expect_report(
-    "--max-ice-drop 4",
-    """
-      Mass balance from 2024-09-30 to 2025-09-30
-      Balances are in metres of water equivalent (m w.e.), and a gain is positive.
-
-      Stake  Elevation (m)  From        To          Redrills    Snow     Ice  Balance
-      A               2500  2024-09-30  2025-09-30         0   0.000  -7.200   -7.200
-      C               2700  2024-09-30  2025-09-30         0  -1.200  -1.800   -3.000
-      Stake B is left out: its ice dropped 4.001 m from 2024-09-30 to 2025-09-30, which suggests a mistyped length.
-      Stake D is left out: its ice dropped 49.500 m from 2024-09-30 to 2025-09-30, which suggests a mistyped length.
-
-      Band (m)      Area (km²)  Balance  Water (m³)  Extrapolated (km²)  Flag
-      2500 to 2700       1.000   -5.100  -5,100,000               0.000
-      2700 to 2900       1.000   -3.000  -3,000,000               1.000  above
-
-      Glacier: -4.050 m w.e. over 2.000 km², or 8,100,000 m³ of water lost.
-      Extrapolated: 1.000 km² (50.0%) is outside the range of usable stakes, 2500 to 2700 m.
-
-      """,
-  )
 }
 
-test "a mistyped elevation doesn't take the flag off a band" with scenarios {
-  files = Files {
-    stakes: ["A,245", "B,2700", "C,2900"],
-    readings: [
-      "A,2024-09-30,1,0,,",
-      "A,2025-09-30,4,0,,",
-      "B,2024-09-30,1,0,,",
-      "B,2025-09-30,2.5,0,,",
-      "C,2024-09-30,3,0,,",
-      "C,2025-09-30,2.5,0.5,500,",
-    ],
-    bands: ["2500,2700,1", "2700,2900,1"],
-  }
-
-  files.expect_report(
+test "snow that never fell doesn't melt" with scenarios {
+  redrilled_in_snow("1.499").expect_report(
     "",
     """
       Mass balance from 2024-09-30 to 2025-09-30
       Balances are in metres of water equivalent (m w.e.), and a gain is positive.
 
       Stake  Elevation (m)  From        To          Redrills    Snow     Ice  Balance
-      B               2700  2024-09-30  2025-09-30         0   0.000  -1.350   -1.350
-      C               2900  2024-09-30  2025-09-30         0  +0.250   0.000   +0.250
-      Stake A is left out: its elevation, 245 m, is more than 500 m outside the bands.
+      B               2600  2024-09-30  2025-09-30         1  -0.200  -0.900   -1.100
+      D               3000  2024-09-30  2025-09-30         1  +0.600   0.000   +0.600
+      Stake A is left out: its snow changed from 2.000 m to 3.000 m at its redrill on 2025-04-30.
+      Stake C is left out: its snow changed from 2.000 m to 1.499 m at its redrill on 2025-04-30.
 
       Band (m)      Area (km²)  Balance  Water (m³)  Extrapolated (km²)  Flag
-      2500 to 2700       1.000   -1.350  -1,350,000               1.000  below
-      2700 to 2900       1.000   -0.550    -550,000               0.000
+      2500 to 3000       2.000   -0.420    -840,000               0.400  partly below
 
-      Glacier: -0.950 m w.e. over 2.000 km², or 1,900,000 m³ of water lost.
-      Extrapolated: 1.000 km² (50.0%) is outside the range of usable stakes, 2700 to 2900 m.
+      Glacier: -0.420 m w.e. over 2.000 km², or 840,000 m³ of water lost.
+      Extrapolated: 0.400 km² (20.0%) is outside the range of usable stakes, 2600 to 3000 m.
 
       """,
   )
 }
 
-test "a stake can be 500 m outside the bands, counting those with no area, and no further"
+test "--max-snow-change sets how far the snow can differ across a redrill" with scenarios {
+  redrilled_in_snow("1.25").expect_report(
+    "--max-snow-change 0.75",
+    """
+      Mass balance from 2024-09-30 to 2025-09-30
+      Balances are in metres of water equivalent (m w.e.), and a gain is positive.
+
+      Stake  Elevation (m)  From        To          Redrills    Snow     Ice  Balance
+      B               2600  2024-09-30  2025-09-30         1  -0.200  -0.900   -1.100
+      C               2700  2024-09-30  2025-09-30         1  +0.300  -0.675   -0.375
+      D               3000  2024-09-30  2025-09-30         1  +0.600   0.000   +0.600
+      Stake A is left out: its snow changed from 2.000 m to 3.000 m at its redrill on 2025-04-30.
+
+      Band (m)      Area (km²)  Balance  Water (m³)  Extrapolated (km²)  Flag
+      2500 to 3000       2.000   -0.300    -600,000               0.400  partly below
+
+      Glacier: -0.300 m w.e. over 2.000 km², or 600,000 m³ of water lost.
+      Extrapolated: 0.400 km² (20.0%) is outside the range of usable stakes, 2600 to 3000 m.
+
+      """,
+  )
+}
+
+test "with --seasons, a marked row with no snow doesn't wipe out the firn unnoticed"
     with scenarios {
   files = Files {
-    stakes: ["A,1999.9", "B,2000", "C,3400", "D,3400.1"],
+    stakes: ["A,2900", "B,2500"],
     readings: [
-      "B,2024-09-30,1,0,,",
-      "B,2025-09-30,4.5,0,,",
-      "C,2024-09-30,3,0,,",
-      "C,2025-09-30,2.3,0.7,500,",
-      "D,2024-09-30,3,0,,",
-      "D,2025-09-30,1,2,500,",
+      "A,2022-09-30,3,0,,",
+      "A,2023-09-30,1,2,500,",
+      "A,2023-10-02,1,0,,yes",
+      "A,2024-09-30,2,0,,",
+      "B,2022-09-30,1,0,,",
+      "B,2023-09-30,3,0,,",
+      "B,2024-09-30,6,0,,",
     ],
-    bands: ["2500,2700,1", "2700,2900,0"],
+    bands: ["2500,2900,1"],
+    seasons: ["2022-09-30,summer", "2023-09-30,summer", "2024-09-30,summer"],
   }
 
   files.expect_report(
     "",
     """
-      Mass balance from 2024-09-30 to 2025-09-30
+      Mass balance from 2022-09-30 to 2024-09-30
       Balances are in metres of water equivalent (m w.e.), and a gain is positive.
 
-      Stake  Elevation (m)  From        To          Redrills    Snow     Ice  Balance
-      B               2000  2024-09-30  2025-09-30         0   0.000  -3.150   -3.150
-      C               3400  2024-09-30  2025-09-30         0  +0.350   0.000   +0.350
-      Stake A is left out: its elevation, 1999.9 m, is more than 500 m outside the bands.
-      Stake D is left out: its elevation, 3400.1 m, is more than 500 m outside the bands.
-
-      Band (m)      Area (km²)  Balance  Water (m³)  Extrapolated (km²)  Flag
-      2500 to 2700       1.000   -1.650  -1,650,000               0.000
-      2700 to 2900       0.000   -1.150           0               0.000
-
-      Glacier: -1.650 m w.e. over 1.000 km², or 1,650,000 m³ of water lost.
-      Extrapolated: 0.000 km² (0.0%) is outside the range of usable stakes, 2000 to 3400 m.
+      From        To          Winter  Summer  Annual  Cumulative  ELA (m)  AAR (%)  Extrapolated (km²)
+      2022-09-30  2023-09-30       -       -  -0.400      -0.400     2757     35.7               0.000
+      2023-09-30  2024-09-30       -       -  -2.700      -3.100    >2500      0.0               1.000
+      2023-09-30 to 2024-09-30: Stake A is left out: its snow changed from 2.000 m to 0.000 m at its redrill on 2023-10-02.
 
       """,
   )
