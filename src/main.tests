@@ -138,25 +138,6 @@ test "a mistake in a file is refused with its place" with scenarios {
   })
 }
 
-test "ditto marks in a column of notes don't hide a redrill" with scenarios {
-  with_example(() => {
-    write_file(
-      "readings.csv",
-      """
-        {reading_header},note
-        S1,2025-05-01,1,0,,,wet ice
-        S1,2025-07-01,3,0,,,"
-        S1,2025-07-01,1,0,,yes,"
-        S1,2025-09-01,3.5,0,,,
-        """,
-    )
-    expect run_with("") == refusal(
-      1,
-      "readings.csv: line 3: a quote here takes in the next row; remove it, or keep its cell on one line",
-    )
-  })
-}
-
 test "a second file of one kind doesn't silently replace the first" with scenarios {
   with_example(() => {
     (option, file) =

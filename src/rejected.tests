@@ -1,6 +1,6 @@
-// The whole output for field books that have rejected rows.
+// The whole command, on rejected rows, rejected redrills and the `rejected` column's heading.
 import server/scenarios
-import ./harness { Files, header_with_rejected, reading_header }
+import ./harness { Files, band_header, header_with_rejected, reading_header }
 
 // Each test gives it readings.
 const two_stakes = Files {
@@ -219,16 +219,6 @@ test "a rejected row's stake has to be listed" with scenarios {
   )
 }
 
-test "a second rejected column is refused at its line" with scenarios {
-  files = Files {
-    ..two_stakes,
-    reading_header: "Rejected,{header_with_rejected}",
-    readings: [",A,2024-09-30,0.4,0,,,"],
-  }
-
-  files.expect_refusal("", "readings.csv: line 1: more than one column is headed rejected")
-}
-
 test "a file with only rejected rows has no readings" with scenarios {
   files = Files { ..two_stakes, readings: ["A,2024-09-30,0.4,0,,,yes", "A,2025-09-30,3.2,0,,,yes"] }
   files.expect_refusal("", "readings.csv: there are no readings")
@@ -316,4 +306,79 @@ test "a rejected redrill costs a stake only the year that spans it" with scenari
 
       """,
   )
+}
+
+// The last row could be from before the reset or after it.
+fn beside_rejected_redrill(mark: Str) -> Files {
+  Files {
+    reading_header: header_with_rejected,
+    readings: ["A,2024-09-30,1,0,,,", "A,2025-09-30,85,0,,yes,yes", "A,2025-09-30,0.85,0,,{mark},"],
+  }
+}
+
+test "a reading on the day of a rejected redrill has to say which came first" with scenarios {
+  beside_rejected_redrill("").expect_refusal(
+    "",
+    "readings.csv: line 4: stake A's redrill on 2025-09-30 is on a rejected row, so redrilled can't be empty "
+      + "here; put no if this was read before the reset, or yes if after",
+  )
+}
+
+test "a reading that says it came before a rejected redrill is measured" with scenarios {
+  beside_rejected_redrill("no").expect_total("", "+0.135")
+}
+
+test "a reading that says it came after a rejected redrill isn't a gain" with scenarios {
+  outcome = beside_rejected_redrill("yes").run("")
+  expect outcome.exit_code == 1
+    and outcome.stderr.starts_with(
+      "Stake A is left out: it wasn't read just before its redrill on 2025-09-30.\n"
+    )
+}
+
+const rejected_last: List<Text> = [
+  "A,2024-09-30,1,0,,,", "A,2025-09-29,2,0,,,", "A,2025-09-30,8.5,0,,,yes",
+]
+
+const near_miss =
+  "readings.csv: line 1: a heading contains reject, but it must be exactly rejected; "
+    + "it may hold an invisible character"
+
+test "a heading that's nearly rejected doesn't bring the rejected rows back" with scenarios {
+  heading = each("reject", "rejected\u{a0}", "\u{200b}rejected", "Is REJECTED?")
+  Files { reading_header: "{reading_header},{heading}", readings: rejected_last }.expect_refusal(
+    "",
+    near_miss,
+  )
+}
+
+test "a second byte-order mark doesn't bring the rejected rows back" with scenarios {
+  files = Files {
+    reading_header: "\u{feff}\u{feff}rejected,{reading_header}",
+    readings: [",A,2024-09-30,1,0,,", ",A,2025-09-29,2,0,,", "yes,A,2025-09-30,8.5,0,,"],
+  }
+
+  files.expect_refusal("", near_miss)
+}
+
+test "other headings can contain reject, beside a rejected column or in another file"
+    with scenarios {
+  files = Files {
+    reading_header: "why_rejected,{reading_header}, Rejected",
+    readings: rejected_last.map(row => ",{row}"),
+    band_header: "{band_header},reject",
+    bands: ["2400,2600,1,yes"],
+  }
+
+  files.expect_total("", "-0.900")
+}
+
+test "a second rejected column is refused at its line" with scenarios {
+  files = Files {
+    ..two_stakes,
+    reading_header: "Rejected,{header_with_rejected}",
+    readings: [",A,2024-09-30,0.4,0,,,"],
+  }
+
+  files.expect_refusal("", "readings.csv: line 1: more than one column is headed rejected")
 }

@@ -1,4 +1,4 @@
-// The whole output for small glaciers that were read for several years.
+// The whole command, on glaciers that were read for several years: their firn, and their record.
 import server/scenarios { CommandResult }
 import ./harness { Files }
 
