@@ -91,3 +91,39 @@ test "ice can't rise by a metre between two visits, unless the limit is raised" 
   expect files.run("").stderr.contains("A is left out: its ice rose 1.000 m")
   files.expect_total("--max-ice-rise 1", "+0.900")
 }
+
+test "ice can rise by just --max-ice-rise, and not by a millimetre more" with scenarios {
+  files = Files {
+    stakes: ["B,2700", "A,2700", "C,2500"],
+    readings: [
+      "A,2024-09-30,2,0,,",
+      "A,2025-09-30,1.2,0,,",
+      "B,2024-09-30,1,0,,",
+      "B,2025-09-28,3,0,,",
+      "B,2025-10-02,3.4,0,,",
+      "C,2024-09-30,2,0,,",
+      "C,2025-09-30,1.199,0,,",
+    ],
+    bands: ["2600,2800,2"],
+  }
+
+  files.expect_report(
+    "--to 2025-09-30 --max-ice-rise 0.8",
+    """
+      Mass balance from 2024-09-30 to 2025-09-30
+      Balances are in metres of water equivalent (m w.e.), and a gain is positive.
+
+      Stake  Elevation (m)  From        To          Redrills   Snow     Ice  Balance
+      A               2700  2024-09-30  2025-09-30         0  0.000  +0.720   +0.720
+      B               2700  2024-09-30  2025-09-28         0  0.000  -1.800   -1.800
+      Stake C is left out: its ice rose 0.801 m from 2024-09-30 to 2025-09-30, which suggests an unmarked redrill.
+
+      Band (m)      Area (km²)  Balance  Water (m³)  Extrapolated (km²)  Flag
+      2600 to 2800       2.000   -0.540  -1,080,000               2.000  partly below and above
+
+      Glacier: -0.540 m w.e. over 2.000 km², or 1,080,000 m³ of water lost.
+      Extrapolated: 2.000 km² (100.0%) is outside the range of usable stakes, 2700 to 2700 m.
+
+      """,
+  )
+}

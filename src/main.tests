@@ -1,6 +1,6 @@
 // These tests run the real main on a simulated machine, which starts with the example's files.
 import server/scenarios { CommandResult, read_file, run_command, write_file }
-import ./harness { band_header, file_text, reading_header, refusal, stake_header }
+import ./harness { Files, band_header, file_text, reading_header, refusal, stake_header }
 
 const example_stakes: [u8] = embed "../example/stakes.csv"
 const example_readings: [u8] = embed "../example/readings.csv"
@@ -91,6 +91,32 @@ test "the report gives the period that was asked for, and each stake its own dat
     expect lines[0] == "Mass balance from 2024-09-27 to 2025-09-28"
     expect lines[4] == "S1 2450 2024-09-28 2025-09-27 1 0.000 -3.600 -3.600"
   })
+}
+
+test "--csv lists the bands from the lowest up, and flags those on each side of the stakes"
+    with scenarios {
+  files = Files {
+    stakes: ["A,2500", "B,2900"],
+    readings: [
+      "A,2024-09-30,1,0,,",
+      "A,2025-09-30,3,0,,",
+      "B,2024-09-30,3,0,,",
+      "B,2025-09-30,2,1,500,",
+    ],
+    bands: ["2900,3000,1", "2400,2500,1", "2500,2900,2"],
+  }
+
+  files.expect_report(
+    "--ice-density 917 --csv",
+    """
+      scope,from,to,bottom_m,top_m,area_km2,balance_m_we,water_m3,extrapolated_km2,flag
+      band,2024-09-30,2025-09-30,2400,2500,1.000000,-1.834000,-1834000,1.000000,below
+      band,2024-09-30,2025-09-30,2500,2900,2.000000,-0.667000,-1334000,0.000000,
+      band,2024-09-30,2025-09-30,2900,3000,1.000000,0.500000,500000,1.000000,above
+      glacier,2024-09-30,2025-09-30,,,4.000000,-0.667000,-2668000,2.000000,
+
+      """,
+  )
 }
 
 test "--csv keeps every place of a band's heights and areas" with scenarios {

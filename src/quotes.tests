@@ -84,3 +84,33 @@ test "real notes of several lines are read, however many commas a row's notes ha
   )
   with_remarks(remarks, remarks).expect_total("", "-4.050")
 }
+
+test "real notes on both rows of a redrill are read" with scenarios {
+  files = Files {
+    reading_header: "{reading_header},observer,note",
+    readings: [
+      "A,2024-09-30,1,0,,,\"JB, KL\",",
+      "A,2025-07-01,3,0,,,JB,\"leaning,\nsee the 2025 book, page 12\"",
+      "A,2025-07-01,0.5,0,,yes,JB,\"read twice:\n0.5, 0.5\"",
+      "A,2025-09-30,3,0,,,JB,",
+    ],
+  }
+
+  files.expect_report(
+    "",
+    """
+      Mass balance from 2024-09-30 to 2025-09-30
+      Balances are in metres of water equivalent (m w.e.), and a gain is positive.
+
+      Stake  Elevation (m)  From        To          Redrills   Snow     Ice  Balance
+      A               2500  2024-09-30  2025-09-30         1  0.000  -4.050   -4.050
+
+      Band (m)      Area (km²)  Balance  Water (m³)  Extrapolated (km²)  Flag
+      2400 to 2600       1.000   -4.050  -4,050,000               1.000  partly below and above
+
+      Glacier: -4.050 m w.e. over 1.000 km², or 4,050,000 m³ of water lost.
+      Extrapolated: 1.000 km² (100.0%) is outside the range of usable stakes, 2500 to 2500 m.
+
+      """,
+  )
+}

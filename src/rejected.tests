@@ -308,6 +308,84 @@ test "a rejected redrill costs a stake only the year that spans it" with scenari
   )
 }
 
+test "a reading that inherits a mark shares a density, and meets the gap and the snow limit"
+    with scenarios {
+  files = Files {
+    stakes: ["A,2500", "B,2600", "C,2700"],
+    reading_header: header_with_rejected,
+    readings: [
+      "A,2024-09-30,3,0,,,",
+      "A,2025-04-28,1,2,450,no,",
+      "A,2025-04-28,85,2,300,yes,yes",
+      "A,2025-05-01,2,2,,,",
+      "A,2025-09-30,5,0,,,",
+      "B,2024-09-30,3,0,,,",
+      "B,2025-04-28,1,2,450,no,",
+      "B,2025-04-28,85,2,,yes,yes",
+      "B,2025-05-02,2,3,,,",
+      "B,2025-09-30,5,0,,,",
+      "C,2024-09-30,3,0,,,",
+      "C,2025-04-28,1,2,450,no,",
+      "C,2025-04-28,85,2,,yes,yes",
+      "C,2025-05-01,2,3,,,",
+      "C,2025-09-30,5,0,,,",
+    ],
+    bands: ["2500,2700,1"],
+  }
+
+  files.expect_report(
+    "--snow-density 350",
+    """
+      Mass balance from 2024-09-30 to 2025-09-30
+      Balances are in metres of water equivalent (m w.e.), and a gain is positive.
+
+      Stake  Elevation (m)  From        To          Redrills   Snow     Ice  Balance
+      A               2500  2024-09-30  2025-09-30         1  0.000  -0.900   -0.900
+      Stake B is left out: it was redrilled between 2025-04-28 and 2025-05-02, and the marked row is rejected.
+      Stake C is left out: its snow changed from 2.000 m to 3.000 m at its redrill on 2025-05-01.
+
+      Band (m)      Area (km²)  Balance  Water (m³)  Extrapolated (km²)  Flag
+      2500 to 2700       1.000   -0.900    -900,000               1.000  above
+
+      Glacier: -0.900 m w.e. over 1.000 km², or 900,000 m³ of water lost.
+      Extrapolated: 1.000 km² (100.0%) is outside the range of usable stakes, 2500 to 2500 m.
+
+      """,
+  )
+}
+
+test "a reading that inherits a mark is joined before its own day's redrill" with scenarios {
+  files = Files {
+    reading_header: header_with_rejected,
+    readings: [
+      "A,2025-09-30,2.5,0,,,",
+      "A,2025-07-03,0.5,0,,yes,",
+      "A,2025-07-03,1.5,0,,,",
+      "A,2025-07-02,bent,,,yes,yes",
+      "A,2025-07-01,3,0,,,",
+      "A,2024-09-30,1,0,,,",
+    ],
+  }
+
+  files.expect_report(
+    "",
+    """
+      Mass balance from 2024-09-30 to 2025-09-30
+      Balances are in metres of water equivalent (m w.e.), and a gain is positive.
+
+      Stake  Elevation (m)  From        To          Redrills   Snow     Ice  Balance
+      A               2500  2024-09-30  2025-09-30         2  0.000  -3.600   -3.600
+
+      Band (m)      Area (km²)  Balance  Water (m³)  Extrapolated (km²)  Flag
+      2400 to 2600       1.000   -3.600  -3,600,000               1.000  partly below and above
+
+      Glacier: -3.600 m w.e. over 1.000 km², or 3,600,000 m³ of water lost.
+      Extrapolated: 1.000 km² (100.0%) is outside the range of usable stakes, 2500 to 2500 m.
+
+      """,
+  )
+}
+
 // The last row could be from before the reset or after it.
 fn beside_rejected_redrill(mark: Str) -> Files {
   Files {
@@ -334,6 +412,26 @@ test "a reading that says it came after a rejected redrill isn't a gain" with sc
     and outcome.stderr.starts_with(
       "Stake A is left out: it wasn't read just before its redrill on 2025-09-30.\n"
     )
+}
+
+test "an empty mark beside a rejected redrill is refused after a later line's mistake"
+    with scenarios {
+  files = Files {
+    reading_header: header_with_rejected,
+    readings: [
+      "A,2024-09-30,1,0,,,",
+      "A,2025-07-01,3,0,,,",
+      "A,2025-07-01,85,0,,yes,yes",
+      "A,2025-09-30,2,0,,,",
+      "A,2025-09-30,2.1,0,,,",
+    ],
+  }
+
+  files.expect_refusal(
+    "",
+    "readings.csv: line 6: stake A was already read on 2025-09-30, at line 5; "
+      + "a day can have one reading before a redrill, and one marked redrilled after it",
+  )
 }
 
 const rejected_last: List<Text> = [

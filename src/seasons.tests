@@ -48,6 +48,35 @@ test "a period is refused just when it ends over 400 days after the last end of 
   }
 }
 
+test "the 400 days run to the period's end, even if a later reading stands for it" with scenarios {
+  files = Files {
+    readings: [
+      "A,2022-09-30,3,0,,",
+      "A,2023-09-30,2,1,500,",
+      "A,2024-11-05,3.5,0,,",
+    ],
+    seasons: ["2022-09-30,summer", "2023-09-30,summer"],
+  }
+
+  files.expect_report(
+    "--from 2023-09-30 --to 2024-11-03",
+    """
+      Mass balance from 2023-09-30 to 2024-11-03
+      Balances are in metres of water equivalent (m w.e.), and a gain is positive.
+
+      Stake  Elevation (m)  From        To          Redrills   Snow    Firn     Ice  Balance
+      A               2500  2023-09-30  2024-11-05         0  0.000  -0.500  -0.450   -0.950
+
+      Band (m)      Area (km²)  Balance  Water (m³)  Extrapolated (km²)  Flag
+      2400 to 2600       1.000   -0.950    -950,000               1.000  partly below and above
+
+      Glacier: -0.950 m w.e. over 1.000 km², or 950,000 m³ of water lost.
+      Extrapolated: 1.000 km² (100.0%) is outside the range of usable stakes, 2500 to 2500 m.
+
+      """,
+  )
+}
+
 test "once the seasons are up to date, last summer's snow is firn" with scenarios {
   files = Files { ..snow_since_2024, seasons: snow_since_2024.seasons + ["2024-09-30,summer"] }
   files.expect_total("--from 2024-09-30", "+0.250")
