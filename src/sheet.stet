@@ -2,9 +2,7 @@
 
 import csv
 import time
-
-const cell_ends = ascii_set(",\r\n")
-const ditto_padding = ascii_set(" \t\"")
+import ./quotes
 
 pub data Mistake { line: Size?, message: Text }
 
@@ -27,7 +25,7 @@ pub fn each_row(
     // A named reader would refuse a repeated heading even if its columns are ignored.
     var reader = csv.reader(text, ',')
     headings = if reader.next() { reader.row.map(name => name.trim().lower_ascii()) } else { [] }
-    if header_takes_in_a_row(reader.row) { fail stray_quote(reader.line) }
+    if quotes.header_takes_in_a_row(reader.row) { fail stray_quote(reader.line) }
     check_headings(headings, columns, optional, reader.line)
 
     while reader.next() {
@@ -35,7 +33,7 @@ pub fn each_row(
         fail csv.ParseError { line: reader.line, kind: :wrong_cell_count }
       }
 
-      if takes_in_a_row(reader.row) { fail stray_quote(reader.line) }
+      if quotes.takes_in_a_row(reader.row) { fail stray_quote(reader.line) }
       if not reader.row.all(cell => cell.is_blank()) { handle(Row { reader, headings, optional }) }
     }
   } catch csv.ParseError(e) {
@@ -79,42 +77,6 @@ fn stray_quote(line: Size) -> Mistake {
     line,
     message: "a quote here takes in the next row; remove it, or keep its cell on one line",
   }
-}
-
-// Two stray quotes, such as ditto marks, make one cell of all that's between them. A note can have
-// several lines too, but it won't have a whole row's commas, with a number or a date among them.
-fn takes_in_a_row(cells: [Text]) -> Bool {
-  if not cells.any(cell => cell.has('\n')) { return false }
-
-  commas = cells.size - 1
-  if cells.any(cell => cell.has('\n') and cell.count(",") >= commas and has_value(cell)) {
-    return true
-  }
-
-  // More marks share those commas among several cells, and can stand for the numbers too. But then
-  // a pair of them has a comma just inside it, so either sign is enough.
-  quoted = cells.filter(cell => cell.has('\n') or cell.has(',')).join("\n")
-  cells.any(cell => ditto_edges(cell) is some((first, last)) and (first == ',' or last == ','))
-    and (quoted.count(",") >= commas or has_value(quoted))
-}
-
-// A header that has taken in a row can't say how many commas a row has.
-fn header_takes_in_a_row(cells: [Text]) -> Bool {
-  takes_in_a_row(cells) or cells.any(cell => cell.has('\n') and ditto_edges(cell) is not none)
-}
-
-// A ditto mark is alone in its cell, so what's between two of them starts and ends with a comma or
-// a line break. Returns those, or none for any other cell.
-fn ditto_edges(cell: Str) -> (u8, u8)? {
-  inside = cell.trim_chars(ditto_padding).bytes
-  (first, last) = (try inside.first(), try inside.last())
-  if cell_ends.has(first) and cell_ends.has(last) { (first, last) } else { none }
-}
-
-fn has_value(text: Str) -> Bool { text.split_in(cell_ends).any(part => is_value(part.trim())) }
-
-fn is_value(text: Str) -> Bool {
-  text.to_float() is not none or time.Date.parse(text) is not none
 }
 
 pub fn Row.line(self) -> Size { @reader.line }

@@ -52,91 +52,6 @@ test "a quote that takes in a row is refused, even in the header" {
   expect depths("depth,\"note\n1,6\"\n2,") fails Mistake { line: 1, .. }
 }
 
-// How many rows are read from these lines, or none if they're refused.
-fn rows_read(lines: [List<Text>], line_end: Str) -> Int? {
-  var count = 0
-  text = lines.map(cells => cells.join(",")).join(line_end)
-  each_row(text, [], _ => { count += 1 }) catch _ { return none }
-  count
-}
-
-test "however ditto marks fall in a small sheet, it's refused or every row is read" {
-  (width, height) = each((2, 6), (3, 4), (4, 4), (5, 3))
-  filler = each("1", "x")
-  for pattern in 0..1 << (width * height) {
-    lines = List.filled_by(height, line => List.filled_by(width, column => {
-      if (pattern >> (line * width + column)) & 1 == 1 { "\"" } else { "{filler}" }
-    }))
-
-    if rows_read(lines, "\n") is some(count) { expect (lines, count) == (lines, height - 1) }
-  }
-}
-
-table Cell     | text: Str {
-  empty        | ""
-  number       | "1.5"
-  word         | "wet"
-  ditto        | "\""
-  spaced_ditto | "\" "
-  late_ditto   | " \""
-  double_ditto | "\"\""
-  triple_ditto | "\"\"\""
-  quoted       | "\"wet, windy\""
-  two_lines    | "\"wet,\nwindy\""
-  padded_lines | "\"\nwet\n\""
-}
-
-table LineEnd | text: Str {
-  lf          | "\n"
-  crlf        | "\r\n"
-  blank_line  | "\n\n"
-}
-
-// Most mixtures aren't CSV at all, so each run tries every way to mix two kinds of cell with
-// dittos.
-test "however ditto marks fall among other cells, a sheet is refused or every row is read" (
-  one: Cell,
-  other: Cell,
-  line_end: LineEnd,
-) {
-  kinds = [Cell.ditto, one, other]
-  for pattern in 0..3.pow(6) {
-    cells = List.filled_by(6, at => "{kinds[pattern / 3.pow(at) % 3].text}")
-    lines: List<List<Text>> = [["a", "b", "c", "d"], ["A"] + cells[..3], cells[3..] + ["B"]]
-    if rows_read(lines, line_end.text) is some(count) { expect (lines, count) == (lines, 2) }
-  }
-}
-
-table Phrase | text: Str {
-  word       | "wet"
-  list       | "wet, windy, cold"
-  year       | "near the 2019 moraine"
-  quotation  | "the \"\"red\"\" one"
-}
-
-data Remark { first: Phrase, second: Phrase?, starts_with_break: Bool, ends_with_break: Bool }
-
-test "real notes are read, whatever their lines and commas" (
-  remarks: [[Remark; 3]; 2],
-  line_end: LineEnd,
-) {
-  var lines: List<List<Text>> = [["a", "b", "c"]]
-  for row in remarks {
-    lines.push(
-      row
-        .map(remark => {
-          start = if remark.starts_with_break { line_end.text } else { "" }
-          second = remark.second.map(phrase => ",{line_end.text}{phrase.text}") else ""
-          end = if remark.ends_with_break { line_end.text } else { "" }
-          "\"{start}{remark.first.text}{second}{end}\""
-        })
-        .list()
-    )
-  }
-
-  expect rows_read(lines, line_end.text) == 2
-}
-
 test "columns that aren't read can share a heading" {
   expect depths("note,depth,note\nwet,1,windy") == [1]
 }
