@@ -2,10 +2,11 @@
 
 import time
 import ./glacier { Band }
+import ./method { Days }
 import ./readings { Reading, Snow }
 import ./seasons { Year }
 import ./sheet { Mistake, Optional, Row, each_row }
-import ./stakes { Days, Period, Stake, is_joined }
+import ./stakes { Period, Stake, is_joined }
 import ./units { Area, Density, Elevation, Metres, SquareKilometres }
 
 type WholeNumber = Decimal(0)

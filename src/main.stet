@@ -4,11 +4,12 @@ import system
 import time
 import ./glacier { Band }
 import ./input
+import ./method { Days, Method }
 import ./record { Record }
 import ./report
 import ./seasons { Year }
 import ./sheet { Mistake }
-import ./stakes { Days, Method, Stake }
+import ./stakes { Stake }
 import ./survey { Survey, choose_period }
 import ./units { Density, Depth }
 

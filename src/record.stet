@@ -2,9 +2,10 @@
 
 import ./equilibrium { Altitude, accumulation_area_ratio, altitude }
 import ./glacier { Band, Estimate, estimate }
+import ./method { Method }
 import ./profile { Profile }
 import ./seasons { Year }
-import ./stakes { Method, Period, Stake }
+import ./stakes { Period, Stake }
 import ./survey { LeftOut, Survey }
 import ./units { Percent, SquareKilometres, Water }
 

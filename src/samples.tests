@@ -1,8 +1,8 @@
 // Readings in one July, and the default method, for the tests that build their own stakes.
 import time
 import ./glacier { Extent }
+import ./method { Method }
 import ./readings { Reading, Snow }
-import ./stakes { Method }
 import ./units { Depth, Exposed }
 
 pub const usual = Method {

@@ -1,7 +1,8 @@
 // The years that a glacier's record is kept in.
 
 import time
-import ./stakes { Method, Period, Stake }
+import ./method { Method }
+import ./stakes { Period, Stake }
 
 // A period that ends later than this after the last end of summer has passed one that isn't listed.
 const max_days_since_summer = 400

@@ -1,18 +1,17 @@
 // Decides which readings of a stake cover a period, and whether they can be trusted.
 
-part summers
+part summers, proofs/stakes
 
 import time
 import ./firn { Column, Measure, firn_fits, snow_below }
 import ./glacier { Extent }
+import ./method { Days, Method, max_outside }
 import ./readings {
   Change, Reading, joined_firn, joined_ice, joined_snow, millimetres_risen, new_firn_grams,
   runs_add_up, surface_rise, total_change,
 }
-import ./units { Density, Depth, Elevation, Metres, elevation_text }
-
-// A stake that's further than this above or below all the bands has a mistyped elevation.
-const max_outside: Metres = 500
+import ./units { Elevation, Metres }
+import ./unusable { Unusable }
 
 pub type Stake {
   pub readonly name: Text,
@@ -23,52 +22,8 @@ pub type Stake {
 
 pub data Period { start: time.Date, end: time.Date } where start < end
 
-pub type Days = Int where it >= 0
-
-pub data Method {
-  ice_density: Density,
-  slack: Days,             // how far a reading can be from the period's date that it stands for
-  redrill_gap: Days,       // how long a marked reading can follow the one that it's joined to
-  max_ice_rise: Depth,     // a greater rise between two visits is taken for an unmarked redrill
-  max_ice_drop: Depth,     // a greater drop is taken for a mistyped length
-  max_snow_change: Depth,  // across a redrill, since the difference would count when it melted
-  has_seasons: Bool,       // if not, a marked reading with no snow starts from a new surface
-  extent: Extent,          // of the bands, which a stake has to be in or near
-}
-
 // The dates are those of the readings that were used, which may be off the period's by the slack.
 pub data Balance { start: time.Date, end: time.Date, change: Change, redrills: Size }
-
-// Why a stake can't be used for a period.
-pub type Unusable =
-  | outside_bands(Elevation)
-  | not_read_near(time.Date)
-  | nothing_measured
-  | not_read_before_redrill(time.Date)
-  | redrill_rejected(from: time.Date, to: time.Date)
-  | snow_changed(before: Depth, after: Depth, redrill: time.Date)
-  | ice_rose(rise: Metres, from: time.Date, to: time.Date)
-  | ice_dropped(drop: Metres, from: time.Date, to: time.Date)
-
-pub Unusable is Shown {
-  fn text(self) -> Text {
-    match self {
-      :outside_bands(elevation) => "its elevation, {elevation_text(elevation)} m, "
-        + "is more than {elevation_text(max_outside)} m outside the bands"
-      :not_read_near(date) => "it wasn't read on or near {date}"
-      :nothing_measured => "it has no two visits to compare in this period"
-      :not_read_before_redrill(date) => "it wasn't read just before its redrill on {date}"
-      :redrill_rejected(from, to) =>
-        "it was redrilled between {from} and {to}, and the marked row is rejected"
-      :snow_changed(before, after, date) =>
-        "its snow changed from {before} m to {after} m at its redrill on {date}"
-      :ice_rose(rise, from, to) =>
-        "its ice rose {rise} m from {from} to {to}, which suggests an unmarked redrill"
-      :ice_dropped(drop, from, to) =>
-        "its ice dropped {drop} m from {from} to {to}, which suggests a mistyped length"
-    }
-  }
-}
 
 // The readings can come in any order.
 pub fn Stake.new(take name: Text, elevation: Elevation, take readings: List<Reading>) -> Stake {
@@ -290,53 +245,6 @@ pub fn is_joined(before: Reading, after: Reading, redrill_gap: Days) -> Bool {
 }
 
 fn days_apart(a: time.Date, b: time.Date) -> Int { time.days_between(a, b).abs() }
-
-// No melt or snowfall is lost or counted twice where two seasons meet. A stake that's usable in
-// both is usable in the year that they make up, and its balances add up.
-pub proof fn seasons_add_up(
-  stake: Stake,
-  winter: Period,
-  summer: Period,
-  year: Period,
-  method: Method,
-) {
-  require year.start == winter.start, winter.end == summer.start, summer.end == year.end
-
-  claim if stake.balance(winter, method) returns early
-      and stake.balance(summer, method) returns late {
-    stake.balance(year, method) returns whole
-      and whole.change.snow.units == early.change.snow.units + late.change.snow.units
-      and whole.change.firn.units == early.change.firn.units + late.change.firn.units
-      and whole.change.ice.units == early.change.ice.units + late.change.ice.units
-  }
-
-  if not is_usable(stake, winter, method) or not is_usable(stake, summer, method) { return }
-
-  spec log = stake.readings
-  spec places = range_list(0, log.size)
-  prove places.any(at => stands_for(log, at, year.start, method.slack))
-  prove places.any(at => stands_for(log, at, winter.end, method.slack))
-  prove places.any(at => stands_for(log, at, year.end, method.slack))
-  first = places.first_where(at => stands_for(log, at, year.start, method.slack)) else return
-  middle = places.first_where(at => stands_for(log, at, winter.end, method.slack)) else return
-  last = places.first_where(at => stands_for(log, at, year.end, method.slack)) else return
-  prove first < middle and covers(log, first, middle, winter, method)
-  prove middle < last and covers(log, middle, last, summer, method)
-  prove covers(log, first, last, year, method)
-  prove is_usable(stake, year, method)
-  prove is_balance_of(stake, winter, method, log[first..middle + 1])
-  prove is_balance_of(stake, summer, method, log[middle..last + 1])
-  runs_add_up(log, first, middle, last)
-}
-
-// Whether a stake's balance for the period, if it has one, is the change over this run.
-spec fn is_balance_of(stake: Stake, period: Period, method: Method, run: [Reading]) -> Bool {
-  if stake.balance(period, method) returns found {
-    found.change.snow.units == joined_snow(run)
-      and found.change.firn.units == joined_firn(run)
-      and found.change.ice.units == joined_ice(run) * method.ice_density
-  }
-}
 
 // Whether the readings are in order of time. On one day, a redrilled reading comes last.
 spec fn is_in_order(readings: [Reading]) -> Bool {

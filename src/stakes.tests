@@ -1,4 +1,5 @@
 import ./samples { july, redrill, under_snow, usual, visit }
+import ./units { Depth }
 
 fn balance(log: [Reading], start: Int, end: Int, method: Method = usual) -> Balance {
   Stake("A", 2500, log).balance(Period { start: july(start), end: july(end) }, method)

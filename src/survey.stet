@@ -2,9 +2,11 @@
 
 import time
 import ./glacier { Band, Estimate, estimate }
+import ./method { Method }
 import ./profile { Point }
-import ./stakes { Balance, Method, Period, Stake, Unusable, is_usable }
+import ./stakes { Balance, Period, Stake, is_usable }
 import ./units { Elevation, Water }
+import ./unusable { Unusable }
 
 pub data Measured { name: Text, elevation: Elevation, balance: Balance }
 pub data LeftOut { name: Text, reason: Unusable }
