@@ -4,7 +4,7 @@ import time
 import ./glacier { Band }
 import ./method { Days }
 import ./readings { Reading, Snow }
-import ./seasons { Year }
+import ./seasons { Seasons, Year }
 import ./sheet { Mistake, Optional, Row, each_row }
 import ./stakes { Period, Stake, is_joined }
 import ./units { Area, Density, Elevation, Metres, SquareKilometres }
@@ -275,12 +275,12 @@ pub fn parse_bands(text: Str) -> List<Band> {
   found.map(((band, _)) => band)
 }
 
-// Returns the years, earliest first.
-pub fn parse_seasons(text: Str) -> List<Year> {
+pub fn parse_seasons(text: Str) -> Seasons {
   // There's a year, and no day is left out of them or counted twice.
   claim if succeeds {
-    not result.is_empty()
-      and every at in 1..result.size { result[at - 1].whole.end == result[at].whole.start }
+    not result.years.is_empty() and every at in 1..result.years.size {
+      result.years[at - 1].whole.end == result.years[at].whole.start
+    }
   }
 
   var lines = Map<time.Date, Size>(), summers = List<time.Date>(), winters = List<time.Date>()
@@ -322,7 +322,7 @@ pub fn parse_seasons(text: Str) -> List<Year> {
     year.winter_end = date
   }
 
-  years
+  Seasons { years }
 }
 
 fn elevation(row: Row, column: Str) -> Elevation { row.number<Metres>(column, -1000, 10_000) }

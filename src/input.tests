@@ -391,7 +391,7 @@ test "whatever its notes hold, a file is refused or gives every reading" (
 
 // Each year as its start, its end of winter and its end.
 fn years_in(rows: [Str]) -> List<Text> {
-  parse_seasons("{season_header}\n{rows.join("\n")}").map(year => {
+  parse_seasons("{season_header}\n{rows.join("\n")}").years.map(year => {
     winter_end = year.winter().map(winter => "{winter.end}") else "-"
     "{year.whole.start} {winter_end} {year.whole.end}"
   })

@@ -7,9 +7,9 @@ import ./input
 import ./method { Days, Method }
 import ./record { Record }
 import ./report
-import ./seasons { Year }
+import ./seasons { Seasons, with_firn }
 import ./sheet { Mistake }
-import ./stakes { Stake }
+import ./stakes { Period, Stake }
 import ./survey { Survey, choose_period }
 import ./units { Density, Depth }
 
@@ -74,40 +74,39 @@ fn run(options: Options) {
       and redrill_gap == options.redrill_gap
   }
 
-  claim before seasons.with_firn(as_read, years, method) {
+  claim before with_firn(as_read, seasons, method) {
     input.parse_readings returned as_read
-      and (if options.seasons is none {
-        years.is_empty()
-      } else {
-        input.parse_seasons returned years
-      })
+      and (seasons is none) == (options.seasons is none)
+      and (if seasons is some(listed) { input.parse_seasons returned listed })
       and method.ice_density == options.ice_density
       and method.slack == options.slack
       and method.redrill_gap == options.redrill_gap
       and method.max_ice_rise == options.max_ice_rise
       and method.max_ice_drop == options.max_ice_drop
       and method.max_snow_change == options.max_snow_change
-      and method.has_seasons == (options.seasons is not none)
+      and method.allows_new_surface == (seasons is none)
       and glacier.extent_of returned method.extent
   }
 
   claim before glacier.extent_of(bands) { input.parse_bands returned bands }
 
   // One period and the record of all the years are worked out from the same things.
-  claim before period_output(all, years, method, bands, given) {
-    seasons.with_firn(_, years, method) returned all
+  claim before period_output(all, period, method, bands, is_csv, shows_firn) {
+    with_firn(_, _, method) returned all
+      and choose_period(all, options.from, options.to) returned period
       and input.parse_bands returned bands
-      and given == options
+      and is_csv == options.csv
+      and shows_firn == (options.seasons is not none)
   }
 
-  claim before record_output(all, years, method, bands, _) {
-    seasons.with_firn(_, years, method) returned all and input.parse_bands returned bands
+  claim before record_output(all, seasons, method, bands, _) {
+    with_firn(_, seasons, method) returned all and input.parse_bands returned bands
   }
 
   // No period is worked out if it ends over 400 days after the last end of summer that's listed.
   claim before Survey.new(_, period, _) {
-    every input.parse_seasons(_) returned years {
-      years.any(year => period.end.day_number() - year.whole.end.day_number() <= 400)
+    every input.parse_seasons(_) returned seasons {
+      seasons.years.any(year => period.end.day_number() - year.whole.end.day_number() <= 400)
     }
   }
 
@@ -117,11 +116,7 @@ fn run(options: Options) {
   })
 
   bands = load(options.bands, text => input.parse_bands(text))
-  years = if options.seasons is some(file) {
-    load(file, text => input.parse_seasons(text))
-  } else {
-    []
-  }
+  seasons = options.seasons.map(file => load(file, text => input.parse_seasons(text)))
 
   method = Method {
     ice_density: options.ice_density,
@@ -130,15 +125,16 @@ fn run(options: Options) {
     max_ice_rise: options.max_ice_rise,
     max_ice_drop: options.max_ice_drop,
     max_snow_change: options.max_snow_change,
-    has_seasons: options.seasons is not none,
+    allows_new_surface: seasons is none,  // With them, each end of summer makes the new surface.
     extent: glacier.extent_of(bands),
   }
 
-  all = seasons.with_firn(as_read, years, method)
-  output = if options.seasons is not none and options.from is none and options.to is none {
-    record_output(all, years, method, bands, options.csv)
+  all = with_firn(as_read, seasons, method)
+  output = if seasons is some(listed) and options.from is none and options.to is none {
+    record_output(all, listed, method, bands, options.csv)
   } else {
-    period_output(all, years, method, bands, options)
+    period = checked_period(all, seasons, options.from, options.to, options.readings)
+    period_output(all, period, method, bands, options.csv, shows_firn: seasons is not none)
   }
 
   io.write_stdout(output) catch e {
@@ -146,36 +142,45 @@ fn run(options: Options) {
   }
 }
 
-fn period_output(
+fn checked_period(
   all: [Stake],
-  years: [Year],
-  method: Method,
-  bands: [Band],
-  options: Options,
-) -> Text {
-  // These are the calls that survey.estimate_rests_on_usable_stakes is about.
-  claim before Survey.new(surveyed, period, used) {
-    surveyed == all
-      and used == method
-      and choose_period(all, options.from, options.to) returned period
-  }
-
-  claim before Survey.points(measured) { Survey.new returned measured }
-  claim before glacier.estimate(points, estimated) {
-    Survey.points returned points and estimated == bands
-  }
-
-  period = choose_period(all, options.from, options.to) catch e {
+  seasons: Seasons?,
+  from: time.Date?,
+  to: time.Date?,
+  readings: cli.File,
+) -> Period {
+  period = choose_period(all, from, to) catch e {
     message: Text = match e {
-      :no_readings => "{options.readings.text()}: there are no readings"
+      :no_readings => "{readings.text()}: there are no readings"
       :empty(start, end) => "the period from {start} to {end} has to end after it starts"
     }
 
     fail Failure { cause: :bad_data, message }
   }
 
-  seasons.check_up_to_date(years, period) catch e {
-    fail Failure { cause: :bad_data, message: "{e}" }
+  if seasons is some(listed) {
+    listed.check_up_to_date(period) catch e { fail Failure { cause: :bad_data, message: "{e}" } }
+  }
+
+  period
+}
+
+fn period_output(
+  all: [Stake],
+  period: Period,
+  method: Method,
+  bands: [Band],
+  is_csv: Bool,
+  shows_firn: Bool,
+) -> Text {
+  // These are the calls that survey.estimate_rests_on_usable_stakes is about.
+  claim before Survey.new(surveyed, dates, used) {
+    surveyed == all and dates == period and used == method
+  }
+
+  claim before Survey.points(measured) { Survey.new returned measured }
+  claim before glacier.estimate(points, estimated) {
+    Survey.points returned points and estimated == bands
   }
 
   measured = Survey(all, period, method)
@@ -188,20 +193,26 @@ fn period_output(
   }
 
   whole = glacier.estimate(measured.points(), bands)
-  if options.csv {
+  if is_csv {
     warn(report.left_out_lines(measured))
     report.as_csv(measured, whole)
   } else {
-    report.as_text(measured, whole, shows_firn: options.seasons is not none)
+    report.as_text(measured, whole, shows_firn)
   }
 }
 
-fn record_output(all: [Stake], years: [Year], method: Method, bands: [Band], is_csv: Bool) -> Text {
+fn record_output(
+  all: [Stake],
+  seasons: Seasons,
+  method: Method,
+  bands: [Band],
+  is_csv: Bool,
+) -> Text {
   claim before Record.new(surveyed, listed, used, estimated) {
-    surveyed == all and listed == years and used == method and estimated == bands
+    surveyed == all and listed == seasons.years and used == method and estimated == bands
   }
 
-  found = Record(all, years, method, bands)
+  found = Record(all, seasons.years, method, bands)
   if found.rows.all(row => row.figures.annual is none) {
     warn(report.omission_lines(found))
     fail Failure {

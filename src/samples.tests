@@ -12,7 +12,7 @@ pub const usual = Method {
   max_ice_rise: 0.5,
   max_ice_drop: 15,
   max_snow_change: 0.5,
-  has_seasons: false,
+  allows_new_surface: true,
   extent: Extent { bottom: 2000, top: 3000 },
 }
 

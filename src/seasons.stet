@@ -11,6 +11,9 @@ const max_days_since_summer = 400
 pub data Year { whole: Period, winter_end: time.Date? }
   where winter_end is not some(end) or whole.start < end < whole.end
 
+// What the seasons file lists, earliest first. A run without that file has no Seasons.
+pub data Seasons { years: List<Year> } where not years.is_empty()
+
 pub data OutOfDate { last_summer: time.Date, period_end: time.Date }
 
 pub OutOfDate is Shown {
@@ -23,35 +26,33 @@ pub OutOfDate is Shown {
 pub fn Year.winter(self) -> Period? { Period { start: @whole.start, end: try @winter_end } }
 
 // A summer that isn't listed makes no firn, so its snow would be taken for ice.
-pub fn check_up_to_date(years: [Year], period: Period) {
-  last_summer = years.last()?.whole.end else return
+pub fn Seasons.check_up_to_date(self, period: Period) {
+  last_summer = @years[@years.size - 1].whole.end
   if time.days_between(last_summer, period.end) > max_days_since_summer {
     fail OutOfDate { last_summer, period_end: period.end }
   }
 }
 
-// Gives each stake the firn of these years. With no years, there's none.
-pub fn with_firn(take all: List<Stake>, years: [Year], method: Method) -> List<Stake> {
-  claim if years.is_empty() { result == old all }
+// Gives each stake the firn that the seasons make. Without them, there's none.
+pub fn with_firn(take all: List<Stake>, seasons: Seasons?, method: Method) -> List<Stake> {
+  claim if seasons is none { result == old all }
   claim result.size == (old all).size
-  claim if not years.is_empty() {
-    every at, stake in result { stake == (old all)[at].with_firn(summer_ends(years), method) }
+  claim if seasons is some(listed) {
+    every at, stake in result {
+      stake == (old all)[at].with_firn(listed.summer_ends(), method)
+    }
   }
 
-  if years.is_empty() { return all }
-
-  dates = summer_ends(years)
+  dates = seasons?.summer_ends() else return all
   for edit stake in all { stake = stake.with_firn(dates, method) }
   all
 }
 
-fn summer_ends(years: [Year]) -> List<time.Date> {
-  require not years.is_empty()
+fn Seasons.summer_ends(self) -> List<time.Date> {
+  claim result.size == @years.size + 1 and result[0] == @years[0].whole.start
+  claim every at, year in @years { result[at + 1] == year.whole.end }
 
-  claim result.size == years.size + 1 and result[0] == years[0].whole.start
-  claim every at, year in years { result[at + 1] == year.whole.end }
-
-  var dates: List<time.Date> = [years[0].whole.start]
-  dates.extend(years.map(year => year.whole.end))
+  var dates: List<time.Date> = [@years[0].whole.start]
+  dates.extend(@years.map(year => year.whole.end))
   dates
 }

@@ -92,7 +92,7 @@ pub fn Stake.balance(self, period: Period, method: Method) -> Balance {
       if @readings[at].is_redrilled and result.start <= @readings[at - 1].date < result.end {
         (millimetres_of_snow(@readings[at]) - millimetres_of_snow(@readings[at - 1])).abs()
             <= method.max_snow_change.units
-          or not method.has_seasons and millimetres_of_snow(@readings[at]) == 0
+          or method.allows_new_surface and millimetres_of_snow(@readings[at]) == 0
       }
     }
   }
@@ -126,7 +126,7 @@ pub fn Stake.balance(self, period: Period, method: Method) -> Balance {
 
   claim if fails Unusable.snow_changed(before, after, date) {
     (after.units - before.units).abs() > method.max_snow_change.units
-      and (method.has_seasons or after > 0)
+      and (not method.allows_new_surface or after > 0)
       and any at in 1..@readings.size {
         @readings[at].date == date
           and is_joined_on(@readings, at, method)
@@ -226,7 +226,7 @@ fn check_step(before: Reading, after: Reading, method: Method) {
     }
 
     (from, to) = (before.snow_depth(), after.snow_depth())
-    is_new_surface = to == 0 and not method.has_seasons
+    is_new_surface = to == 0 and method.allows_new_surface
     if (to - from).abs() > method.max_snow_change and not is_new_surface {
       fail Unusable.snow_changed(from, to, after.date)
     }
@@ -316,7 +316,7 @@ spec fn is_believable(before: Reading, after: Reading, method: Method) -> Bool {
     change = millimetres_of_snow(after) - millimetres_of_snow(before)
     distance(before.date, after.date) <= method.redrill_gap
       and (change.abs() <= method.max_snow_change.units
-        or not method.has_seasons and millimetres_of_snow(after) == 0)
+        or method.allows_new_surface and millimetres_of_snow(after) == 0)
   } else {
     -method.max_ice_drop.units <= millimetres_risen(before, after) <= method.max_ice_rise.units
   }

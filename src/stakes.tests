@@ -145,11 +145,11 @@ test "snow that differs across a redrill costs only a period that spans it" {
   expect balance(same_day, 10, 30) fails Unusable.snow_changed(0, 1, july(10))
 }
 
-test "a marked reading with no snow starts from a new surface, but only without seasons" {
+test "a marked reading with no snow starts from a new surface, but only where that's allowed" {
   expect balance(replanted(2, 0), 1, 30).change.snow == 0.8
   expect balance(replanted(2, 0), 1, 30, Method {
     ..usual,
-    has_seasons: true,
+    allows_new_surface: false,
   }) fails Unusable.snow_changed(2, 0, july(12))
 }
 
