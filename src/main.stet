@@ -2,6 +2,7 @@ import cli
 import io
 import system
 import time
+import ./field_book
 import ./glacier { Band }
 import ./input
 import ./method { Days, Method }
@@ -68,14 +69,14 @@ fn load<T: Owned>(file: cli.File, parse: fn(Str) -> T fails Mistake) -> T {
 }
 
 fn run(options: Options) {
-  claim before input.parse_readings(_, heights, snow_density, redrill_gap) {
+  claim before field_book.parse_readings(_, heights, snow_density, redrill_gap) {
     input.parse_stakes returned heights
       and snow_density == options.snow_density
       and redrill_gap == options.redrill_gap
   }
 
   claim before with_firn(as_read, seasons, method) {
-    input.parse_readings returned as_read
+    field_book.parse_readings returned as_read
       and (seasons is none) == (options.seasons is none)
       and (if seasons is some(listed) { input.parse_seasons returned listed })
       and method.ice_density == options.ice_density
@@ -112,7 +113,7 @@ fn run(options: Options) {
 
   elevations = load(options.stakes, text => input.parse_stakes(text))
   as_read = load(options.readings, text => {
-    input.parse_readings(text, elevations, options.snow_density, options.redrill_gap)
+    field_book.parse_readings(text, elevations, options.snow_density, options.redrill_gap)
   })
 
   bands = load(options.bands, text => input.parse_bands(text))

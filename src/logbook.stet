@@ -1,0 +1,152 @@
+// One stake's rows of the field book, and the rules that relate them to each other.
+
+import time
+import ./method { Days }
+import ./readings { Reading }
+import ./stakes { is_joined }
+
+// A reading, and whether its snow was given the default density for want of its own.
+pub data Entry { reading: Reading, is_density_assumed: Bool }
+
+// A stake was still reset, even if the reading after that is rejected. So the mark passes to its
+// next reading, or the reset would look like snowfall or melt.
+pub fn pass_on_marks(take log: List<Entry>, redrills: [time.Date]) -> List<Entry> {
+  spec written = (old log).sorted_by(entry => (entry.reading.date, entry.reading.is_redrilled))
+  claim if redrills.is_empty() { result == old log }
+  claim result.size == (old log).size
+
+  // An ordinary reading is marked just when it's the first since a rejected redrill.
+  claim if not redrills.is_empty() { are_marked_for(result, written, redrills) }
+
+  // No step that's measured has a rejected redrill within it.
+  claim every date in redrills {
+    every at in 1..result.size {
+      if result[at - 1].reading.date < date < result[at].reading.date {
+        result[at].reading.is_redrilled
+      }
+    }
+  }
+
+  if redrills.is_empty() { return log }
+
+  log.sort_by(entry => (entry.reading.date, entry.reading.is_redrilled))
+  var marked = log
+  for at, date in redrills {
+    invariant are_marked_for(marked, log, redrills[..at])
+
+    next = log.partition_point(entry => is_before_redrill(entry.reading, date))
+    if next < log.size and not log[next].reading.is_redrilled {
+      marked[next].reading.is_redrilled = true
+      marked[next].reading.is_mark_inherited = true
+    }
+  }
+
+  marked
+}
+
+// On the day of a redrill, the ordinary reading is first.
+fn is_before_redrill(reading: Reading, date: time.Date) -> Bool {
+  reading.date < date or reading.date == date and not reading.is_redrilled
+}
+
+// The rows of a redrill are one visit, so a density that's measured on one stands for the other
+// too. Otherwise the same snow would be weighed at one density as it fell and at another as it
+// melted.
+pub fn share_densities(take log: List<Entry>, redrill_gap: Days) -> List<Reading> {
+  // No reading changes, except to take a density from one that it's joined to.
+  spec written = (old log).sorted_by(entry => (entry.reading.date, entry.reading.is_redrilled))
+  claim result.size == written.size
+  claim every at, reading in result {
+    is_as_written(reading, written[at])
+      and (reading == written[at].reading or has_joined_density(reading, written, at, redrill_gap))
+  }
+
+  log.sort_by(entry => (entry.reading.date, entry.reading.is_redrilled))
+  prove log == written
+  for at in 1..log.size {
+    // A borrowed density can be traced to a measured one, so it's safe to pass it on again.
+    invariant are_accounted_for(log, written, redrill_gap)
+
+    if is_joined(log[at - 1].reading, log[at].reading, redrill_gap) {
+      log[at].borrow_density(log[at - 1])
+    }
+  }
+
+  for at in reverse 1..log.size {
+    invariant are_accounted_for(log, written, redrill_gap)
+
+    if is_joined(log[at - 1].reading, log[at].reading, redrill_gap) {
+      log[at - 1].borrow_density(log[at])
+    }
+  }
+
+  log.map(entry => entry.reading)
+}
+
+fn Entry.borrow_density(edit self, other: Entry) {
+  if @is_density_assumed
+      and not other.is_density_assumed
+      and other.reading.snow is some(measured)
+      and edit @reading.snow is some(snow) {
+    snow.density = measured.density
+    @is_density_assumed = false
+  }
+}
+
+// Whether the entries are as written, apart from the marks that rejected redrills pass on.
+spec fn are_marked_for(log: [Entry], written: [Entry], redrills: [time.Date]) -> Bool {
+  log.size == written.size and every at, entry in written {
+    if not entry.reading.is_redrilled and redrills.any(date => is_first_since(written, at, date)) {
+      marked = Reading { ..entry.reading, is_redrilled: true, is_mark_inherited: true }
+      log[at] == Entry { ..entry, reading: marked }
+    } else {
+      log[at] == entry
+    }
+  }
+}
+
+// Whether an entry is the first to follow a redrill on this date.
+spec fn is_first_since(log: [Entry], at: Int, date: time.Date) -> Bool {
+  follows(log[at].reading, date)
+    and every earlier in 0..at { not follows(log[earlier].reading, date) }
+}
+
+spec fn follows(reading: Reading, redrill: time.Date) -> Bool {
+  if reading.is_redrilled { redrill <= reading.date } else { redrill < reading.date }
+}
+
+spec fn are_accounted_for(log: [Entry], written: [Entry], redrill_gap: Days) -> Bool {
+  log.size == written.size and every at, entry in log {
+    is_as_written(entry.reading, written[at])
+      and if entry.is_density_assumed {
+        entry == written[at]
+      } else {
+        has_joined_density(entry.reading, written, at, redrill_gap)
+      }
+  }
+}
+
+// Whether a reading is the entry's, apart from a density that was only assumed.
+spec fn is_as_written(reading: Reading, entry: Entry) -> Bool {
+  reading.date == entry.reading.date
+    and reading.is_redrilled == entry.reading.is_redrilled
+    and reading.is_mark_inherited == entry.reading.is_mark_inherited
+    and reading.exposed == entry.reading.exposed
+    and reading.firn == entry.reading.firn
+    and reading.ends_summer == entry.reading.ends_summer
+    and reading.snow?.depth == entry.reading.snow?.depth
+    and (entry.is_density_assumed or reading.snow == entry.reading.snow)
+}
+
+// Whether a reading's density was measured at `at`, or with only joined redrills in between.
+spec fn has_joined_density(reading: Reading, written: [Entry], at: Int, redrill_gap: Days) -> Bool {
+  any source in 0..written.size {
+    not written[source].is_density_assumed
+      and written[source].reading.snow?.density == reading.snow?.density
+      and every step in 1..written.size {
+        if source < step <= at or at < step <= source {
+          is_joined(written[step - 1].reading, written[step].reading, redrill_gap)
+        }
+      }
+  }
+}
