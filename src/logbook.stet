@@ -5,13 +5,65 @@ import ./method { Days }
 import ./readings { Reading }
 import ./stakes { is_joined }
 
-// A reading, and whether its snow was given the default density for want of its own.
-pub data Entry { reading: Reading, is_density_assumed: Bool }
+// A reading, and how its row was written.
+pub data Entry {
+  reading: Reading,
+  line: Size,
+  is_mark_empty: Bool,       // `redrilled` says neither yes nor no
+  is_density_assumed: Bool,  // its snow was given the default density, for want of its own
+}
+
+// A reading's place in time. A day has two, and the one before a redrill is first.
+data Slot { date: time.Date, is_after_redrill: Bool }
+
+Slot is Ordered
+
+pub type Logbook { entries: Map<Slot, Entry>, rejected_redrills: List<time.Date> }
+  claim every slot, entry in @entries { entry.slot() == slot }
+
+pub data AlreadyRead { line: Size }
+
+fn Slot.before_redrill(date: time.Date) -> Slot { Slot { date, is_after_redrill: false } }
+
+fn Slot.after_redrill(date: time.Date) -> Slot { Slot { date, is_after_redrill: true } }
+
+fn Entry.slot(self) -> Slot {
+  Slot { date: @reading.date, is_after_redrill: @reading.is_redrilled }
+}
+
+pub fn Logbook.new() -> Logbook { Logbook { entries: Map(), rejected_redrills: [] } }
+
+// The entries can come in any order.
+pub fn Logbook.add(edit self, entry: Entry) {
+  if @entries.get(entry.slot()) is some(earlier) { fail AlreadyRead { line: earlier.line } }
+  @entries[entry.slot()] = entry
+}
+
+pub fn Logbook.add_rejected_redrill(edit self, date: time.Date) { @rejected_redrills.push(date) }
+
+// If a day's only marked rows are rejected, its reading may be the one that was taken in their
+// place. So it's in doubt unless it says whether it came before the reset or after.
+pub fn Logbook.first_in_doubt(self) -> Entry? {
+  in_doubt = @rejected_redrills.filter_map(date => {
+    entry = try @entries.get(Slot.before_redrill(date))
+    if entry.is_mark_empty and not @entries.has(Slot.after_redrill(date)) { entry } else { none }
+  })
+
+  in_doubt.min_by(entry => entry.line)
+}
+
+pub fn Logbook.readings(self, redrill_gap: Days) -> List<Reading> {
+  claim before share_densities(entries, days) {
+    pass_on_marks returned entries and days == redrill_gap
+  }
+
+  share_densities(pass_on_marks(@entries.values(), @rejected_redrills), redrill_gap)
+}
 
 // A stake was still reset, even if the reading after that is rejected. So the mark passes to its
 // next reading, or the reset would look like snowfall or melt.
-pub fn pass_on_marks(take log: List<Entry>, redrills: [time.Date]) -> List<Entry> {
-  spec written = (old log).sorted_by(entry => (entry.reading.date, entry.reading.is_redrilled))
+fn pass_on_marks(take log: List<Entry>, redrills: [time.Date]) -> List<Entry> {
+  spec written = (old log).sorted_by(entry => entry.slot())
   claim if redrills.is_empty() { result == old log }
   claim result.size == (old log).size
 
@@ -29,12 +81,12 @@ pub fn pass_on_marks(take log: List<Entry>, redrills: [time.Date]) -> List<Entry
 
   if redrills.is_empty() { return log }
 
-  log.sort_by(entry => (entry.reading.date, entry.reading.is_redrilled))
+  log.sort_by(entry => entry.slot())
   var marked = log
   for at, date in redrills {
     invariant are_marked_for(marked, log, redrills[..at])
 
-    next = log.partition_point(entry => is_before_redrill(entry.reading, date))
+    next = log.partition_point(entry => entry.slot() < Slot.after_redrill(date))
     if next < log.size and not log[next].reading.is_redrilled {
       marked[next].reading.is_redrilled = true
       marked[next].reading.is_mark_inherited = true
@@ -44,24 +96,19 @@ pub fn pass_on_marks(take log: List<Entry>, redrills: [time.Date]) -> List<Entry
   marked
 }
 
-// On the day of a redrill, the ordinary reading is first.
-fn is_before_redrill(reading: Reading, date: time.Date) -> Bool {
-  reading.date < date or reading.date == date and not reading.is_redrilled
-}
-
 // The rows of a redrill are one visit, so a density that's measured on one stands for the other
 // too. Otherwise the same snow would be weighed at one density as it fell and at another as it
 // melted.
-pub fn share_densities(take log: List<Entry>, redrill_gap: Days) -> List<Reading> {
+fn share_densities(take log: List<Entry>, redrill_gap: Days) -> List<Reading> {
   // No reading changes, except to take a density from one that it's joined to.
-  spec written = (old log).sorted_by(entry => (entry.reading.date, entry.reading.is_redrilled))
+  spec written = (old log).sorted_by(entry => entry.slot())
   claim result.size == written.size
   claim every at, reading in result {
     is_as_written(reading, written[at])
       and (reading == written[at].reading or has_joined_density(reading, written, at, redrill_gap))
   }
 
-  log.sort_by(entry => (entry.reading.date, entry.reading.is_redrilled))
+  log.sort_by(entry => entry.slot())
   prove log == written
   for at in 1..log.size {
     // A borrowed density can be traced to a measured one, so it's safe to pass it on again.
