@@ -3,7 +3,7 @@
 import time
 import ./method { Days }
 import ./readings { Reading }
-import ./stakes { is_joined }
+import ./stakes { is_in_order, is_joined }
 
 // A reading, and how its row was written.
 pub data Entry {
@@ -52,23 +52,38 @@ pub fn Logbook.first_in_doubt(self) -> Entry? {
   in_doubt.min_by(entry => entry.line)
 }
 
+// The readings are sorted just once, as they were written. One that then inherits a mark stays
+// ahead of its own day's redrill, because nothing reorders them afterward.
 pub fn Logbook.readings(self, redrill_gap: Days) -> List<Reading> {
+  claim is_in_order(result)
+  claim before pass_on_marks(written, redrills) {
+    is_permutation(written, @entries.values()) and redrills == @rejected_redrills
+  }
+
   claim before share_densities(entries, days) {
     pass_on_marks returned entries and days == redrill_gap
   }
 
-  share_densities(pass_on_marks(@entries.values(), @rejected_redrills), redrill_gap)
+  share_densities(pass_on_marks(@sorted_entries(), @rejected_redrills), redrill_gap)
+}
+
+fn Logbook.sorted_entries(self) -> List<Entry> {
+  claim is_permutation(result, @entries.values())
+  claim have_rising_slots(result)
+
+  var entries = @entries.values()
+  entries.sort_by(entry => entry.slot())
+  entries
 }
 
 // A stake was still reset, even if the reading after that is rejected. So the mark passes to its
 // next reading, or the reset would look like snowfall or melt.
-fn pass_on_marks(take log: List<Entry>, redrills: [time.Date]) -> List<Entry> {
-  spec written = (old log).sorted_by(entry => entry.slot())
-  claim if redrills.is_empty() { result == old log }
-  claim result.size == (old log).size
+fn pass_on_marks(written: [Entry], redrills: [time.Date]) -> List<Entry> {
+  proved require have_rising_slots(written)
 
   // An ordinary reading is marked just when it's the first since a rejected redrill.
-  claim if not redrills.is_empty() { are_marked_for(result, written, redrills) }
+  claim are_marked_for(result, written, redrills)
+  claim if redrills.is_empty() { result == written }
 
   // No step that's measured has a rejected redrill within it.
   claim every date in redrills {
@@ -79,15 +94,12 @@ fn pass_on_marks(take log: List<Entry>, redrills: [time.Date]) -> List<Entry> {
     }
   }
 
-  if redrills.is_empty() { return log }
-
-  log.sort_by(entry => entry.slot())
-  var marked = log
+  var marked = copy written
   for at, date in redrills {
-    invariant are_marked_for(marked, log, redrills[..at])
+    invariant are_marked_for(marked, written, redrills[..at])
 
-    next = log.partition_point(entry => entry.slot() < Slot.after_redrill(date))
-    if next < log.size and not log[next].reading.is_redrilled {
+    next = written.partition_point(entry => entry.slot() < Slot.after_redrill(date))
+    if next < written.size and not written[next].reading.is_redrilled {
       marked[next].reading.is_redrilled = true
       marked[next].reading.is_mark_inherited = true
     }
@@ -101,15 +113,13 @@ fn pass_on_marks(take log: List<Entry>, redrills: [time.Date]) -> List<Entry> {
 // melted.
 fn share_densities(take log: List<Entry>, redrill_gap: Days) -> List<Reading> {
   // No reading changes, except to take a density from one that it's joined to.
-  spec written = (old log).sorted_by(entry => entry.slot())
+  spec written = old log
   claim result.size == written.size
   claim every at, reading in result {
     is_as_written(reading, written[at])
       and (reading == written[at].reading or has_joined_density(reading, written, at, redrill_gap))
   }
 
-  log.sort_by(entry => entry.slot())
-  prove log == written
   for at in 1..log.size {
     // A borrowed density can be traced to a measured one, so it's safe to pass it on again.
     invariant are_accounted_for(log, written, redrill_gap)
@@ -137,6 +147,12 @@ fn Entry.borrow_density(edit self, other: Entry) {
       and edit @reading.snow is some(snow) {
     snow.density = measured.density
     @is_density_assumed = false
+  }
+}
+
+spec fn have_rising_slots(log: [Entry]) -> Bool {
+  every later in 0..log.size {
+    every earlier in 0..later { log[earlier].slot() < log[later].slot() }
   }
 }
 

@@ -25,12 +25,12 @@ pub data Period { start: time.Date, end: time.Date } where start < end
 // The dates are those of the readings that were used, which may be off the period's by the slack.
 pub data Balance { start: time.Date, end: time.Date, change: Change, redrills: Size }
 
-// The readings can come in any order.
 pub fn Stake.new(take name: Text, elevation: Elevation, take readings: List<Reading>) -> Stake {
-  claim result.name == old name and result.elevation == elevation
-  claim is_permutation(result.readings, old readings)
+  proved require is_in_order(readings)
 
-  readings.sort_by(reading => (reading.date, reading.is_redrilled))
+  claim result.name == old name and result.elevation == elevation
+  claim result.readings == old readings
+
   Stake { name, elevation, readings }
 }
 
@@ -247,7 +247,7 @@ pub fn is_joined(before: Reading, after: Reading, redrill_gap: Days) -> Bool {
 fn days_apart(a: time.Date, b: time.Date) -> Int { time.days_between(a, b).abs() }
 
 // Whether the readings are in order of time. On one day, a redrilled reading comes last.
-spec fn is_in_order(readings: [Reading]) -> Bool {
+pub spec fn is_in_order(readings: [Reading]) -> Bool {
   every later in 0..readings.size {
     every earlier in 0..later {
       readings[earlier].date < readings[later].date

@@ -5,11 +5,6 @@ fn balance(log: [Reading], start: Int, end: Int, method: Method = usual) -> Bala
   Stake("A", 2500, log).balance(Period { start: july(start), end: july(end) }, method)
 }
 
-test "a stake's readings are put in order of time, with a redrill last on its day" {
-  stake = Stake("A", 2500, [visit(30, 1), redrill(10, 0), visit(10, 3), redrill(1, 2)])
-  expect stake.readings == [redrill(1, 2), visit(10, 3), redrill(10, 0), visit(30, 1)]
-}
-
 test "only the readings of the period count" {
   expect balance([visit(1, 1), visit(10, 2), visit(20, 4), visit(30, 8)], 10, 20) == Balance {
     start: july(10),
