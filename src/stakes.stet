@@ -1,6 +1,6 @@
 // Decides which readings of a stake cover a period, and whether they can be trusted.
 
-part summers, proofs/stakes
+part stake_rules, summers, proofs/stakes
 
 import time
 import ./firn { Column, Measure, firn_fits, snow_below }
@@ -35,125 +35,27 @@ pub fn Stake.new(take name: Text, elevation: Elevation, take readings: List<Read
 }
 
 pub fn Stake.balance(self, period: Period, method: Method) -> Balance {
-  // The balance is that of a run of real readings, which starts and ends near the period's dates.
-  claim if succeeds {
-    any first in 0..@readings.size {
-      any last in first + 1..@readings.size {
-        result.start == @readings[first].date
-          and result.end == @readings[last].date
-          and result.change == total_change(@readings[first..last + 1], method.ice_density)
-      }
-    }
-  }
-
-  claim if succeeds {
-    (result.start.day_number() - period.start.day_number()).abs() <= method.slack
-      and (result.end.day_number() - period.end.day_number()).abs() <= method.slack
-  }
-
-  // A stake is used just when it's near the bands and a run of its readings covers the period, and
-  // that's the run it uses.
+  // The main rule. A stake is used just when it's near the bands and a run of its readings covers
+  // the period, and its balance is that run's.
   claim succeeds == is_usable(self, period, method)
   claim every first in 0..@readings.size {
     every last in first + 1..@readings.size {
       if is_near_bands(self, method) and covers(@readings, first, last, period, method) {
-        succeeds
-          and result.start == @readings[first].date
-          and result.end == @readings[last].date
-          and result.change.snow.units == joined_snow(@readings[first..last + 1])
-          and result.change.firn.units == joined_firn(@readings[first..last + 1])
-          and result.change.ice.units == joined_ice(@readings[first..last + 1]) * method.ice_density
-          and result.redrills == @readings[first + 1..last + 1].count(each => each.is_redrilled)
+        succeeds and is_balance_between(result, @readings, first, last, method)
       }
     }
   }
 
-  // Whatever the slack, a balance never skips more days at a redrill than the gap.
-  claim if succeeds {
-    every at in 1..@readings.size {
-      if @readings[at].is_redrilled and result.start < @readings[at].date <= result.end {
-        distance(@readings[at - 1].date, @readings[at].date) <= method.redrill_gap
-      }
-    }
-  }
+  // Its consequences. These state each limit again, so that they don't share a slip in `covers`.
+  claim if succeeds { keeps_slack(result, period, method) }
+  claim if succeeds { keeps_redrill_gap(result, @readings, method) }
+  claim if succeeds { keeps_drop_limit(result, @readings, method) }
+  claim if succeeds { keeps_snow_limit(result, @readings, method) }
 
-  // Whatever was typed, no balance includes a drop in the ice that's past the limit.
-  claim if succeeds {
-    every at in 1..@readings.size {
-      if not @readings[at].is_redrilled and result.start <= @readings[at - 1].date < result.end {
-        -millimetres_risen(@readings[at - 1], @readings[at]) <= method.max_ice_drop.units
-      }
-    }
-  }
-
-  // No balance goes on from snow that's much deeper or shallower than the snow that it had counted.
-  claim if succeeds {
-    every at in 1..@readings.size {
-      if @readings[at].is_redrilled and result.start <= @readings[at - 1].date < result.end {
-        (millimetres_of_snow(@readings[at]) - millimetres_of_snow(@readings[at - 1])).abs()
-            <= method.max_snow_change.units
-          or method.allows_new_surface and millimetres_of_snow(@readings[at]) == 0
-      }
-    }
-  }
-
-  // The reason that's given for leaving a stake out is true. Its elevation comes before any other.
+  // The reason for leaving a stake out is true. Its elevation comes before any other, and then the
+  // earliest of the period's steps that can't be believed.
+  claim if fails reason { is_true_of(reason, self, period, method) }
   claim (fails Unusable.outside_bands(_)) == not is_near_bands(self, method)
-  claim if fails Unusable.outside_bands(elevation) { elevation == @elevation }
-
-  claim if fails Unusable.not_read_near(date) {
-    (date == period.start or date == period.end)
-      and @readings.all(reading => distance(reading.date, date) > method.slack)
-  }
-
-  claim if fails Unusable.not_read_before_redrill(date) {
-    any at in 1..@readings.size {
-      @readings[at].date == date
-        and @readings[at].is_redrilled
-        and not @readings[at].is_mark_inherited
-        and distance(@readings[at - 1].date, date) > method.redrill_gap
-    }
-  }
-
-  claim if fails Unusable.redrill_rejected(from, to) {
-    distance(from, to) > method.redrill_gap and any at in 1..@readings.size {
-      @readings[at - 1].date == from
-        and @readings[at].date == to
-        and @readings[at].is_redrilled
-        and @readings[at].is_mark_inherited
-    }
-  }
-
-  claim if fails Unusable.snow_changed(before, after, date) {
-    (after.units - before.units).abs() > method.max_snow_change.units
-      and (not method.allows_new_surface or after > 0)
-      and any at in 1..@readings.size {
-        @readings[at].date == date
-          and is_joined_on(@readings, at, method)
-          and before.units == millimetres_of_snow(@readings[at - 1])
-          and after.units == millimetres_of_snow(@readings[at])
-      }
-  }
-
-  claim if fails Unusable.ice_rose(rise, from, to) {
-    rise > method.max_ice_rise and any at in 1..@readings.size {
-      @readings[at - 1].date == from
-        and @readings[at].date == to
-        and not @readings[at].is_redrilled
-        and rise.units == millimetres_risen(@readings[at - 1], @readings[at])
-    }
-  }
-
-  claim if fails Unusable.ice_dropped(drop, from, to) {
-    drop > method.max_ice_drop and any at in 1..@readings.size {
-      @readings[at - 1].date == from
-        and @readings[at].date == to
-        and not @readings[at].is_redrilled
-        and drop.units == -millimetres_risen(@readings[at - 1], @readings[at])
-    }
-  }
-
-  // Of the steps that can't be believed, the earliest gives the reason.
   claim every at in 1..@readings.size {
     if is_near_bands(self, method) and is_first_bad_step(@readings, at, period, method) {
       fails reason and is_about_step_to(reason, @readings[at])
@@ -245,85 +147,3 @@ pub fn is_joined(before: Reading, after: Reading, redrill_gap: Days) -> Bool {
 }
 
 fn days_apart(a: time.Date, b: time.Date) -> Int { time.days_between(a, b).abs() }
-
-// Whether the readings are in order of time. On one day, a redrilled reading comes last.
-pub spec fn is_in_order(readings: [Reading]) -> Bool {
-  every later in 0..readings.size {
-    every earlier in 0..later {
-      readings[earlier].date < readings[later].date
-        or readings[earlier].date == readings[later].date
-          and (readings[later].is_redrilled or not readings[earlier].is_redrilled)
-    }
-  }
-}
-
-pub spec fn is_usable(stake: Stake, period: Period, method: Method) -> Bool {
-  is_near_bands(stake, method) and any first in 0..stake.readings.size {
-    any last in first + 1..stake.readings.size {
-      covers(stake.readings, first, last, period, method)
-    }
-  }
-}
-
-spec fn is_near_bands(stake: Stake, method: Method) -> Bool {
-  method.extent.bottom - 500 <= stake.elevation <= method.extent.top + 500
-}
-
-// Whether the readings from `first` to `last` stand for the period, can all be believed, and
-// measure something besides redrills.
-spec fn covers(readings: [Reading], first: Int, last: Int, period: Period, method: Method) -> Bool {
-  stands_for(readings, first, period.start, method.slack)
-    and stands_for(readings, last, period.end, method.slack)
-    and (every at in first..last { is_believable(readings[at], readings[at + 1], method) })
-    and (any at in first + 1..=last { not readings[at].is_redrilled })
-}
-
-// Whether the step to `at` is the first of the period's that can't be believed.
-spec fn is_first_bad_step(readings: [Reading], at: Int, period: Period, method: Method) -> Bool {
-  0 < at < readings.size
-    and not is_believable(readings[at - 1], readings[at], method)
-    and (any last in at..readings.size { stands_for(readings, last, period.end, method.slack) })
-    and any first in 0..at {
-      stands_for(readings, first, period.start, method.slack) and every good in first..at - 1 {
-        is_believable(readings[good], readings[good + 1], method)
-      }
-    }
-}
-
-spec fn is_about_step_to(reason: Unusable, reading: Reading) -> Bool {
-  match reason {
-    :not_read_before_redrill(to) | :redrill_rejected(_, to) | :snow_changed(_, _, to) =>
-      reading.is_redrilled and to == reading.date
-    :ice_rose(_, _, to) | :ice_dropped(_, _, to) => not reading.is_redrilled and to == reading.date
-    else => false
-  }
-}
-
-// Whether a reading is within the slack of a date, and is the first of those nearest to it.
-spec fn stands_for(readings: [Reading], at: Int, date: time.Date, slack: Int) -> Bool {
-  reading = readings.get(at) else return false
-  days = distance(reading.date, date)
-  days <= slack
-    and (every earlier in 0..at { distance(readings[earlier].date, date) > days })
-    and (every later in at..readings.size { distance(readings[later].date, date) >= days })
-}
-
-// A redrill has to follow a reading within the gap, and have about as much snow, unless it starts
-// from a new summer surface. At any other step the ice or firn can't rise or drop by more than its
-// limit, whether it's bare or under snow.
-spec fn is_believable(before: Reading, after: Reading, method: Method) -> Bool {
-  if after.is_redrilled {
-    change = millimetres_of_snow(after) - millimetres_of_snow(before)
-    distance(before.date, after.date) <= method.redrill_gap
-      and (change.abs() <= method.max_snow_change.units
-        or method.allows_new_surface and millimetres_of_snow(after) == 0)
-  } else {
-    -method.max_ice_drop.units <= millimetres_risen(before, after) <= method.max_ice_rise.units
-  }
-}
-
-spec fn millimetres_of_snow(reading: Reading) -> Int {
-  if reading.snow is some(snow) { snow.depth.units } else { 0 }
-}
-
-spec fn distance(a: time.Date, b: time.Date) -> Int { (a.day_number() - b.day_number()).abs() }
