@@ -91,7 +91,17 @@ table End      | day: Int? {
   last_reading | none
 }
 
-// A row of the field book, and the truth behind it. Lengths are in centimetres.
+// A site as it really is. Lengths are in centimetres, and heights are from where the ice began.
+data Ground {
+  day: Int = 0,
+  ice: Int = 0,
+  snow: Int = 0,
+  density: Int = 0,
+  stake_top: Int = 100,
+  ice_last_seen: Int? = none,
+}
+
+// A reading, and the truth behind it.
 data Entry {
   day: Int,
   ice: Int,
@@ -100,6 +110,14 @@ data Entry {
   stake_top: Int,
   is_marked: Bool,
   follows_rejected: Bool = false,  // the mark is on a rejected row, and not on this one
+}
+
+// How a reading is written in the field book. A rejected row has a scrawl for its measurements.
+data Row {
+  entry: Entry,
+  scrawl: Scrawl? = none,
+  has_density: Bool = true,
+  says_not_redrilled: Bool = false,
 }
 
 // A stake that was usable, and the water that it really gained.
@@ -127,110 +145,164 @@ fn Options.flags(self) -> Text {
   flags
 }
 
-fn Scrawl.row(self, name: Int, day: Int, is_marked: Bool) -> Text {
-  "{name},{date(day)},{@cells},{is_marked},yes"
+// A density can only be left out if the option gives one.
+fn Site.mishap_in(self, month: Size, options: Options) -> Mishap? {
+  if month != @unlucky_month { return none }
+
+  mishap = @months[month].mishap
+  if mishap is :no_density | :one_density(_, _) and options.snow_density is none { return none }
+  mishap
 }
 
-// Adds a site's rows to the field book, and returns them in the order that they were taken.
-fn visit_site(name: Int, site: Site, options: Options, edit book: List<Text>) -> List<Entry> {
-  var ice = 0, stake_top = 100, entries = List<Entry>(), is_reset_unread = false
+fn Ground.pass_month(edit self, day: Int, month: Month, mishap: Mishap?, options: Options) {
+  @day = day
+  @ice += if mishap is some(:refrozen(rise)) { rise } else { -month.ice_melt }
+  @snow = month.snow
+
+  // Where no density is written, the option's is the true one.
+  assumed = if mishap is some(:no_density) { options.snow_density } else { none }
+  @density = assumed else month.density
+}
+
+fn Ground.measure(edit self, is_marked: Bool = false) -> Entry {
+  @ice_last_seen = @ice
+  Entry { day: @day, ice: @ice, snow: @snow, density: @density, stake_top: @stake_top, is_marked }
+}
+
+fn Ground.redrill(edit self, exposed: Int) -> Entry {
+  @stake_top = @ice + @snow + exposed
+  @measure(is_marked: true)
+}
+
+// Reads the stake. If a redrill is planned, it follows after `wait` days.
+fn Ground.follow(edit self, plan: Visit, wait: Int = 0, extra_snow: Int = 0) -> List<Entry> {
+  before = @measure()
+  :redrilled(exposed) = plan else return [before]
+
+  @day += wait
+  @snow = max(@snow + extra_snow, 0)
+  [before, @redrill(exposed)]
+}
+
+// Does what the visitors did, and returns what they'd have measured if they made no slip.
+fn Ground.visit(edit self, plan: Visit, mishap: Mishap?, options: Options) -> List<Entry> {
+  if plan is :missed and mishap is not some(:rejected_redrill(_, _, _)) { return [] }
+
+  trouble = mishap else return @follow(plan)
+  match trouble {
+    :refrozen(_) | :mistyped(_) | :no_density | :measured_twice(_) => @follow(plan)
+    :lost(exposed) => [@redrill(exposed)]
+    :unmarked_reset(extra) => {
+      if @ice_last_seen is some(ice) {
+        @stake_top -= ice - @ice + (options.max_ice_rise else 50) + 1 + extra
+      }
+
+      @follow(plan)
+    }
+    :slow_redrill(wait) => @follow(plan, wait)
+    :second_visit(wait) => {
+      first = @measure()
+      @day += wait + 1
+      @ice -= 5
+      [first] + @follow(plan)
+    }
+    :one_density(_, wait) => @follow(plan, wait: min(wait, options.redrill_gap else 3))
+    :other_snow(is_deeper, past_limit) => {
+      change = (options.max_snow_change else 50) + past_limit
+      @follow(plan, extra_snow: if is_deeper { change } else { -change })
+    }
+    :new_surface => @follow(plan, extra_snow: -@snow)
+    :rejected_visit(_) => [@measure()]
+    :rejected_redrill(exposed, _, sequel) => {
+      redrill = @follow(:redrilled(exposed))
+      redrill + @measure_again(sequel)
+    }
+  }
+}
+
+fn Ground.measure_again(edit self, sequel: Sequel) -> List<Entry> {
+  @day += match sequel {
+    :next_visit => return []
+    :marked(wait) => wait
+    :unmarked(wait) => wait + 1
+  }
+
+  [@measure(is_marked: sequel is :marked(_))]
+}
+
+// Turns what was measured at one visit into rows, with the slips that were made in writing them.
+fn write_up(measured: [Entry], mishap: Mishap?) -> List<Row> {
+  var rows = measured.map(entry => Row { entry })
+  trouble = mishap else return rows
+  match trouble {
+    :refrozen(_) | :lost(_) | :unmarked_reset(_) | :slow_redrill(_) | :second_visit(_) => {}
+    :other_snow(_, _) | :new_surface => {}
+    :mistyped(extra) => rows[0].entry.stake_top += 1501 + extra
+    :no_density => for edit row in rows { row.has_density = false }
+    :one_density(is_before, _) => if rows.size == 2 {
+      rows[if is_before { 1 } else { 0 }].has_density = false
+    }
+    :rejected_visit(scrawl) => rows[0].scrawl = scrawl
+    :measured_twice(scrawl) => rows = rows.flat_map(row => [Row { ..row, scrawl }, row])
+    :rejected_redrill(_, scrawl, sequel) => {
+      // A reading has to say that it came first, if its day's only marked row is rejected.
+      rows[0].says_not_redrilled = sequel is not :marked(0)
+      rows[1].scrawl = scrawl
+    }
+  }
+
+  rows
+}
+
+// `not_rejected` is what a row that's kept has in its last cell.
+fn Row.line(self, name: Int, not_rejected: Str) -> Text {
+  entry = @entry
+  if @scrawl is some(scrawl) {
+    return "{name},{date(entry.day)},{scrawl.cells},{entry.is_marked},yes"
+  }
+
+  exposed = metres(entry.stake_top - entry.ice - entry.snow)
+  density = if @has_density { "{entry.density}" } else { "" }
+  mark = if entry.is_marked { "yes" } else if @says_not_redrilled { "no" } else { "" }
+  "{name},{date(entry.day)},{exposed},{metres(entry.snow)},{density},{mark},{not_rejected}"
+}
+
+// Adds a site's rows to the field book, and returns those that aren't missed visits, in order.
+fn visit_site(name: Int, site: Site, options: Options, edit book: List<Text>) -> List<Row> {
+  var ground = Ground {}, rows = List<Row>()
   for at, month in site.months {
-    mishap: Mishap? = if at == site.unlucky_month { month.mishap } else { none }
-    ice += if mishap is some(:refrozen(rise)) { rise } else { -month.ice_melt }
+    mishap = site.mishap_in(at, options)
+    day = 30 * at + if site.is_punctual { 0 } else { month.days_late }
+    ground.pass_month(day, month, mishap, options)
+    measured = ground.visit(month.visit, mishap, options)
 
-    var day = 30 * at + if site.is_punctual { 0 } else { month.days_late }
-    visit: Visit = if mishap is some(:rejected_redrill(exposed, _, _)) {
-      :redrilled(exposed)
+    // Every other month, the book also says what could go without saying.
+    is_thorough = at % 2 == 0
+    if measured.is_empty() {
+      if is_thorough { book.push("{name},{date(day)},,,,,") }
+      continue
+    }
+
+    for row in write_up(measured, mishap) {
+      book.push(row.line(name, not_rejected: if is_thorough { "no" } else { "" }))
+      rows.push(row)
+    }
+  }
+
+  rows
+}
+
+// A stake was reset even if that row is rejected, so the next one that's kept takes its mark.
+fn kept_entries(rows: [Row]) -> List<Entry> {
+  var entries = List<Entry>()
+  for at, row in rows {
+    if row.scrawl is not none { continue }
+
+    was_reset = at > 0 and rows[at - 1].scrawl is not none and rows[at - 1].entry.is_marked
+    if was_reset and not row.entry.is_marked {
+      entries.push(Entry { ..row.entry, is_marked: true, follows_rejected: true })
     } else {
-      month.visit
-    }
-
-    if visit is :missed {
-      if at % 2 == 0 { book.push("{name},{date(day)},,,,,") }
-      continue
-    }
-
-    if mishap is some(:rejected_visit(scrawl)) {
-      book.push(scrawl.row(name, day, is_marked: false))
-      continue
-    }
-
-    assumed = if mishap is some(:no_density) { options.snow_density } else { none }
-    density = assumed else month.density
-    snow = month.snow
-
-    match mishap {
-      some(:lost(exposed)) => stake_top = ice + snow + exposed
-      some(:unmarked_reset(extra)) => if entries.last() is some(last) {
-        stake_top -= last.ice - ice + (options.max_ice_rise else 50) + 1 + extra
-      }
-      else => {}
-    }
-
-    var row_without_density: Size? = none
-    first_row = entries.size
-    entries.push(Entry { day, ice, snow, density, stake_top, is_marked: mishap is some(:lost(_)) })
-    if is_reset_unread {
-      entries[first_row].is_marked = true
-      entries[first_row].follows_rejected = true
-      is_reset_unread = false
-    }
-
-    if mishap is some(:mistyped(extra)) { entries[first_row].stake_top += 1501 + extra }
-    if mishap is some(:second_visit(wait)) {
-      day += wait + 1
-      ice -= 5
-      entries.push(Entry { day, ice, snow, density, stake_top, is_marked: false })
-    }
-
-    if visit is :redrilled(exposed) and mishap is not some(:lost(_)) {
-      if mishap is some(:slow_redrill(wait)) { day += wait }
-      if mishap is some(:one_density(is_before, wait)) and options.snow_density is not none {
-        day += min(wait, options.redrill_gap else 3)
-        row_without_density = if is_before { 1 } else { 0 }
-      }
-
-      new_snow = match mishap {
-        some(:other_snow(is_deeper, past_limit)) => {
-          change = (options.max_snow_change else 50) + past_limit
-          max(if is_deeper { snow + change } else { snow - change }, 0)
-        }
-        some(:new_surface) => 0
-        else => snow
-      }
-
-      stake_top = ice + new_snow + exposed
-      after = Entry { day, ice, snow: new_snow, density, stake_top, is_marked: true }
-      if mishap is some(:rejected_redrill(_, scrawl, sequel)) {
-        book.push(scrawl.row(name, day, is_marked: true))
-        match sequel {
-          :next_visit => is_reset_unread = true
-          :marked(wait) => entries.push(Entry { ..after, day: day + wait })
-          :unmarked(wait) =>
-            entries.push(Entry { ..after, day: day + wait + 1, follows_rejected: true })
-        }
-      } else {
-        entries.push(after)
-      }
-    }
-
-    // A reading has to say that it came first, if its day's only marked row is rejected.
-    says_no = mishap is some(:rejected_redrill(_, _, sequel)) and sequel is not :marked(0)
-    for row, entry in entries[first_row..] {
-      no = if says_no and row == 0 { "no" } else { "" }
-      cells: List<Text> = [
-        "{name}",
-        "{date(entry.day)}",
-        metres(entry.stake_top - entry.ice - entry.snow),
-        metres(entry.snow),
-        if assumed is none and row_without_density != row { "{density}" } else { "" },
-        if entry.is_marked and not entry.follows_rejected { "yes" } else { no },
-        if at % 2 == 0 { "no" } else { "" },
-      ]
-      book.push(cells.join(","))
-      if mishap is some(:measured_twice(scrawl)) {
-        book.push(scrawl.row(name, entry.day, entry.is_marked))
-      }
+      entries.push(row.entry)
     }
   }
 
@@ -448,7 +520,7 @@ test "the command recovers a made-up glacier's true balance" (
   var stakes = List<Text>(), book = List<Text>(), logs = List<List<Entry>>()
   for name, site in sites {
     stakes.push("{name},{slices[name] * 10}")
-    logs.push(visit_site(name, site, options, edit book))
+    logs.push(kept_entries(visit_site(name, site, options, edit book)))
   }
 
   if is_newest_first { book.reverse() }
