@@ -1,9 +1,37 @@
 # Glacier Mass Balance Integrator
 
-`mass-balance` turns glacier stake readings and snow densities into water gained or lost, for each
-stake, each elevation band and the whole glacier. It can also keep a record of many years.
+`mass-balance` is a command that works out how much water a glacier gained or lost. It reads a
+glaciologist's field measurements, and reports on each band of elevation and on the whole glacier,
+either for one period or year by year.
 
-Build it, and run it on the example:
+## The terms
+- A **stake** is a pole that's frozen into the ice. At each visit, someone takes a **reading** of how
+  much of it sticks out, and of how deep and dense the snow is there. A longer exposed length means
+  that the surface has dropped.
+- A **redrill** is when a stake is reset deeper or replaced. Its exposed length then jumps, though
+  nothing fell or melted. The row for the reading just after it is **marked**.
+- **Firn** is snow that has lasted through a summer and hasn't yet become ice.
+- **Water equivalent** is the depth of water that some snow or ice would make if it melted. A
+  **balance** is a gain or a loss in metres of water equivalent (m w.e.).
+- A **band** is the part of the glacier that lies between two elevations.
+
+## Running it
+The command needs three files, which give the stakes' elevations, the readings and the bands' areas.
+The folder `example` has one of each. These are the rows for stake S1 in its readings:
+
+```text
+stake,date,exposed_m,snow_depth_m,snow_density_kg_m3,redrilled,note
+S1,2024-09-28,1.60,0,,,
+S1,2025-04-26,0.10,1.50,400,,
+S1,2025-07-26,3.80,0,,,nearly melted out
+S1,2025-07-26,0.40,0,,yes,
+S1,2025-09-27,2.20,0,,,
+```
+
+The winter left 1.5 m of snow. By July that had melted, along with 2.2 m of ice, and the stake was
+redrilled. Another 1.8 m had melted by September. Those 4 m of ice make 3.6 m of water.
+
+From the top of the project, build the command and run it on the example:
 
     stet release -o out/mass-balance
     out/mass-balance --stakes example/stakes.csv --readings example/readings.csv --bands example/bands.csv
@@ -30,6 +58,10 @@ Glacier: -0.744 m w.e. over 5.000 km², or 3,722,500 m³ of water lost.
 Extrapolated: 0.600 km² (12.0%) is outside the range of usable stakes, 2450 to 3200 m.
 ```
 
+A stake whose readings can't be trusted for the period is left out, and the report says why. A band
+that reaches above or below the usable stakes is flagged, and that part of its area is counted as
+extrapolated.
+
 | Option | Default | Meaning |
 |-|-|-|
 | `--seasons CSV` | none | The ends of winter and summer, for [firn](#firn) and [the record](#the-record). |
@@ -43,11 +75,99 @@ Extrapolated: 0.600 km² (12.0%) is outside the range of usable stakes, 2450 to 
 | `--max-snow-change METRES` | 0.5 | A stake whose snow's depth differs more across a redrill is left out. From 0 to 100. |
 | `--csv` | | Print the bands and the total, or the record, as CSV. Stakes left out go to standard error. |
 
-It exits with 1 if the data has a mistake or gives no usable stake or period, 2 for a wrong option
-or an unreadable file, and 3 if the output couldn't be written.
+The command exits with 1 if the data has a mistake or gives no usable stake or period, with 2 for a
+wrong option or an unreadable file, and with 3 if the output couldn't be written. Some mistakes can't
+be caught, so read [the limits](#limits) before you rely on a figure.
+
+## The files
+The files are comma-separated UTF-8, and each has a header. Every column below has to be there, apart
+from `rejected`. Other columns are ignored, and rows can come in any order.
+
+- **The stakes** have the columns `stake` and `elevation_m`.
+- **The bands** have `bottom_m`, `top_m` and `area_km2`. They can't overlap.
+- **The seasons** are optional. They have `date` and `end_of`, which is `winter` or `summer`. A year
+  runs from one end of summer to the next, so there have to be two. No date can be repeated, and a
+  year has at most one end of winter. An end of winter outside the years is ignored.
+- **The readings** have these columns:
+
+  | Column | Holds |
+  |-|-|
+  | `stake`, `date` | A name from the stakes file, and a date such as 2025-09-27. |
+  | `exposed_m` | The length above the surface. Negative if the top is buried, empty for a missed visit. |
+  | `snow_depth_m` | The snow at the stake, down to the ice, or with `--seasons` to last summer's surface. 0 if there's none. |
+  | `snow_density_kg_m3` | The average over that depth. Not needed on bare ice. |
+  | `redrilled` | `yes` on the reading taken just **after** the stake was reset or replaced. |
+  | `rejected` | Optional. `yes` on a row that's wrong, and is only kept for the archive. |
+
+A redrill takes two rows: an ordinary one before it, and a marked one after.
+
+A note in quotes can have several lines. A ditto mark (`"`) opens a quote too, so a row is refused if
+its marks would take in the next.
+
+### Rejected rows
+A rejected row's exposed length, snow depth and density aren't read, so they can hold anything. Its
+stake and date are still checked, and other rows can have the same ones. It never stands for a date
+or counts toward the default period, and the reports don't list it.
+
+If there's no `rejected` column, a heading that contains `reject`, in any case, is refused. That
+catches `reject`, and an invisible character beside `rejected`.
+
+Rejecting a marked row doesn't undo the redrill, or the reset would look like snowfall. If there was
+no redrill, clear the mark. Where a stake's only marked rows on a day are rejected, its reading of
+that day is refused if `redrilled` is empty. Put `no` if it was read before the reset, or `yes` if
+after. The stake's first reading after the reset counts as the marked one, so unless that's within
+the redrill gap of the reading before it, the stake is left out of a period that spans them.
+
+## The method
+- **A stake.** The ice's surface lies the exposed length plus the snow depth below the stake's top.
+  Its movement is converted at the density of ice. The snow is weighed at each visit as its depth
+  times its density, and the difference is added.
+- **Redrills.** A marked reading is joined to the one before it, so nothing is gained or lost between
+  them. If they're further apart than `--redrill-gap`, as when a stake was lost, the stake is left out
+  of a period that spans them.
+- **Snow across a redrill.** The stake is also left out if the snow's depth differs by more than
+  `--max-snow-change`, either way, between those two readings. Without `--seasons`, a marked reading
+  with no snow is exempt, since it starts from a new summer surface.
+- **Missed visits.** One inside the period costs nothing, unless the longer step takes the ice past
+  its limit for a rise or a drop. At each end of the period the nearest reading is used, and a stake
+  with none within the slack is left out. Nothing is interpolated in time, because melt and snowfall
+  are far from even over a year.
+- **Unmarked redrills.** Ice that seems to rise by more than `--max-ice-rise` is usually a redrill that
+  nobody marked, so the stake is left out. Raise that limit where much meltwater refreezes.
+- **Mistyped lengths.** A stake is left out if its ice, bare or under snow, drops by more than
+  `--max-ice-drop` from one of the period's readings to the next, as when 85 is typed for 0.85. The
+  step to a marked reading isn't tested.
+- **Mistyped elevations.** A stake that's more than 500 m below the lowest band's bottom or above the
+  highest band's top is left out, as when 245 is typed for 2450. Bands with no area count.
+- **Bands.** The balance runs in a straight line from each usable stake to the next by elevation,
+  and a band gets that line's average over its height. Above the highest stake and below the lowest
+  the line stays level. Bands there are flagged, and that area is reported as extrapolated.
+- **The glacier** is the average of its bands, weighted by area.
+
+## Firn
+With `--seasons`, each stake keeps layers of firn, including those from before the period.
+- **At each end of summer,** the snow becomes a layer, with its depth and density. It's the snow of
+  the reading that stands for that date, or of the last marked reading that's joined on after it.
+  It stays counted under Snow, and later snow is measured down to its top.
+- **Until the next,** the surface under the snow moves through the layers, down or back up, each at
+  its own density. The report gains a Firn column for that. Above and below the layers is ice. At the
+  next end of summer, what melted is gone, and any rise stays as ice under the new layer.
+- **The limits** on a rise and a drop apply to that surface, which the reasons still call ice.
+
+A period that ends more than 400 days after the last end of summer in the seasons is refused, so add
+the later ones.
+
+Without `--seasons`, all that's under the snow is converted as ice. Where the snow lies on firn,
+measure down to the same old surface at every visit. To start from a new summer surface, add a marked
+row with the same exposed length and a snow depth of 0.
+
+With `--seasons`, take such rows out. They leave no snow to become firn, and past `--max-snow-change`
+they leave the stake out of a period that spans them. To keep one in the file, reject it and clear its
+`redrilled`.
 
 ## The record
-With `--seasons`, and neither `--from` nor `--to`, it prints a row for each year:
+With `--seasons`, and neither `--from` nor `--to`, the command prints a record that has a row for each
+year of the seasons:
 
     cd example/record
     ../../out/mass-balance --stakes stakes.csv --readings readings.csv --bands bands.csv --seasons seasons.csv
@@ -76,128 +196,65 @@ A figure that lacks a date or a usable stake is `-`, or empty in CSV, and so is 
 first missing Annual on. If no year has an Annual, it exits with 1. Stakes that are left out are
 listed below, each after its period's dates.
 
-Add `--from` or `--to` for one period's report, which then has a Firn column, or for its CSV. A period
-that ends more than 400 days after the last end of summer in the seasons is refused, so add the later
-ones. The record just stops at that last one.
+## Limits
+The program gives no warning of these, unless the line says so.
 
-## The files
-They're comma-separated UTF-8, with a header. Every column below has to be there, apart from
-`rejected`. Other columns are ignored, and rows can come in any order.
+### Mistakes that get through
+- A slip that stays within the limits becomes part of the total, whether it's in a length, a depth, an
+  elevation or an area.
+- An unmarked redrill isn't noticed if it's within `--max-ice-rise`, if later melt hides it, or if it
+  leaves more of the stake exposed, short of `--max-ice-drop`. Rejecting the reading that shows one can
+  hide it too, so mark that reading instead.
+- A mistyped year can become the default period's start or end. The total then rests on that one
+  stake, and the others are named as left out.
+- A heading such as `rejcted` is ignored like any other column, so its rows are used.
+- The density isn't read on bare ice, so a `yes` that's put one column early is ignored there.
 
-A note in quotes can have several lines. A ditto mark (`"`) opens a quote too, so a row is refused if
-its marks would take in the next. A note that looks just like that is also refused, such as one that
-quotes a whole row. Keep it on one line.
+### Redrills and missed visits
+- Snow that falls or ice that melts between a redrill's two rows is missed, so both are best read at
+  one visit. A wider `--redrill-gap` keeps more stakes, but misses more.
+- A difference in the snow across a redrill still counts when that snow melts, if it's in the density
+  or is within `--max-snow-change`. So 0.5 m more snow at 400 kg/m³ takes 0.200 off the year.
+- The slack and the redrill gap add up, so by default a period's last six days can go unmeasured. The
+  slack can also be longer than a short period. The report shows each stake's own dates, but the CSV
+  doesn't.
+- A row with no exposed length is a missed visit, even if its snow was measured. Give a buried stake a
+  negative length.
 
-- **Stakes:** `stake`, `elevation_m`.
-- **Bands:** `bottom_m`, `top_m`, `area_km2`. Bands can't overlap.
-- **Seasons:** `date`, `end_of` (`winter` or `summer`). A year runs from one end of summer to the
-  next, so there have to be two. No date can be repeated, and a year has at most one end of winter.
-  An end of winter outside the years is ignored.
-- **Readings:**
-
-  | Column | Holds |
-  |-|-|
-  | `stake`, `date` | A name from the stakes file, and a date such as 2025-09-27. |
-  | `exposed_m` | The length above the surface. Negative if the top is buried, empty for a missed visit. |
-  | `snow_depth_m` | The snow at the stake, down to the ice, or with `--seasons` to last summer's surface. 0 if there's none. |
-  | `snow_density_kg_m3` | The average over that depth. Not needed on bare ice. |
-  | `redrilled` | `yes` on the reading taken just **after** the stake was reset or replaced. |
-  | `rejected` | Optional. `yes` on a row that's wrong, and is only kept for the archive. |
-
-So a redrill takes two rows: an ordinary one before it, and a marked one after. Snow that falls
-between the two rows is missed, so both are best read at one visit.
-
-Without `--seasons`, all that's under the snow is converted as ice, firn included. Where the snow
-lies on firn, measure down to the same old surface at every visit. To start from a new summer
-surface, add a marked row with the same exposed length and a snow depth of 0. If that older snow
-melts later, it's then converted at the density of ice, which overstates the loss. With `--seasons`,
-take such rows out. They leave no snow to become firn, and past `--max-snow-change` they leave the
-stake out of a period that spans them. To keep one in the file, reject it and clear its `redrilled`.
-
-### Rejected rows
-A rejected row's exposed length, snow depth and density aren't read, so they can hold anything. Its
-stake and date are still checked, and other rows can have the same ones. It never stands for a date
-or counts toward the default period, and the reports don't list it.
-
-If there's no `rejected` column, a heading that contains `reject`, in any case, is refused. That
-catches `reject`, and an invisible character beside `rejected`. Other misspellings, such as `rejcted`,
-are still ignored like any other column, so their rows are used.
-
-Rejecting a marked row doesn't undo the redrill, or the reset would look like snowfall. If there was
-no redrill, clear the mark. Where a stake's only marked rows on a day are rejected, its reading of
-that day is refused if `redrilled` is empty. Put `no` if it was read before the reset, or `yes` if
-after. The stake's first reading after the reset counts as the marked one, so unless that's within
-the redrill gap of the reading before it, the stake is left out of a period that spans them.
-
-## The method
-- **A stake.** The ice's surface lies the exposed length plus the snow depth below the stake's top.
-  Its movement is converted at the density of ice. The snow is weighed at each visit as its depth
-  times its density, and the difference is added.
-- **Redrills.** Nothing is gained or lost between a marked reading and the one before it. If they're
-  further apart than the redrill gap, as when a stake was lost, it's left out of a period that spans
-  them. A wider `--redrill-gap` keeps more stakes, but drops any melt between those two readings.
-- **Snow across a redrill.** If the snow's depth differs by more than `--max-snow-change`, either way,
-  between a marked reading and the one that it's joined to, the stake is left out of a period that
-  spans them. Without `--seasons`, a marked reading with no snow is exempt, since it starts from a new
-  summer surface. A smaller difference in depth, or any in density, isn't a gain or a loss at the
-  redrill, but still counts when the snow melts. So 0.5 m more snow at 400 kg/m³ takes 0.200 off the
-  year.
-- **Missed visits.** One inside the period costs nothing, unless the longer step takes the ice past
-  its limit for a rise or a drop. At each end of the period the nearest reading is used, and a stake
-  with none within the slack is left out. Nothing is interpolated in time, because melt and snowfall
-  are far from even over a year.
-- **Unmarked redrills.** Ice that seems to rise is usually a redrill that nobody marked, so the stake
-  is left out. Raise `--max-ice-rise` where much meltwater refreezes. This can't catch a reset
-  that's hidden by as much melt before the next reading, or one that leaves more of the stake
-  exposed, short of `--max-ice-drop`.
-- **Mistyped lengths.** A stake whose ice, bare or under snow, drops by more than 15 m from one of
-  the period's readings to the next is left out, as when 85 is typed for 0.85. `--max-ice-drop` sets
-  that limit. The step to a marked redrill isn't tested, and a smaller slip can't be told from melt.
-- **Mistyped elevations.** A stake that's more than 500 m below the lowest band's bottom or above the
-  highest band's top is left out, as when 245 is typed for 2450. Bands with no area count. A smaller
-  slip can't be told from a real elevation.
-- **Bands.** The balance runs in a straight line from each usable stake to the next by elevation,
-  and a band gets that line's average over its height. Above the highest stake and below the lowest
-  the line stays level. Bands there are flagged, and that area is reported as extrapolated.
-- **The glacier** is the average of its bands, weighted by area.
-
-## Firn
-With `--seasons`, each stake keeps layers of firn, including those from before the period.
-- **At each end of summer,** the snow becomes a layer, with its depth and density. It's the snow of
-  the reading that stands for that date, or of the last marked reading that's joined on after it.
-  It stays counted under Snow, and later snow is measured down to its top.
-- **Until the next,** the surface under the snow moves through the layers, down or back up, each at
-  its own density. That's the Firn column. Above and below them is ice. At that end of summer, what
-  melted is gone, and any rise stays as ice under the new layer.
-- **The limits** on a rise and a drop apply to that surface, which the reasons still call ice.
-
-What this misses:
+### Firn and seasons
+- Firn that has no layer melts at the density of ice, which overstates the loss. That's all firn
+  without `--seasons`. With it, that's firn older than the readings, unless it's entered as the snow
+  of a first reading at an end of summer.
 - Firn's settling is ignored. A layer keeps the depth and density that it began with.
-- Firn that's older than the readings is converted as ice, unless it's entered as the snow of a first
-  reading at an end of summer.
 - A redrill, joined or not, or a step past a limit, doesn't move the surface through the layers. So
   firn that melted while a stake was lost is taken to be still there.
-- A reading whose step is past a limit still makes a layer, since the program can't tell which of
-  the two readings is wrong. So 85 typed for a snow depth of 0.85 leaves the stake out of that year,
-  but later years convert melt at that snow's density, with no warning. Correct or reject the
-  reading.
-- Likewise, a marked reading makes the layer even if its snow is past `--max-snow-change`. The stake
-  is left out of the year that spans that redrill, but later years use the layer, with no warning.
-- A summer that isn't listed makes no firn, so its snow can be taken for ice. There's no warning if
-  the seasons skip it or start after it, or if the period ends within 400 days of the last one.
-- A stake that wasn't read at an end of summer gets no layer. If its snow is then probed to that
-  summer's surface, the ice seems to rise.
+- A reading makes its layer even if it's past a limit on the ice or the snow, since the program can't
+  tell which of two readings is wrong. So 85 typed for a snow depth of 0.85 leaves the stake out of
+  that year, but later years use the layer. On a stake's first reading, it leaves it out of no year at
+  all. Correct or reject the reading.
+- A summer that isn't listed makes no firn, so its snow can be taken for ice. That happens if the
+  seasons skip it or start after it, or if it's within 400 days of the last one. If they skip it, the
+  record shows two years as one.
+- A stake that has no reading at an end of summer gets no layer. If its snow is then probed to that
+  summer's surface, the ice seems to rise, and a rise within `--max-ice-rise` counts as new ice.
 
-## How far it's checked
-Proved, for every calculation that finishes:
+### Files and size
+- A real note that looks just like ditto marks is refused, such as one that quotes a whole row. Keep
+  it on one line.
+- The record names a stake in every period that it's left out of, so retired stakes can bury the
+  warnings that matter.
+- A million readings take about a second and 200 MB. As a record of 50 years they take a few seconds.
+
+## What is proved
+The compiler proves these for every calculation that finishes. Overflow, indexes and functions'
+preconditions that aren't proved safe are checked as the program runs.
 - **Snow and ice.** The change between two readings converts each at its own density. On bare ice
   with no firn, a longer exposed length is always a loss.
 - **Redrills.** The step to a marked reading adds nothing to the balance. Given the same firn, the
   depth that the stake was reset to makes no difference. With no redrill, a usable stake's balance
   depends only on the period's first and last readings, and the firn under them.
 - **A rejected redrill** passes its mark to the stake's next reading, and changes nothing else in the
-  readings. An unmarked row on the redrill's own day counts as taken before the reset. That such a
-  row is refused unless it says `no`, or the day has another marked reading, is only tested.
+  readings. An unmarked row on the redrill's own day counts as taken before the reset.
 - **Firn.** Snow becomes a layer at just the readings that [Firn](#firn) names, and nothing that was
   measured changes. Each reading's firn is what the earlier ends of summer left below its surface.
   Between redrills, snow that turns to firn is neither gained again nor lost, and a layer that melts
@@ -234,27 +291,30 @@ Proved, for every calculation that finishes:
   those periods, and are missing exactly when there's no date or no usable stake. Winter and Summer
   add up to Annual. Cumulative is the sum of the Annuals, and stops at the first that's missing.
 - **Out-of-date seasons.** No period is worked out if it ends more than 400 days after the last end of
-  summer. That an earlier one is answered is only tested.
+  summer.
 - **The ELA** is within half a metre of where the line through the stakes first reaches 0, and is `<`
   or `>` exactly when that line starts above 0 or stays below it.
 - **Order.** Stakes and bands are kept from the lowest up, and no two bands overlap. Each year
   starts where the one before it ends.
 
-The proofs start from the stakes, readings, bands and years that were made from the files, and
-stop before anything is written as text. So these are only tested:
-- Reading the files: that every row is kept with its own values, which stake a row belongs to, missed
-  visits, finding the rejected redrills, that snow with no density does get a redrill's or the
-  option's, and refusing each mistake with its place.
-- That ditto marks lose no row, which is tried for every way to put them in a small file, and that
+## What is only tested
+The proofs start from the stakes, readings, bands and years that were made from the files, and stop
+before anything is written as text. Only tests check the following.
+- **Reading the files.** Every row is kept with its own values and its own stake, missed visits are
+  skipped, and rejected redrills are found. Snow with no density gets a redrill's or the option's.
+  Each mistake is refused with its place.
+- **Quotes.** Ditto marks lose no row, which is tried for every way to put them in a small file, and
   real notes are read.
-- That a rejected row is left out whatever it holds, that the column changes nothing if no row is
-  rejected, and that a heading that's nearly `rejected` is refused.
-- That good files and dates are accepted, the options' defaults, the exit codes, and that "no two
-  visits to compare" is the right reason.
-- When the record is printed in place of a report, that its ELA comes from the year's own line and
-  rounds ties to even, its AAR, and its Extrapolated.
-- The printing: that each figure is in its own column and rounded for display, the words for a flag
-  or a reason, "lost" and "gained", and that every stake that's left out is named.
+- **Rejected rows.** A rejected row is left out whatever it holds, the column changes nothing if no row
+  is rejected, and a heading that's nearly `rejected` is refused. An unmarked row on the day of a
+  rejected redrill is refused, unless it says `no` or the day has another marked reading.
+- **The command.** It accepts good files and dates, including a period that ends within the 400 days.
+  Its defaults and exit codes are those above, and it gives "no two visits to compare" only when
+  that's the right reason.
+- **The record.** It's printed in place of a report when it should be. Its ELA comes from the year's
+  own line and rounds ties to even, and its AAR and Extrapolated are right.
+- **The printing.** Each figure is in its own column and is rounded for display. The words for flags,
+  reasons, "lost" and "gained" are right, and every stake that's left out is named.
 
 One test makes up glaciers whose true balance is known, and expects the command to recover it from
 their field books, both as text and as CSV. They have early, late and missed visits, readings
@@ -263,8 +323,4 @@ densities, refrozen ice, mistyped lengths, rejected rows, stakes far outside the
 options. Others compare the firn with a pile of thin slices, and the record with what `--from` and
 `--to` print.
 
-A million readings take under a second and about 230 MB. As a record of 50 years they take a few
-seconds.
-
-Overflow, indexes and functions' preconditions that aren't proved safe are checked as the program
-runs.
+To check it all, run `stet prove --thorough` and then `stet test --thorough --scripts`.
