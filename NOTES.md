@@ -24,56 +24,52 @@
 12. No period is worked out if it ends more than 400 days after the last end of summer in the seasons.
 
 ## Other rules
+### Files and options
 - A file's lengths are rounded to a millimetre, densities to 1 kg/m³ and areas to 1 m². The options
   take whole densities.
 - An exposed length is within ±100 m, a snow depth 0 to 100 m, a density 10 to 1000 kg/m³, an
-  elevation -1,000 to 10,000 m, and all the bands at most 20 million km². A value in the wrong unit
-  is refused only if it's outside these.
+  elevation -1,000 to 10,000 m, and all the bands at most 20 million km².
 - An option that's given twice is refused, so each kind of data comes in one file.
-- Headings ignore case, and stakes' names don't. Spaces around a cell are dropped.
-- A quoted cell can span lines. It's refused as a stray quote, such as a ditto mark, if it also has as
-  many commas as a row, and a number or a date on its own between them.
-- A cell looks like a pair of ditto marks if it starts and ends with a comma or a line break, and one
-  of those is a comma. If a row that spans lines has such a cell, either sign above is enough,
-  counting all its cells that hold a comma or a line break.
-- A heading of several lines is refused if it starts and ends with a comma or a line break.
-- A stake has at most one ordinary and one redrilled reading a day, and the ordinary one is first.
-  Rejected rows don't count toward that, but a rejected redrill also follows its day's ordinary one.
+- Headings and `end_of` ignore case, and stakes' names don't. Spaces around a cell are dropped.
+- Bands may leave gaps or have no area, as long as one has some. A stake in a gap is used, however
+  wide the gap.
+- A row that spans lines is refused if it seems to hide another. The two signs are as many commas as a
+  row has, and a number or a date on its own.
+  - One cell of several lines needs both signs.
+  - If a cell starts and ends with a comma or a line break, and one of those is a comma, either sign
+    is enough, counting all the row's cells that hold a comma or a line break.
+  - A heading of several lines that starts and ends with a comma or a line break needs neither.
+
+### Readings
+- A stake has at most one ordinary and one marked reading a day, and the ordinary one is first.
+- A missed visit's snow cells aren't read, and a marked row can't be a missed visit.
+- A rejected row still has to be good CSV, with no stray quote, and its `redrilled` is checked.
 - An empty `redrilled` on the day of a rejected redrill is refused after the readings' other
   mistakes, at the first such line. A missed visit's, or a rejected row's, can stay empty.
-- A rejected row still has to be good CSV, with no stray quote, and its `redrilled` is checked.
 - Rejected redrills with no reading between them count as one, and so does a marked reading that
   comes next.
-- The redrill gap is measured from each marked reading to the one before it. So a reading on 1 July
-  and marked ones on the 4th and the 7th are all joined.
+- The redrill gap and the limit on snow apply from each marked reading to the one before it. So a
+  reading on 1 July and marked ones on the 4th and the 7th are all joined. A redrill that's past both
+  gives the gap as its reason.
 - If one row of a redrill has a measured density and the other would take `--snow-density`, both use
   the measured one, as long as they're within the redrill gap. A row with snow and no density still
   needs that option.
-- A missed visit's snow cells, and a density on bare ice, aren't read. A redrill can't be missed.
-- If two readings are as near to a period's date, the earlier is used, so a stake's seasons add up
-  to its year. The glacier's add up too, apart from rounding, if the same stakes are usable in each.
+
+### Periods and balances
 - A stake with only one visit in the period, or only a redrill, is left out.
 - A stake that's left out still counts toward the default period, even if it's far outside the bands.
-- A stake in a gap between two bands is used, however wide the gap.
-- A rise in the ice within `--max-ice-rise` is a gain, at the density of ice.
-- The limit on snow across a redrill applies to each joined pair of readings, and also to a reading
-  that's marked by a rejected row. A redrill that's past the gap gives that as its reason.
-- A band that holds the lowest or the highest stake is flagged "partly", and the same share of its
-  area as of its height counts as extrapolated.
-- Stakes at the same elevation are averaged. With only one elevation, all the area is extrapolated.
-- A band's extrapolated area is rounded up to 1 m², so any flagged area adds to the total.
+  The seasons' dates never do.
+- The 400 days run to the period's own end, whichever reading stands for it.
+- The glacier's seasons add up to its year, apart from rounding, if the same stakes are usable in each.
+- A reading that stands for two ends of summer makes one layer of firn.
+- A rise that stayed as ice between two layers of firn counts under Ice when it melts.
+
+### Reports
+- Stakes at one elevation are listed by name.
+- A band that holds the lowest or the highest stake is flagged "partly". With usable stakes at only one
+  elevation, all the area is extrapolated.
 - The report never rounds an area to nothing: up to 500 m² is shown to six places. An extrapolated
   share that's nearly none or nearly all is shown as <0.1% or >99.9%, but an AAR is just rounded.
 - A volume of exactly 0 m³ is called "gained".
-- Bands may leave gaps or have no area, as long as one has some.
-- Stakes and bands are listed from the lowest up, and stakes at one elevation by name.
-- The glacier's volume is the sum of the bands'.
-- `end_of` ignores case. A date can't be repeated even on an end of winter that's outside the years.
-- With `--seasons` and only one of `--from` and `--to`, the other is still the first or last reading.
-- The 400 days run to the period's own end, whichever reading stands for it. An end of winter doesn't
-  extend them.
-- A reading that stands for two ends of summer makes one layer of firn.
-- A rise that stayed as ice between two layers of firn counts under Ice when it melts.
-- An ELA that's halfway between two metres goes to the even one. After `<` or `>`, the stake's
-  elevation is given in full.
+- After an ELA's `<` or `>`, the stake's elevation is given in full.
 - If no year has an Annual, no Winter is printed either.
