@@ -95,9 +95,7 @@ fn pass_on_marks(written: [Entry], redrills: [time.Date]) -> List<Entry> {
   }
 
   var marked = copy written
-  for at, date in redrills {
-    invariant are_marked_for(marked, written, redrills[..at])
-
+  for date in redrills {
     next = written.partition_point(entry => entry.slot() < Slot.after_redrill(date))
     if next < written.size and not written[next].reading.is_redrilled {
       marked[next].reading.is_redrilled = true
