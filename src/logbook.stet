@@ -150,8 +150,12 @@ fn Entry.borrow_density(edit self, other: Entry) {
 
 spec fn have_rising_slots(log: [Entry]) -> Bool {
   every later in 0..log.size {
-    every earlier in 0..later { log[earlier].slot() < log[later].slot() }
+    every earlier in 0..later { comes_before(log[earlier].reading, log[later].reading) }
   }
+}
+
+spec fn comes_before(a: Reading, b: Reading) -> Bool {
+  a.date < b.date or a.date == b.date and not a.is_redrilled and b.is_redrilled
 }
 
 // Whether the entries are as written, apart from the marks that rejected redrills pass on.
